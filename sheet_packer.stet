@@ -1,0 +1,1 @@
+// Arranges the flattened pieces of a model on square texture sheets.
