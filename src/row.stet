@@ -1,0 +1,31 @@
+// Tracks which pixels are still free in one row of a sheet.
+
+import ./mask { Span }
+
+// `gaps` are the runs of free pixels, from left to right.
+pub type Row { gaps: List<Span> }
+
+pub fn Row.new(width: Int) -> Row { Row { gaps: [Span { left: 0, right: width }] } }
+
+// Returns the first x, from `from` on, at which `width` pixels in a row are free.
+pub fn Row.next_room(self, from: Int, width: Int) -> Int? {
+  for gap in @gaps[@gaps.partition_point(gap => gap.right < from + width)..] {
+    x = max(from, gap.left)
+    if x + width <= gap.right { return x }
+  }
+
+  none
+}
+
+// Marks some pixels as taken. They may be taken already, or lie off the sheet.
+pub fn Row.block(edit self, span: Span) {
+  first = @gaps.partition_point(gap => gap.right <= span.left)
+  end = @gaps.partition_point(gap => gap.left < span.right)
+  if first >= end { return }
+
+  before = Span { left: @gaps[first].left, right: span.left }
+  after = Span { left: span.right, right: @gaps[end - 1].right }
+  @gaps.remove_range(first, end)
+  if after.left < after.right { @gaps.insert(first, after) }
+  if before.left < before.right { @gaps.insert(first, before) }
+}
