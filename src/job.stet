@@ -1,0 +1,107 @@
+// What the caller asks for, and the reasons that it may be refused.
+//
+// The numbers here are plain Ints and floats and not ranged types, so that a bad one in a model
+// comes back as a Problem that names the piece, and doesn't stop the call.
+
+import ./geometry { Point, Ring, signed_area }
+
+// One flattened piece of the model.
+pub data Piece {
+  // Its border, in any unit, and running either way round.
+  outline: Ring,
+  // The borders of any holes in it, where other pieces may be put.
+  holes: List<Ring> = [],
+  // The area that it has on the model, in the same unit for every piece.
+  surface_area: F64,
+  sizing: Sizing = :importance(1.0),
+  // The angles that it may be turned by, in degrees from the x axis toward the y axis. If there are
+  // none, it isn't turned.
+  rotations: List<F64> = [],
+}
+
+pub type Sizing =
+  // Twice the importance gets twice the pixels for each unit of surface area.
+  | importance(F64)
+
+// The sheets that may be used.
+pub data Settings {
+  // The side of each sheet, in pixels.
+  sheet_size: Int,
+  max_sheets: Int = 1,
+  // The fewest pixels that may lie between two pieces.
+  padding: Int = 0,
+  // The most pixels that are wanted for each unit of surface area, at an importance of 1. Without
+  // it, the pieces are made as large as will fit.
+  max_detail: F64? = none,
+}
+
+// Why a job was refused. Where a case has a number, it's the index of the piece at fault.
+pub type Problem =
+  | bad_sheet_size
+  | bad_sheet_count
+  | bad_padding
+  | bad_max_detail
+  | bad_point(Int)
+  | flat_outline(Int)
+  | bad_surface_area(Int)
+  | bad_sizing(Int)
+  | bad_rotation(Int)
+
+Problem is Shown {
+  fn text(self) -> Text {
+    range = "from 1e-30 to 1e30"
+    match self {
+      :bad_sheet_size => "a sheet's size has to be from 1 to {max_sheet_size} pixels"
+      :bad_sheet_count => "there has to be at least one sheet"
+      :bad_padding => "the padding has to be from 0 to {max_sheet_size} pixels"
+      :bad_max_detail => "the maximum detail has to be {range}"
+      :bad_point(piece) => "piece {piece} has a coordinate that isn't from -1e30 to 1e30"
+      :flat_outline(piece) => "piece {piece} has no area inside its outline"
+      :bad_surface_area(piece) => "piece {piece} needs a surface area {range}"
+      :bad_sizing(piece) => "piece {piece} needs an importance {range}"
+      :bad_rotation(piece) => "piece {piece} has a rotation that isn't finite"
+    }
+  }
+}
+
+// A sheet takes memory for each of its rows. This is larger than a graphics card's textures.
+export const max_sheet_size = 65_536
+
+// A scale is worked out from several of the caller's numbers. Within these limits, it can neither
+// overflow nor round to 0.
+const min_amount = 1e-30
+const max_amount = 1e30
+
+fn is_amount(number: F64) -> Bool { min_amount <= number <= max_amount }
+fn is_in_range(point: Point) -> Bool { point.x.abs() <= max_amount and point.y.abs() <= max_amount }
+
+// Returns the area inside a piece's outline and outside its holes, in the outline's unit.
+pub fn Piece.flat_area(self) -> F64 {
+  var area = signed_area(@outline).abs()
+  for hole in @holes { area -= signed_area(hole).abs() }
+  area
+}
+
+// Fails with the first thing that's wrong with a job.
+pub fn check_job(pieces: [Piece], settings: Settings) fails Problem {
+  if not 1 <= settings.sheet_size <= max_sheet_size { fail :bad_sheet_size }
+  if settings.max_sheets < 1 { fail :bad_sheet_count }
+  if not 0 <= settings.padding <= max_sheet_size { fail :bad_padding }
+  if settings.max_detail is some(detail) and not is_amount(detail) { fail :bad_max_detail }
+
+  for index, piece in pieces { check_piece(piece, index) }
+}
+
+fn check_piece(piece: Piece, index: Int) fails Problem {
+  if not (piece.outline.all(is_in_range) and piece.holes.all(hole => hole.all(is_in_range))) {
+    fail :bad_point(index)
+  }
+
+  if piece.flat_area() < min_amount { fail :flat_outline(index) }
+  if not is_amount(piece.surface_area) { fail :bad_surface_area(index) }
+  match piece.sizing {
+    :importance(amount) => if not is_amount(amount) { fail :bad_sizing(index) }
+  }
+
+  if not piece.rotations.all(angle => angle.is_finite()) { fail :bad_rotation(index) }
+}

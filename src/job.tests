@@ -1,0 +1,50 @@
+import /tests/shapes { rectangle, ring }
+
+const settings = Settings { sheet_size: 64 }
+
+fn square() -> Piece { Piece { outline: rectangle(0, 0, 4, 4), surface_area: 1.0 } }
+fn check_second(piece: Piece) { check_job([square(), piece], settings) }
+fn bad_amount() -> F64 { each(0.0, -1.0, 1e-31, 1e31, F64.infinity(), F64.nan()) }
+
+test "holes are taken off a piece's area, whichever way they run" {
+  holes = [rectangle(1, 1, 1, 1), rectangle(2, 2, 1, 1).reversed()]
+  expect Piece { ..square(), holes }.flat_area() == 14.0
+}
+
+test "settings at their limits are accepted" {
+  check_job([square()], Settings {
+    sheet_size: each(1, 65_536),
+    max_sheets: each(1, Int.max_value()),
+    padding: each(0, 65_536),
+    max_detail: each(1e-30, 1e30),
+  })
+}
+
+test "bad settings are refused" {
+  expect check_job([], Settings { sheet_size: each(0, 65_537) }) fails :bad_sheet_size
+  expect check_job([], Settings { ..settings, max_sheets: 0 }) fails :bad_sheet_count
+  expect check_job([], Settings { ..settings, padding: each(-1, 65_537) }) fails :bad_padding
+  expect check_job([], Settings { ..settings, max_detail: bad_amount() }) fails :bad_max_detail
+}
+
+test "a bad point is refused, in an outline or a hole" {
+  bad = [Point { x: 0.0, y: each(F64.nan(), F64.infinity(), -1e31) }]
+  expect check_second(Piece { ..square(), outline: square().outline + bad }) fails :bad_point(1)
+  expect check_second(Piece { ..square(), holes: [bad] }) fails :bad_point(1)
+}
+
+test "a piece with no area is refused" {
+  line = ring([(0, 0), (1, 1), (2, 2)])
+  expect check_second(Piece { ..square(), outline: [] }) fails :flat_outline(1)
+  expect check_second(Piece { ..square(), outline: line }) fails :flat_outline(1)
+  expect check_second(Piece { ..square(), holes: [square().outline] }) fails :flat_outline(1)
+}
+
+test "a bad surface area, importance or rotation is refused" {
+  amount = bad_amount()
+  expect check_second(Piece { ..square(), surface_area: amount }) fails :bad_surface_area(1)
+  expect check_second(Piece { ..square(), sizing: :importance(amount) }) fails :bad_sizing(1)
+  expect check_second(Piece { ..square(), rotations: [0.0, F64.nan()] }) fails :bad_rotation(1)
+}
+
+expect "{Problem.flat_outline(3)}" == "piece 3 has no area inside its outline"
