@@ -1,1 +1,54 @@
 // Arranges the flattened pieces of a model on square texture sheets.
+
+import ./src/geometry { Point }
+import ./src/job { Piece, Problem, Settings, check_job }
+import ./src/layout { Layout, Placement, lay_out }
+import ./src/sizing { DetailRange, detail_range }
+
+// Scales the pieces and packs them, with as much detail as it finds room for.
+export fn pack(pieces: [Piece], settings: Settings) -> Layout fails Problem {
+  check_job(pieces, settings)
+  if pieces.is_empty() { return Layout { placements: [], sheets_used: 0 } }
+  shrink_to_fit(pieces, settings, detail_range(pieces, settings))
+}
+
+// Returns where a point of a flattened piece lies on its sheet, in pixels.
+export fn to_sheet(placement: Placement, point: Point) -> Point { placement.transform.apply(point) }
+
+// The search ends when a detail that fits is this close to one that doesn't.
+const close_enough = 1.005
+
+fn shrink_to_fit(pieces: [Piece], settings: Settings, range: DetailRange) -> Layout fails Problem {
+  // Shrink in ever larger steps, until the pieces fit.
+  var fitting = range.high, too_large = range.high, step = 0.75
+  loop {
+    match take lay_out(pieces, settings, fitting) {
+      :done(layout) => {
+        return grow_back(pieces, settings, layout, DetailRange { low: fitting, high: too_large })
+      }
+      :stuck_at(piece) => if fitting <= range.low { fail :no_room(piece) }
+    }
+
+    (too_large, fitting, step) = (fitting, max(fitting * step, range.low), step * step)
+  }
+}
+
+// Looks for more detail than a layout has. That's the low end of `range`, and the high end won't
+// fit.
+fn grow_back(
+  pieces: [Piece],
+  settings: Settings,
+  take layout: Layout,
+  range: DetailRange,
+) -> Layout {
+  var best = layout, low = range.low, high = range.high
+  while high > low * close_enough {
+    middle = low.sqrt() * high.sqrt()
+    match take lay_out(pieces, settings, middle) {
+      :done(larger) => (best, low) = (larger, middle)
+      :stuck_at(_) => high = middle
+    }
+  }
+
+  best
+}

@@ -40,6 +40,16 @@ pub fn Bounds.center(self) -> Point {
   Point { x: (@low.x + @high.x) / 2.0, y: (@low.y + @high.y) / 2.0 }
 }
 
+// An area with holes in it. Its rings may run either way round, and may cross themselves.
+pub data Shape { outline: Ring, holes: List<Ring> }
+
+pub fn Shape.move_points(edit self, move: fn(Point) -> Point) {
+  for edit point in @outline { point = move(point) }
+  for edit hole in @holes {
+    for edit point in hole { point = move(point) }
+  }
+}
+
 // Takes a point p to `target + x_axis * (p.x - pivot.x) + y_axis * (p.y - pivot.y)`.
 pub data Transform { pivot: Point, x_axis: Point, y_axis: Point, target: Point }
 

@@ -3,7 +3,7 @@
 // The numbers here are plain Ints and floats and not ranged types, so that a bad one in a model
 // comes back as a Problem that names the piece, and doesn't stop the call.
 
-import ./geometry { Point, Ring, signed_area }
+import ./geometry { Bounds, Point, Ring, signed_area }
 
 // One flattened piece of the model.
 pub data Piece {
@@ -46,6 +46,8 @@ pub type Problem =
   | bad_surface_area(Int)
   | bad_sizing(Int)
   | bad_rotation(Int)
+  // No room was found for this piece, even with all shrunk to a pixel each.
+  | no_room(Int)
 
 Problem is Shown {
   fn text(self) -> Text {
@@ -60,6 +62,7 @@ Problem is Shown {
       :bad_surface_area(piece) => "piece {piece} needs a surface area {range}"
       :bad_sizing(piece) => "piece {piece} needs an importance {range}"
       :bad_rotation(piece) => "piece {piece} has a rotation that isn't finite"
+      :no_room(piece) => "no room was found for piece {piece}, however far the others were shrunk"
     }
   }
 }
@@ -80,6 +83,13 @@ pub fn Piece.flat_area(self) -> F64 {
   var area = signed_area(@outline).abs()
   for hole in @holes { area -= signed_area(hole).abs() }
   area
+}
+
+pub fn Piece.bounds(self) -> Bounds {
+  var bounds = Bounds.empty()
+  bounds.include(@outline)
+  for hole in @holes { bounds.include(hole) }
+  bounds
 }
 
 // Fails with the first thing that's wrong with a job.

@@ -1,15 +1,12 @@
 // Finds the pixels that a shape touches. Pixel (x, y) is the square from there to (x + 1, y + 1).
 
-import ./geometry { Point, Ring, signed_area }
+import ./geometry { Point, Shape, signed_area }
 
 // The pixels of one row from `left` up to, but not including, `right`.
 pub data Span { left: Int, right: Int }
 
 // A set of pixels, as the spans of each row from y = 0 up.
 pub data Mask { width: Int, rows: List<List<Span>> }
-
-// An area with holes in it. Its rings may run either way round, and may cross themselves.
-pub data Shape { outline: Ring, holes: List<Ring> }
 
 // The pixels that an edge passes through in one row. `winding` is 1 or -1 if the edge crosses the
 // middle of the row, going up or down, and otherwise 0.

@@ -1,3 +1,4 @@
+import ./geometry { Ring }
 import /tests/shapes { rectangle, ring }
 
 fn Mask.has(self, x: Int, y: Int) -> Bool {

@@ -1,0 +1,68 @@
+import ./tests/rules { expect_rules }
+import ./tests/shapes { rectangle, ring }
+
+// Packs the pieces, and checks every rule.
+fn packed(pieces: [Piece], settings: Settings) -> Layout {
+  layout = pack(pieces, settings)
+  expect_rules(pieces, settings, layout)
+  layout
+}
+
+fn block(width: Int, height: Int) -> Piece {
+  Piece { outline: rectangle(0, 0, width, height), surface_area: F64(width * height) }
+}
+
+test "no pieces need no sheets" {
+  expect packed([], Settings { sheet_size: 64 }) == Layout { placements: [], sheets_used: 0 }
+}
+
+test "pieces grow to fill the sheet" {
+  layout = packed(List.filled(4, block(1, 1)), Settings { sheet_size: 64 })
+  expect layout.placements.all(placement => placement.scale == 32.0 and placement.detail == 1024.0)
+}
+
+test "pieces shrink to make room for the padding" {
+  layout = packed(List.filled(4, block(1, 1)), Settings { sheet_size: 64, padding: 4 })
+  expect 29.9 < layout.placements[0].scale <= 30.0
+}
+
+test "detail goes by the real surface and the importance, and not by the outline's size" {
+  pieces = [
+    block(1, 1),
+    Piece { ..block(100, 100), surface_area: 1.0 },
+    Piece { ..block(1, 1), sizing: :importance(4.0) },
+  ]
+
+  layout = packed(pieces, Settings { sheet_size: 64, max_detail: 100.0 })
+  expect layout.placements.map(each => (each.scale, each.detail))
+    == [(10.0, 100.0), (0.1, 100.0), (20.0, 400.0)]
+}
+
+test "at the wanted detail, only the sheets that are needed are used" {
+  settings = Settings { sheet_size: 64, max_sheets: Int.max_value(), max_detail: 1024.0 }
+  expect packed(List.filled(5, block(1, 1)), settings).sheets_used == 2
+}
+
+test "triangles that may be turned share a square" {
+  half = Piece { outline: ring([(0, 0), (1, 0), (0, 1)]), surface_area: 0.5 }
+  settings = Settings { sheet_size: 100, padding: 1 }
+  expect packed([half, half], settings).placements[0].scale < 67.0
+  turning = Piece { ..half, rotations: [0.0, 180.0] }
+  expect packed([turning, turning], settings).placements[0].scale > 95.0
+}
+
+test "a small piece goes in a large one's hole" {
+  frame = Piece { ..block(8, 8), holes: [rectangle(2, 2, 4, 4)], surface_area: 48.0 }
+  expect packed([frame, block(3, 3)], Settings { sheet_size: 64, padding: 2 }).placements[0].scale
+    > 7.9
+}
+
+test "a job is refused if there isn't even a pixel for each piece" {
+  settings = Settings { sheet_size: 4, padding: 2 }
+  expect packed(List.filled(4, block(1, 1)), settings).sheets_used == 1
+  expect pack(List.filled(5, block(1, 1)), settings) fails :no_room(4)
+}
+
+test "a job with a bad number is refused" {
+  expect pack([block(1, 1), block(1, 0)], Settings { sheet_size: 64 }) fails :flat_outline(1)
+}

@@ -1,0 +1,39 @@
+// How large a piece is at a given base detail, which is the detail of an importance of 1.
+// Detail is the number of pixels for each unit of surface area.
+
+import ./job { Piece, Settings }
+
+pub fn detail_of(piece: Piece, base: F64) -> F64 {
+  match piece.sizing {
+    :importance(importance) => base * importance
+  }
+}
+
+// Returns the pixels for each unit of length in the piece's outline.
+pub fn scale_of(piece: Piece, base: F64) -> F64 {
+  match piece.sizing {
+    :importance(importance) => (base * importance * piece.surface_area / piece.flat_area()).sqrt()
+  }
+}
+
+// Returns the number of pixels that the piece covers.
+pub fn pixel_area_of(piece: Piece, base: F64) -> F64 { detail_of(piece, base) * piece.surface_area }
+
+// The base details that are worth trying.
+pub data DetailRange { low: F64, high: F64 }
+
+// Above the range, the pieces have more area than the sheets, or more detail than is wanted. At its
+// low end each takes a single pixel, so shrinking them further wouldn't make room.
+pub fn detail_range(pieces: [Piece], settings: Settings) -> DetailRange {
+  var low = F64.infinity(), wanted_area = 0.0
+  for piece in pieces {
+    bounds = piece.bounds()
+    half_a_pixel = 0.5 / (bounds.width().hypot(bounds.height()) * scale_of(piece, 1.0))
+    low = min(low, half_a_pixel * half_a_pixel)
+    wanted_area += pixel_area_of(piece, 1.0)
+  }
+
+  room = F64(min(settings.max_sheets, pieces.size)) * F64(settings.sheet_size).powi(2)
+  high = min(max(room / wanted_area, low), settings.max_detail else F64.infinity())
+  DetailRange { low: min(low, high), high }
+}

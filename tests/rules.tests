@@ -1,0 +1,111 @@
+// Checks a layout against the rules in NOTES.md. It measures the placed outlines themselves, and
+// uses none of the library's pixels, areas or scales.
+
+import /sheet_packer { to_sheet }
+import /src/geometry { Point, Ring }
+import /src/job { Piece, Settings }
+import /src/layout { Layout, Placement }
+
+// How far a point may be from its true place through rounding, in pixels.
+const rounding = 1e-9
+
+pub fn expect_rules(pieces: [Piece], settings: Settings, layout: Layout) {
+  placements = layout.placements
+  expect placements.size == pieces.size and layout.sheets_used <= settings.max_sheets
+
+  placed = List.filled_by(pieces.size, i => placed_rings(pieces[i], placements[i]))
+  for i, piece in pieces {
+    expect_placed_as_reported(piece, placements[i])
+    expect 0 <= placements[i].sheet < layout.sheets_used
+    edge = F64(settings.sheet_size) + rounding
+    expect placed[i].flatten().all(p => -rounding <= p.x <= edge and -rounding <= p.y <= edge)
+
+    for j in 0..i {
+      if piece.sizing is :importance(_) and piece.sizing == pieces[j].sizing {
+        expect placements[i].detail == placements[j].detail
+      }
+
+      if placements[i].sheet == placements[j].sheet {
+        expect_apart(placed[i], placed[j], F64(settings.padding))
+      }
+    }
+  }
+}
+
+// The outline comes first, and then the holes.
+pub fn placed_rings(piece: Piece, placement: Placement) -> List<Ring> {
+  ([piece.outline] + piece.holes).map(ring => ring.map(point => to_sheet(placement, point)))
+}
+
+fn expect_placed_as_reported(piece: Piece, placement: Placement) {
+  expect piece.rotations.has(placement.rotation)
+    or (piece.rotations.is_empty() and placement.rotation == 0.0)
+
+  scale = placement.scale
+  (cos, sin) = (placement.rotation.to_radians().cos(), placement.rotation.to_radians().sin())
+  (x_axis, y_axis) = (placement.transform.x_axis, placement.transform.y_axis)
+  expect distance(x_axis, Point { x: scale * cos, y: scale * sin }) <= scale * 1e-12
+  expect distance(y_axis, Point { x: -scale * sin, y: scale * cos }) <= scale * 1e-12
+
+  var flat_area = area(piece.outline)
+  for hole in piece.holes { flat_area -= area(hole) }
+  expect (flat_area * scale * scale / piece.surface_area / placement.detail).is_near(1.0, 1e-9)
+}
+
+fn expect_apart(first: [Ring], second: [Ring], padding: F64) {
+  for (a, b) in edges(first) {
+    for (c, d) in edges(second) {
+      expect not (separates(a, b, c, d) and separates(c, d, a, b))
+      expect min(distance_to_edge(a, c, d), distance_to_edge(c, a, b)) >= padding - rounding
+    }
+  }
+
+  expect not has_a_part_inside(first, second) and not has_a_part_inside(second, first)
+}
+
+// Tries the points just beside each edge, which finds outlines that nest or coincide.
+fn has_a_part_inside(first: [Ring], second: [Ring]) -> Bool {
+  edges(first).any(((a, b)) => [1e-6, -1e-6].any(side => {
+    reach = side / distance(a, b)
+    beside = Point {
+      x: a.x + (b.x - a.x) * 0.37 + (b.y - a.y) * reach,
+      y: a.y + (b.y - a.y) * 0.37 - (b.x - a.x) * reach,
+    }
+
+    is_inside(beside, first) and is_inside(beside, second)
+  }))
+}
+
+fn is_inside(point: Point, rings: [Ring]) -> Bool {
+  crossings = edges(rings).count(((a, b)) => {
+    (a.y > point.y) != (b.y > point.y)
+      and point.x < a.x + (point.y - a.y) / (b.y - a.y) * (b.x - a.x)
+  })
+
+  crossings % 2 == 1
+}
+
+fn edges(rings: [Ring]) -> List<(Point, Point)> {
+  rings.flat_map(ring => List.filled_by(ring.size, i => (ring[i], ring[(i + 1) % ring.size])))
+}
+
+fn area(ring: Ring) -> F64 {
+  var total = 0.0
+  for (a, b) in edges([ring]) { total += (a.x - b.x) * (a.y + b.y) / 2.0 }
+  total.abs()
+}
+
+// Whether c and d are clearly on opposite sides of the line through a and b.
+fn separates(a: Point, b: Point, c: Point, d: Point) -> Bool {
+  sides = [c, d].map(p => ((b.x - a.x) * (p.y - a.y) - (b.y - a.y) * (p.x - a.x)) / distance(a, b))
+  min(sides[0], sides[1]) < -rounding and max(sides[0], sides[1]) > rounding
+}
+
+pub fn distance(a: Point, b: Point) -> F64 { (a.x - b.x).hypot(a.y - b.y) }
+
+fn distance_to_edge(point: Point, a: Point, b: Point) -> F64 {
+  if a == b { return distance(point, a) }
+  along = ((point.x - a.x) * (b.x - a.x) + (point.y - a.y) * (b.y - a.y)) / distance(a, b).powi(2)
+  part = along.clamp(0.0, 1.0)
+  distance(point, Point { x: a.x + (b.x - a.x) * part, y: a.y + (b.y - a.y) * part })
+}
