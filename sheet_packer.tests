@@ -66,3 +66,39 @@ test "a job is refused if there isn't even a pixel for each piece" {
 test "a job with a bad number is refused" {
   expect pack([block(1, 1), block(1, 0)], Settings { sheet_size: 64 }) fails :flat_outline(1)
 }
+
+fn locked(width: Int, height: Int) -> Piece {
+  Piece { ..block(width, height), sizing: :locked_scale(1.0) }
+}
+
+test "a locked piece keeps its size while the others shrink" {
+  layout = packed([block(1, 1), locked(64, 40)], Settings { sheet_size: 64, padding: 4 })
+  expect 19.9 < layout.placements[0].scale <= 20.0
+  expect layout.placements[1].scale == 1.0 and layout.placements[1].detail == 1.0
+}
+
+test "a locked piece isn't grown, nor held to the maximum detail" {
+  settings = Settings { sheet_size: 64, max_detail: each(none, some(0.01)) }
+  expect packed([locked(8, 8)], settings).placements[0].scale == 1.0
+}
+
+test "locked pieces may fill a sheet exactly" {
+  expect packed(List.filled(16, locked(13, 13)), Settings {
+    sheet_size: 64,
+    padding: 4,
+  }).sheets_used == 1
+}
+
+test "a locked piece that only fits on the diagonal is turned, if it may be" {
+  pole = locked(80, 2)
+  settings = Settings { sheet_size: 64 }
+  expect pack([block(1, 1), pole], settings) fails :no_room(1)
+  expect packed([Piece { ..pole, rotations: [0.0, 45.0] }], settings).placements[0].rotation == 45.0
+}
+
+test "locked pieces that don't fit are refused, and not shrunk" {
+  pieces = [locked(32, 64), block(1, 1), locked(32, 64)]
+  expect pack(pieces, Settings { sheet_size: 64, padding: 1 }) fails :no_room(2)
+  expect pack(pieces, Settings { sheet_size: 64 }) fails :no_room(1)
+  expect packed(pieces, Settings { sheet_size: 64, max_sheets: 2 }).sheets_used == 2
+}

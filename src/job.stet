@@ -22,6 +22,8 @@ pub data Piece {
 pub type Sizing =
   // Twice the importance gets twice the pixels for each unit of surface area.
   | importance(F64)
+  // It gets just this many pixels for each unit of length in its outline.
+  | locked_scale(F64)
 
 // The sheets that may be used.
 pub data Settings {
@@ -46,7 +48,7 @@ pub type Problem =
   | bad_surface_area(Int)
   | bad_sizing(Int)
   | bad_rotation(Int)
-  // No room was found for this piece, even with all shrunk to a pixel each.
+  // No room was found for this piece, even with all but the locked ones shrunk to a pixel.
   | no_room(Int)
 
 Problem is Shown {
@@ -60,7 +62,7 @@ Problem is Shown {
       :bad_point(piece) => "piece {piece} has a coordinate that isn't from -1e30 to 1e30"
       :flat_outline(piece) => "piece {piece} has no area inside its outline"
       :bad_surface_area(piece) => "piece {piece} needs a surface area {range}"
-      :bad_sizing(piece) => "piece {piece} needs an importance {range}"
+      :bad_sizing(piece) => "piece {piece} needs an importance or a locked scale {range}"
       :bad_rotation(piece) => "piece {piece} has a rotation that isn't finite"
       :no_room(piece) => "no room was found for piece {piece}, however far the others were shrunk"
     }
@@ -84,6 +86,8 @@ pub fn Piece.flat_area(self) -> F64 {
   for hole in @holes { area -= signed_area(hole).abs() }
   area
 }
+
+pub fn Piece.is_locked(self) -> Bool { @sizing is :locked_scale(_) }
 
 pub fn Piece.bounds(self) -> Bounds {
   var bounds = Bounds.empty()
@@ -110,7 +114,9 @@ fn check_piece(piece: Piece, index: Int) fails Problem {
   if piece.flat_area() < min_amount { fail :flat_outline(index) }
   if not is_amount(piece.surface_area) { fail :bad_surface_area(index) }
   match piece.sizing {
-    :importance(amount) => if not is_amount(amount) { fail :bad_sizing(index) }
+    :importance(amount) | :locked_scale(amount) => if not is_amount(amount) {
+      fail :bad_sizing(index)
+    }
   }
 
   if not piece.rotations.all(angle => angle.is_finite()) { fail :bad_rotation(index) }

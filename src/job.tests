@@ -40,10 +40,11 @@ test "a piece with no area is refused" {
   expect check_second(Piece { ..square(), holes: [square().outline] }) fails :flat_outline(1)
 }
 
-test "a bad surface area, importance or rotation is refused" {
+test "a bad surface area, importance, locked scale or rotation is refused" {
   amount = bad_amount()
   expect check_second(Piece { ..square(), surface_area: amount }) fails :bad_surface_area(1)
   expect check_second(Piece { ..square(), sizing: :importance(amount) }) fails :bad_sizing(1)
+  expect check_second(Piece { ..square(), sizing: :locked_scale(amount) }) fails :bad_sizing(1)
   expect check_second(Piece { ..square(), rotations: [0.0, F64.nan()] }) fails :bad_rotation(1)
 }
 

@@ -35,8 +35,11 @@ pub fn lay_out(pieces: [Piece], settings: Settings, base: F64) -> Attempt {
   var atlas = Atlas.new(settings.sheet_size, settings.max_sheets, settings.padding)
   var placements = List<Placement?>.filled(pieces.size, none), sheets_used = 0
 
-  // The largest go first, so that the small ones can fill the gaps between them.
-  order = List.filled_by(pieces.size, i => i).sorted_by(i => -pixel_area_of(pieces[i], base))
+  // Locked pieces go first, since they can't give way. Then the largest do, so that the small ones
+  // can fill the gaps between them.
+  order = List
+    .filled_by(pieces.size, i => i)
+    .sorted_by(i => (not pieces[i].is_locked(), -pixel_area_of(pieces[i], base)))
   for index in order {
     piece = pieces[index]
     var masks = List<Mask>(), turns = List<(F64, Point)>()

@@ -6,6 +6,7 @@ import ./job { Piece, Settings }
 pub fn detail_of(piece: Piece, base: F64) -> F64 {
   match piece.sizing {
     :importance(importance) => base * importance
+    :locked_scale(scale) => scale * scale * piece.flat_area() / piece.surface_area
   }
 }
 
@@ -13,6 +14,7 @@ pub fn detail_of(piece: Piece, base: F64) -> F64 {
 pub fn scale_of(piece: Piece, base: F64) -> F64 {
   match piece.sizing {
     :importance(importance) => (base * importance * piece.surface_area / piece.flat_area()).sqrt()
+    :locked_scale(scale) => scale
   }
 }
 
@@ -23,10 +25,13 @@ pub fn pixel_area_of(piece: Piece, base: F64) -> F64 { detail_of(piece, base) * 
 pub data DetailRange { low: F64, high: F64 }
 
 // Above the range, the pieces have more area than the sheets, or more detail than is wanted. At its
-// low end each takes a single pixel, so shrinking them further wouldn't make room.
+// low end each that isn't locked takes a single pixel, so shrinking further wouldn't make room.
 pub fn detail_range(pieces: [Piece], settings: Settings) -> DetailRange {
+  if pieces.all(piece => piece.is_locked()) { return DetailRange { low: 1.0, high: 1.0 } }
+
   var low = F64.infinity(), wanted_area = 0.0
   for piece in pieces {
+    if piece.is_locked() { continue }
     bounds = piece.bounds()
     half_a_pixel = 0.5 / (bounds.width().hypot(bounds.height()) * scale_of(piece, 1.0))
     low = min(low, half_a_pixel * half_a_pixel)

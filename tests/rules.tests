@@ -42,6 +42,8 @@ fn expect_placed_as_reported(piece: Piece, placement: Placement) {
     or (piece.rotations.is_empty() and placement.rotation == 0.0)
 
   scale = placement.scale
+  if piece.sizing is :locked_scale(locked) { expect scale == locked }
+
   (cos, sin) = (placement.rotation.to_radians().cos(), placement.rotation.to_radians().sin())
   (x_axis, y_axis) = (placement.transform.x_axis, placement.transform.y_axis)
   expect distance(x_axis, Point { x: scale * cos, y: scale * sin }) <= scale * 1e-12
