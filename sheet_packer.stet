@@ -4,12 +4,13 @@ import ./src/geometry { Point }
 import ./src/job { Piece, Problem, Settings, check_job }
 import ./src/layout { Layout, Placement, lay_out }
 import ./src/sizing { DetailRange, detail_range }
+import ./src/stack { Stack, stacks_of }
 
-// Scales the pieces and packs them, with as much detail as it finds room for.
+// Scales the pieces, stacks the twins and packs them all, with as much detail as it finds room for.
 export fn pack(pieces: [Piece], settings: Settings) -> Layout fails Problem {
   check_job(pieces, settings)
   if pieces.is_empty() { return Layout { placements: [], sheets_used: 0 } }
-  shrink_to_fit(pieces, settings, detail_range(pieces, settings))
+  shrink_to_fit(pieces, stacks_of(pieces), settings, detail_range(pieces, settings))
 }
 
 // Returns where a point of a flattened piece lies on its sheet, in pixels.
@@ -18,13 +19,17 @@ export fn to_sheet(placement: Placement, point: Point) -> Point { placement.tran
 // The search ends when a detail that fits is this close to one that doesn't.
 const close_enough = 1.005
 
-fn shrink_to_fit(pieces: [Piece], settings: Settings, range: DetailRange) -> Layout fails Problem {
+fn shrink_to_fit(pieces: [Piece], stacks: [Stack], settings: Settings, range: DetailRange) -> Layout
+    fails Problem {
   // Shrink in ever larger steps, until the pieces fit.
   var fitting = range.high, too_large = range.high, step = 0.75
   loop {
-    match take lay_out(pieces, settings, fitting) {
+    match take lay_out(pieces, stacks, settings, fitting) {
       :done(layout) => {
-        return grow_back(pieces, settings, layout, DetailRange { low: fitting, high: too_large })
+        return grow_back(pieces, stacks, settings, layout, DetailRange {
+          low: fitting,
+          high: too_large,
+        })
       }
       :stuck_at(piece) => if fitting <= range.low { fail :no_room(piece) }
     }
@@ -37,6 +42,7 @@ fn shrink_to_fit(pieces: [Piece], settings: Settings, range: DetailRange) -> Lay
 // fit.
 fn grow_back(
   pieces: [Piece],
+  stacks: [Stack],
   settings: Settings,
   take layout: Layout,
   range: DetailRange,
@@ -44,7 +50,7 @@ fn grow_back(
   var best = layout, low = range.low, high = range.high
   while high > low * close_enough {
     middle = low.sqrt() * high.sqrt()
-    match take lay_out(pieces, settings, middle) {
+    match take lay_out(pieces, stacks, settings, middle) {
       :done(larger) => (best, low) = (larger, middle)
       :stuck_at(_) => high = middle
     }

@@ -1,4 +1,6 @@
-import ./tests/rules { expect_rules }
+import ./src/geometry { Mirror }
+import ./src/job { Twin }
+import ./tests/rules { distance, expect_rules, placed_rings }
 import ./tests/shapes { rectangle, ring }
 
 // Packs the pieces, and checks every rule.
@@ -101,4 +103,46 @@ test "locked pieces that don't fit are refused, and not shrunk" {
   expect pack(pieces, Settings { sheet_size: 64, padding: 1 }) fails :no_room(2)
   expect pack(pieces, Settings { sheet_size: 64 }) fails :no_room(1)
   expect packed(pieces, Settings { sheet_size: 64, max_sheets: 2 }).sheets_used == 2
+}
+
+fn twin_of(original: Int, piece: Piece, mirror: Mirror = :left_right) -> Piece {
+  Piece { ..piece, twin: Twin { original, mirror } }
+}
+
+test "a mirrored twin lands on its original, corner for corner, and costs no detail" {
+  (mirror, x_sign, y_sign) = each(
+    (Mirror.left_right, -1, 1),
+    (Mirror.top_bottom, 1, -1),
+    (Mirror.both, -1, -1),
+    (Mirror.unflipped, 1, 1),
+  )
+
+  corners = [(0, 0), (5, 0), (5, 1), (1, 2), (0, 3)]
+  original = Piece { outline: ring(corners), surface_area: 3.0, rotations: [each(0.0, 30.0, 90.0)] }
+
+  // The twin was flattened somewhere else, and at twice the size.
+  outline = ring(corners.map(((x, y)) => (2 * x * x_sign + 70, 2 * y * y_sign - 9)))
+  twin = twin_of(1, Piece { ..original, outline }, mirror)
+  settings = Settings { sheet_size: 64, padding: 2 }
+  placements = packed([twin, original], settings).placements
+
+  twin_corners = placed_rings(twin, placements[0])[0]
+  for i, corner in placed_rings(original, placements[1])[0] {
+    expect distance(corner, twin_corners[i]) < 1e-9
+  }
+
+  expect placements[1].detail == packed([original], settings).placements[0].detail
+}
+
+test "other pieces keep clear of both twins, if those don't match" {
+  pieces = [locked(20, 4), twin_of(0, locked(4, 20))] + List.filled(12, block(1, 1))
+  expect packed(pieces, Settings { sheet_size: 24, padding: 1 }).sheets_used == 1
+}
+
+test "twins are turned by an angle that both permit" {
+  settings = Settings { sheet_size: 64 }
+  original = Piece { ..block(2, 1), rotations: [0.0, 270.0] }
+  twin = twin_of(0, Piece { ..original, rotations: [-90.0, 180.0] })
+  expect packed([original, twin], settings).placements.map(each => each.rotation) == [270.0, 270.0]
+  expect pack([original, twin, twin_of(0, block(2, 1))], settings) fails :no_shared_rotation(2)
 }

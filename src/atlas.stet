@@ -13,6 +13,8 @@ pub fn Atlas.new(size: Size, max_sheets: Int, padding: Size) -> Atlas {
   Atlas { size, max_sheets, padding }
 }
 
+pub fn Atlas.sheets_used(self) -> Int { @sheets.size }
+
 // Places one of `choices`, which are the ways that a piece may be turned, on the first sheet that
 // has room. Returns none if no sheet has room for any of them.
 pub fn Atlas.add(edit self, choices: [Mask]) -> Spot? {

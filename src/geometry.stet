@@ -50,16 +50,26 @@ pub fn Shape.move_points(edit self, move: fn(Point) -> Point) {
   }
 }
 
+// A way to flip a shape, with the factor for each coordinate.
+pub table Mirror | x_sign: F64 | y_sign: F64 {
+  unflipped      | 1.0         | 1.0
+  left_right     | -1.0        | 1.0
+  top_bottom     | 1.0         | -1.0
+  both           | -1.0        | -1.0
+}
+
 // Takes a point p to `target + x_axis * (p.x - pivot.x) + y_axis * (p.y - pivot.y)`.
 pub data Transform { pivot: Point, x_axis: Point, y_axis: Point, target: Point }
 
-// Returns the transform that scales and turns about `pivot`, and moves that to the origin.
-pub fn Transform.about(pivot: Point, scale: F64, degrees: F64) -> Transform {
+// Returns the transform that flips, scales and then turns about `pivot`, and moves that to the
+// origin.
+pub fn Transform.about(pivot: Point, scale: F64, degrees: F64, mirror: Mirror) -> Transform {
   (cos, sin) = cos_and_sin(degrees)
+  (x_scale, y_scale) = (scale * mirror.x_sign, scale * mirror.y_sign)
   Transform {
     pivot,
-    x_axis: Point { x: scale * cos, y: scale * sin },
-    y_axis: Point { x: -scale * sin, y: scale * cos },
+    x_axis: Point { x: x_scale * cos, y: x_scale * sin },
+    y_axis: Point { x: -y_scale * sin, y: y_scale * cos },
     target: Point { x: 0.0, y: 0.0 },
   }
 }

@@ -17,8 +17,8 @@ test "bounds reach the outermost points" {
   expect bounds.center() == Point { x: 1.0, y: 3.0 }
 }
 
-fn turned(degrees: F64) -> Point {
-  Transform.about(Point { x: 1.0, y: 1.0 }, 2.0, degrees).apply(Point { x: 4.0, y: 2.0 })
+fn turned(degrees: F64, mirror: Mirror = :unflipped) -> Point {
+  Transform.about(Point { x: 1.0, y: 1.0 }, 2.0, degrees, mirror).apply(Point { x: 4.0, y: 2.0 })
 }
 
 test "quarter turns are exact, however they're written" {
@@ -26,6 +26,12 @@ test "quarter turns are exact, however they're written" {
   expect turned(each(90.0, -270.0)) == Point { x: -2.0, y: 6.0 }
   expect turned(180.0) == Point { x: -6.0, y: -2.0 }
   expect turned(-90.0) == Point { x: 2.0, y: -6.0 }
+}
+
+test "a point is flipped before it's turned" {
+  expect turned(90.0, :left_right) == Point { x: -2.0, y: -6.0 }
+  expect turned(90.0, :top_bottom) == Point { x: 2.0, y: 6.0 }
+  expect turned(90.0, :both) == Point { x: 2.0, y: -6.0 }
 }
 
 test "other angles turn the same way" {

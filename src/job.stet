@@ -3,7 +3,7 @@
 // The numbers here are plain Ints and floats and not ranged types, so that a bad one in a model
 // comes back as a Problem that names the piece, and doesn't stop the call.
 
-import ./geometry { Bounds, Point, Ring, signed_area }
+import ./geometry { Bounds, Mirror, Point, Ring, signed_area }
 
 // One flattened piece of the model.
 pub data Piece {
@@ -17,6 +17,15 @@ pub data Piece {
   // The angles that it may be turned by, in degrees from the x axis toward the y axis. If there are
   // none, it isn't turned.
   rotations: List<F64> = [],
+  twin: Twin? = none,
+}
+
+// Marks a piece as sharing another's pixels. It's flipped, and the two are centered on each other.
+pub data Twin {
+  // The index of the other piece, which can't be marked as a twin itself.
+  original: Int,
+  // The flip that makes this piece's outline look like the original's.
+  mirror: Mirror,
 }
 
 pub type Sizing =
@@ -48,6 +57,9 @@ pub type Problem =
   | bad_surface_area(Int)
   | bad_sizing(Int)
   | bad_rotation(Int)
+  | bad_original(Int)
+  | sized_unlike_original(Int)
+  | no_shared_rotation(Int)
   // No room was found for this piece, even with all but the locked ones shrunk to a pixel.
   | no_room(Int)
 
@@ -64,6 +76,10 @@ Problem is Shown {
       :bad_surface_area(piece) => "piece {piece} needs a surface area {range}"
       :bad_sizing(piece) => "piece {piece} needs an importance or a locked scale {range}"
       :bad_rotation(piece) => "piece {piece} has a rotation that isn't finite"
+      :bad_original(piece) => "piece {piece} has to be the twin of a piece that isn't a twin itself"
+      :sized_unlike_original(piece) =>
+        "piece {piece} and its twin need the same importance, or both to be locked"
+      :no_shared_rotation(piece) => "piece {piece} permits no rotation that all of its twins do"
       :no_room(piece) => "no room was found for piece {piece}, however far the others were shrunk"
     }
   }
@@ -89,6 +105,20 @@ pub fn Piece.flat_area(self) -> F64 {
 
 pub fn Piece.is_locked(self) -> Bool { @sizing is :locked_scale(_) }
 
+pub fn Piece.mirror(self) -> Mirror { @twin?.mirror else :unflipped }
+
+pub fn Piece.permitted_rotations(self) -> List<F64> {
+  if @rotations.is_empty() { [0.0] } else { @rotations }
+}
+
+// Angles that differ by whole turns are the same.
+pub fn Piece.permits(self, degrees: F64) -> Bool {
+  @permitted_rotations().any(angle => angle.floor_mod(360.0) == degrees.floor_mod(360.0))
+}
+
+// Returns the index of the piece that this one is stacked on, or its own if it isn't a twin.
+pub fn original_of(pieces: [Piece], index: Int) -> Int { pieces[index].twin?.original else index }
+
 pub fn Piece.bounds(self) -> Bounds {
   var bounds = Bounds.empty()
   bounds.include(@outline)
@@ -104,6 +134,19 @@ pub fn check_job(pieces: [Piece], settings: Settings) fails Problem {
   if settings.max_detail is some(detail) and not is_amount(detail) { fail :bad_max_detail }
 
   for index, piece in pieces { check_piece(piece, index) }
+  for index in 0..pieces.size { check_twin(pieces, index) }
+}
+
+fn check_twin(pieces: [Piece], index: Int) fails Problem {
+  piece = pieces[index]
+  twin = piece.twin else return
+  original = pieces.get(twin.original) else fail :bad_original(index)
+  if original.twin is not none { fail :bad_original(index) }
+
+  // Locked scales may differ, since two outlines needn't be in the same unit.
+  if piece.sizing != original.sizing and not (piece.is_locked() and original.is_locked()) {
+    fail :sized_unlike_original(index)
+  }
 }
 
 fn check_piece(piece: Piece, index: Int) fails Problem {

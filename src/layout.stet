@@ -1,16 +1,17 @@
 // Lays the pieces out at one base detail.
 
 import ./atlas { Atlas }
-import ./geometry { Bounds, Point, Shape, Transform }
-import ./job { Piece, Settings }
+import ./geometry { Point, Transform }
+import ./job { Piece, Settings, original_of }
 import ./mask { Mask }
 import ./sizing { detail_of, pixel_area_of, scale_of }
+import ./stack { Stack, centered }
 
 // Where a piece went, and how large it is.
 pub data Placement {
   // The sheets are numbered from 0.
   sheet: Int,
-  // One of the piece's permitted angles, in degrees.
+  // One of the piece's permitted angles, in degrees. A twin is flipped before it's turned.
   rotation: F64,
   // The pixels for each unit of length in its outline.
   scale: F64,
@@ -28,64 +29,60 @@ pub data Layout {
 
 pub type Attempt = done(Layout) | stuck_at(Size)
 
-// The pixels that a piece takes when it's turned one way, and where its center is among them.
-data Footprint { mask: Mask, center: Point }
+// Where a stack's center went, and how it was turned.
+data Position { sheet: Size, rotation: F64, center: Point }
 
-pub fn lay_out(pieces: [Piece], settings: Settings, base: F64) -> Attempt {
+pub fn lay_out(pieces: [Piece], stacks: [Stack], settings: Settings, base: F64) -> Attempt {
   var atlas = Atlas.new(settings.sheet_size, settings.max_sheets, settings.padding)
-  var placements = List<Placement?>.filled(pieces.size, none), sheets_used = 0
-
-  // Locked pieces go first, since they can't give way. Then the largest do, so that the small ones
-  // can fill the gaps between them.
-  order = List
-    .filled_by(pieces.size, i => i)
-    .sorted_by(i => (not pieces[i].is_locked(), -pixel_area_of(pieces[i], base)))
-  for index in order {
-    piece = pieces[index]
-    var masks = List<Mask>(), turns = List<(F64, Point)>()
-    for rotation in if piece.rotations.is_empty() { [0.0] } else { piece.rotations } {
-      Footprint { mask, center } =
-        footprint(piece, base, rotation, settings.sheet_size) else continue
-      masks.push(mask)
-      turns.push((rotation, center))
-    }
-
-    spot = atlas.add(masks) else return :stuck_at(index)
-    (rotation, center) = turns[spot.choice]
-    target = Point { x: F64(spot.offset.x) + center.x, y: F64(spot.offset.y) + center.y }
-    placements[index] = Placement {
-      sheet: spot.sheet,
-      rotation,
-      scale: scale_of(piece, base),
-      detail: detail_of(piece, base),
-      transform: Transform { ..centered(piece, base, rotation), target },
-    }
-
-    sheets_used = max(sheets_used, spot.sheet + 1)
+  var positions = List<Position?>.filled(pieces.size, none)
+  for stack in stacks.sorted_by(stack => packing_order(pieces[stack.original], base)) {
+    positions[stack.original] =
+      add_stack(edit atlas, pieces, stack, settings, base) else return :stuck_at(stack.original)
   }
 
-  :done(Layout {
-    placements: placements.map(each => each else panic("all are placed")),
-    sheets_used,
+  placements = List.filled_by(pieces.size, index => {
+    position = positions[original_of(pieces, index)] else panic("every original has a stack")
+    placement_at(position, pieces[index], base)
   })
+
+  :done(Layout { placements, sheets_used: atlas.sheets_used() })
 }
 
-fn centered(piece: Piece, base: F64, rotation: F64) -> Transform {
-  Transform.about(piece.bounds().center(), scale_of(piece, base), rotation)
+// Locked pieces go first, since they can't give way. Then the largest do, so that the small ones
+// can fill the gaps between them.
+fn packing_order(piece: Piece, base: F64) -> (Bool, F64) {
+  (not piece.is_locked(), -pixel_area_of(piece, base))
 }
 
-// Returns none if the piece is larger than a sheet.
-fn footprint(piece: Piece, base: F64, rotation: F64, sheet_size: Int) -> Footprint? {
-  transform = centered(piece, base, rotation)
-  var shape = Shape { outline: piece.outline, holes: piece.holes }, bounds = Bounds.empty()
-  shape.move_points(point => transform.apply(point))
-  bounds.include(shape.outline)
-  for hole in shape.holes { bounds.include(hole) }
+fn add_stack(
+  edit atlas: Atlas,
+  pieces: [Piece],
+  stack: Stack,
+  settings: Settings,
+  base: F64,
+) -> Position? {
+  var masks = List<Mask>(), turns = List<(F64, Point)>()
+  for rotation in stack.rotations {
+    footprint = stack.footprint(pieces, base, rotation, settings.sheet_size) else continue
+    turns.push((rotation, footprint.center))
+    masks.push(footprint.mask)
+  }
 
-  // A piece that's too thin for a float to tell its sides apart still takes a pixel.
-  width = max(try bounds.width().ceil().to_int(0, sheet_size), 1)
-  height = max(try bounds.height().ceil().to_int(0, sheet_size), 1)
-  center = Point { x: -bounds.low.x, y: -bounds.low.y }
-  shape.move_points(point => Point { x: point.x + center.x, y: point.y + center.y })
-  Footprint { mask: Mask.of([shape], width, height), center }
+  spot = try atlas.add(masks)
+  (rotation, center) = turns[spot.choice]
+  Position {
+    sheet: spot.sheet,
+    rotation,
+    center: Point { x: F64(spot.offset.x) + center.x, y: F64(spot.offset.y) + center.y },
+  }
+}
+
+fn placement_at(position: Position, piece: Piece, base: F64) -> Placement {
+  Placement {
+    sheet: position.sheet,
+    rotation: position.rotation,
+    scale: scale_of(piece, base),
+    detail: detail_of(piece, base),
+    transform: Transform { ..centered(piece, base, position.rotation), target: position.center },
+  }
 }

@@ -35,7 +35,7 @@ pub fn detail_range(pieces: [Piece], settings: Settings) -> DetailRange {
     bounds = piece.bounds()
     half_a_pixel = 0.5 / (bounds.width().hypot(bounds.height()) * scale_of(piece, 1.0))
     low = min(low, half_a_pixel * half_a_pixel)
-    wanted_area += pixel_area_of(piece, 1.0)
+    if piece.twin is none { wanted_area += pixel_area_of(piece, 1.0) }
   }
 
   room = F64(min(settings.max_sheets, pieces.size)) * F64(settings.sheet_size).powi(2)

@@ -25,7 +25,10 @@ pub fn expect_rules(pieces: [Piece], settings: Settings, layout: Layout) {
         expect placements[i].detail == placements[j].detail
       }
 
-      if placements[i].sheet == placements[j].sheet {
+      if (piece.twin?.original else i) == (pieces[j].twin?.original else j) {
+        expect placements[i].sheet == placements[j].sheet
+        expect placements[i].transform.target == placements[j].transform.target
+      } else if placements[i].sheet == placements[j].sheet {
         expect_apart(placed[i], placed[j], F64(settings.padding))
       }
     }
@@ -38,16 +41,19 @@ pub fn placed_rings(piece: Piece, placement: Placement) -> List<Ring> {
 }
 
 fn expect_placed_as_reported(piece: Piece, placement: Placement) {
-  expect piece.rotations.has(placement.rotation)
-    or (piece.rotations.is_empty() and placement.rotation == 0.0)
+  expect piece.rotations.any(angle => (angle - placement.rotation).floor_mod(360.0) == 0.0)
+    or (piece.rotations.is_empty() and placement.rotation.floor_mod(360.0) == 0.0)
 
   scale = placement.scale
   if piece.sizing is :locked_scale(locked) { expect scale == locked }
 
   (cos, sin) = (placement.rotation.to_radians().cos(), placement.rotation.to_radians().sin())
   (x_axis, y_axis) = (placement.transform.x_axis, placement.transform.y_axis)
-  expect distance(x_axis, Point { x: scale * cos, y: scale * sin }) <= scale * 1e-12
-  expect distance(y_axis, Point { x: -scale * sin, y: scale * cos }) <= scale * 1e-12
+  mirror = piece.twin?.mirror else :unflipped
+  x_scale = if mirror is :left_right | :both { -scale } else { scale }
+  y_scale = if mirror is :top_bottom | :both { -scale } else { scale }
+  expect distance(x_axis, Point { x: x_scale * cos, y: x_scale * sin }) <= scale * 1e-12
+  expect distance(y_axis, Point { x: -y_scale * sin, y: y_scale * cos }) <= scale * 1e-12
 
   var flat_area = area(piece.outline)
   for hole in piece.holes { flat_area -= area(hole) }
