@@ -16,6 +16,20 @@ export fn pack(pieces: [Piece], settings: Settings) -> Layout fails Problem {
 // Returns where a point of a flattened piece lies on its sheet, in pixels.
 export fn to_sheet(placement: Placement, point: Point) -> Point { placement.transform.apply(point) }
 
+// Says in a sentence why a job was refused.
+export fn describe(problem: Problem) -> Text { "{problem}" }
+
+// Returns the index of the piece that a job was refused for, or none if it was for its settings.
+export fn piece_at_fault(problem: Problem) -> Int? {
+  match problem {
+    :bad_sheet_size | :bad_sheet_count | :bad_padding | :bad_max_detail => none
+    :bad_point(piece) | :flat_outline(piece) | :bad_surface_area(piece) | :bad_sizing(piece) =>
+      piece
+    :bad_rotation(piece) | :bad_original(piece) | :sized_unlike_original(piece) => piece
+    :no_shared_rotation(piece) | :no_room(piece) => piece
+  }
+}
+
 // The search ends when a detail that fits is this close to one that doesn't.
 const close_enough = 1.005
 

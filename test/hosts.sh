@@ -1,0 +1,14 @@
+#!/bin/sh
+set -eu
+# Builds the library, and runs each C++ program against it. It runs in the package's folder.
+
+stet build --lib c sheet_packer.stet -o dist/c
+(cd dist/c && cc -O2 -c sheet_packer_rt.c sheet_packer_try.c)
+
+build() {
+  c++ -std=c++17 -O2 -Wall -Wextra -Werror -Idist/c "hosts/cpp/$1.cpp" \
+    dist/c/*.o dist/c/libsheet_packer.a -pthread -o "dist/$1"
+}
+
+build test_interface
+dist/test_interface
