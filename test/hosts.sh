@@ -12,3 +12,9 @@ build() {
 
 build test_interface
 dist/test_interface
+
+build export_knight
+dist/export_knight dist/knight.svg > dist/knight.txt
+cat dist/knight.txt
+test "$(grep -c '<path' dist/knight.svg)" = 23
+grep -q '^crest .* 10\.67$' dist/knight.txt  # It's locked, so its detail doesn't depend on the packing.
