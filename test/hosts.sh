@@ -18,3 +18,7 @@ dist/export_knight dist/knight.svg > dist/knight.txt
 cat dist/knight.txt
 test "$(grep -c '<path' dist/knight.svg)" = 23
 grep -q '^crest .* 10\.67$' dist/knight.txt  # It's locked, so its detail doesn't depend on the packing.
+
+# The numbers are the pieces, the sheet size, the sheets, the padding and the least percent filled.
+build test_large
+dist/test_large 200 1024 2 4 65

@@ -1,0 +1,168 @@
+// Packs a generated model, checks the layout by measuring its outlines, and prints the time taken.
+#include <algorithm>
+#include <cassert>
+#include <chrono>
+#include <cmath>
+#include <cstdio>
+#include <map>
+#include <random>
+
+#include "sheet_packer.hpp"
+
+using namespace sheet_packer;
+
+constexpr double rounding = 1e-9;
+
+static double area_of(const Ring &ring) {
+  double doubled = 0;
+  for (std::size_t i = 2; i < ring.size(); i++) {
+    Point o = ring[0], a = ring[i - 1], b = ring[i];
+    doubled += (a.x - o.x) * (b.y - o.y) - (b.x - o.x) * (a.y - o.y);
+  }
+
+  return std::abs(doubled) / 2;
+}
+
+// Blobs, strips and triangles, of which a few are large and most are small, as in a real model.
+static std::vector<Piece> generate(int count, unsigned seed) {
+  std::mt19937 generator(seed);
+  auto random = [&] { return generator() / 4294967296.0; };
+  std::vector<Piece> pieces;
+  for (int i = 0; i < count; i++) {
+    Piece piece;
+    if (i % 10 == 9) {
+      piece = pieces.back();
+      for (Point &point : piece.outline) point.x = -point.x;
+      piece.twin = Twin{i - 1};
+      pieces.push_back(piece);
+      continue;
+    }
+
+    double width = std::exp(3 * random() * random()), height = width * (0.4 + 0.6 * random());
+    if (i % 4 == 0) {
+      piece.outline = {{0, 0}, {3 * width, 0}, {3 * width, height / 2}, {0, height / 2}};
+    } else if (i % 4 == 1) {
+      piece.outline = {{0, 0}, {2 * width, 0}, {2 * width * random(), 2 * height}};
+    } else {
+      double lobes = 2 + generator() % 3, phase = 6 * random();
+      for (int corner = 0; corner < 40; corner++) {
+        double angle = corner * M_PI / 20, radius = 1 + 0.25 * std::sin(lobes * angle + phase);
+        piece.outline.push_back({width * radius * std::cos(angle), height * radius * std::sin(angle)});
+      }
+    }
+
+    piece.surface_area = area_of(piece.outline) * (1 + 0.2 * random());
+    piece.sizing = Importance{i % 7 == 0 ? 2.0 : 1.0};
+    if (i % 50 == 13) piece.sizing = LockedScale{1};
+    piece.rotations = i % 3 ? std::vector<double>{0, 90, 180, 270} : std::vector<double>{0, 180};
+    pieces.push_back(piece);
+  }
+
+  return pieces;
+}
+
+static double distance_to_edge(Point p, Point a, Point b) {
+  double x = b.x - a.x, y = b.y - a.y;
+  double part = std::clamp(((p.x - a.x) * x + (p.y - a.y) * y) / (x * x + y * y), 0.0, 1.0);
+  return std::hypot(p.x - a.x - part * x, p.y - a.y - part * y);
+}
+
+static bool separates(Point a, Point b, Point c, Point d) {
+  auto side = [&](Point p) { return (b.x - a.x) * (p.y - a.y) - (b.y - a.y) * (p.x - a.x); };
+  return side(c) * side(d) < 0;
+}
+
+// Checks one ring's corners and edges against the other's edges. The padding is at least 1.
+static void check_clear_of(const Ring &ring, const Ring &other, double padding) {
+  for (std::size_t i = 0; i < ring.size(); i++) {
+    Point p = ring[i], q = ring[(i + 1) % ring.size()];
+    bool is_inside = false;
+    for (std::size_t j = 0; j < other.size(); j++) {
+      Point a = other[j], b = other[(j + 1) % other.size()];
+      assert(distance_to_edge(p, a, b) >= padding - rounding);
+      assert(!(separates(a, b, p, q) && separates(p, q, a, b)));
+      if ((a.y > p.y) != (b.y > p.y) && p.x < a.x + (p.y - a.y) / (b.y - a.y) * (b.x - a.x)) {
+        is_inside = !is_inside;
+      }
+    }
+
+    assert(!is_inside);
+  }
+}
+
+struct Placed {
+  Ring ring;
+  Point low{INFINITY, INFINITY}, high{-INFINITY, -INFINITY};
+  std::int64_t sheet, original;
+};
+
+static void check_apart(std::vector<Placed> placed, double padding) {
+  std::sort(placed.begin(), placed.end(), [](auto &a, auto &b) { return a.low.x < b.low.x; });
+  for (auto a = placed.begin(); a != placed.end(); a++) {
+    for (auto b = a + 1; b != placed.end() && b->low.x < a->high.x + padding; b++) {
+      if (a->sheet != b->sheet || a->original == b->original) continue;
+      if (a->low.y >= b->high.y + padding || b->low.y >= a->high.y + padding) continue;
+      check_clear_of(a->ring, b->ring, padding);
+      check_clear_of(b->ring, a->ring, padding);
+    }
+  }
+}
+
+// Returns the number of pixels that the pieces cover.
+static double check(const std::vector<Piece> &pieces, const Settings &settings, const Layout &layout) {
+  assert(layout.placements.size() == pieces.size() && layout.sheets_used <= settings.max_sheets);
+  std::vector<Placed> placed(pieces.size());
+  std::map<double, double> detail_by_importance;
+  double covered = 0;
+  for (std::size_t i = 0; i < pieces.size(); i++) {
+    const Piece &piece = pieces[i];
+    const Placement &placement = layout.placements[i];
+    Placed &out = placed[i];
+    out.sheet = placement.sheet;
+    out.original = piece.twin ? piece.twin->original : i;
+    for (Point point : piece.outline) {
+      Point p = to_sheet(placement, point);
+      out.ring.push_back(p);
+      out.low = {std::min(out.low.x, p.x), std::min(out.low.y, p.y)};
+      out.high = {std::max(out.high.x, p.x), std::max(out.high.y, p.y)};
+    }
+
+    assert(0 <= out.sheet && out.sheet < layout.sheets_used);
+    assert(std::min(out.low.x, out.low.y) >= -rounding);
+    assert(std::max(out.high.x, out.high.y) <= settings.sheet_size + rounding);
+    assert(std::count(piece.rotations.begin(), piece.rotations.end(), placement.rotation) == 1);
+
+    double pixels = area_of(out.ring), detail = pixels / piece.surface_area;
+    assert(std::abs(detail / placement.detail - 1) < 1e-9);
+    if (const auto *importance = std::get_if<Importance>(&piece.sizing)) {
+      double first = detail_by_importance.emplace(importance->weight, detail).first->second;
+      assert(std::abs(detail / first - 1) < 1e-9);
+    } else {
+      assert(std::abs(pixels / area_of(piece.outline) - 1) < 1e-9);
+    }
+
+    if (!piece.twin) covered += pixels;
+  }
+
+  check_apart(placed, settings.padding);
+  return covered;
+}
+
+int main(int argc, char **argv) {
+  if (argc != 6 && argc != 7) {
+    std::fputs("usage: test_large PIECES SHEET_SIZE SHEETS PADDING MIN_PERCENT_FILLED [SEED]\n", stderr);
+    return 2;
+  }
+
+  std::vector<Piece> pieces = generate(std::stoi(argv[1]), argc == 7 ? std::stoi(argv[6]) : 1);
+  Settings settings{std::stoi(argv[2]), std::stoi(argv[3]), std::stoi(argv[4])};
+  auto start = std::chrono::steady_clock::now();
+  Layout layout = pack(pieces, settings);
+  std::chrono::duration<double> taken = std::chrono::steady_clock::now() - start;
+
+  double room = std::pow(settings.sheet_size, 2) * settings.max_sheets;
+  double percent = 100 * check(pieces, settings, layout) / room;
+  std::printf("%s pieces on %s of %s pixels, padded by %s: %.1f%% filled in %.2f s\n", argv[1],
+              argv[3], argv[2], argv[4], percent, taken.count());
+  return percent >= std::stod(argv[5]) ? 0 : 1;
+}
