@@ -19,6 +19,8 @@ pub fn Row.next_room(self, from: Int, width: Int) -> Int? {
 
 // Marks some pixels as taken. They may be taken already, or lie off the sheet.
 pub fn Row.block(edit self, span: Span) {
+  if span.left >= span.right { return }
+
   first = @gaps.partition_point(gap => gap.right <= span.left)
   end = @gaps.partition_point(gap => gap.left < span.right)
   if first >= end { return }

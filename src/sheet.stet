@@ -20,14 +20,35 @@ pub fn Sheet.find_room(self, mask: Mask) -> Offset? {
   none
 }
 
+// How many of a mask's rows are tried before the rest.
+const sample_rows = 6
+
 fn Sheet.leftmost_room(self, mask: Mask, y: Int) -> Int? {
+  height = mask.rows.size
+  step = height / sample_rows + 1
   var x = 0
   loop {
+    // Neighboring rows are much alike, so a few that are far apart rule out most offsets.
     start = x
-    for at, spans in mask.rows { x = try slide(@rows[y + at], spans, x) }
+    x = try slide(@rows[y + height / 2], mask.rows[height / 2], x)
+    x = try @slide_rows(mask, x, y, step)
+    if x > start { continue }
+
+    x = try @slide_rows(mask, x, y, 1)
     if x + mask.width > @rows.size { return none }
     if x == start { return x }
   }
+}
+
+// Slides a mask by every `step`th row.
+fn Sheet.slide_rows(self, mask: Mask, start: Int, y: Int, step: Int) -> Int? {
+  var x = start, at = 0
+  while at < mask.rows.size {
+    x = try slide(@rows[y + at], mask.rows[at], x)
+    at += step
+  }
+
+  x
 }
 
 // Moves one row of a mask right from `start`, past offsets where it can't be. The answer is `start`
@@ -43,14 +64,31 @@ fn slide(row: Row, spans: [Span], start: Int) -> Int? {
 
 // Takes a mask's pixels, and all that are within `padding` of one along both axes.
 pub fn Sheet.occupy(edit self, mask: Mask, offset: Offset, padding: Int) {
-  for at, spans in mask.rows {
-    for y in max(offset.y + at - padding, 0)..min(offset.y + at + padding + 1, @rows.size) {
-      for span in spans {
-        @rows[y].block(Span {
-          left: offset.x + span.left - padding,
-          right: offset.x + span.right + padding,
-        })
+  height = mask.rows.size
+  for y in max(offset.y - padding, 0)..min(offset.y + height + padding, @rows.size) {
+    nearby = mask.rows[max(y - offset.y - padding, 0)..min(y - offset.y + padding + 1, height)]
+    block_padded(edit @rows[y], nearby, offset.x, padding)
+  }
+}
+
+// Takes the spans of several rows of a mask from one row of the sheet. Most of them overlap the one
+// before, so they're joined first.
+fn block_padded(edit row: Row, nearby: [List<Span>], x: Int, padding: Int) {
+  var joined = Span { left: 0, right: 0 }
+  for spans in nearby {
+    for span in spans {
+      padded = Span { left: x + span.left - padding, right: x + span.right + padding }
+      if padded.left <= joined.right and joined.left <= padded.right {
+        joined = Span {
+          left: min(joined.left, padded.left),
+          right: max(joined.right, padded.right),
+        }
+      } else {
+        row.block(joined)
+        joined = padded
       }
     }
   }
+
+  row.block(joined)
 }

@@ -53,7 +53,7 @@ fn pieces_of(stars: [Star]) -> List<Piece> {
   pieces
 }
 
-type Side = Int where 20 <= it <= 90
+type Side = Int where 8 <= it <= 90
 type Padding = Int where 0 <= it <= 5
 type Stars = List<Star> where it.size <= 12
 
