@@ -6,8 +6,20 @@ import ./sheet { Offset, Sheet }
 // Which of the masks that were offered was placed, and where.
 pub data Spot { choice: Size, sheet: Size, offset: Offset }
 
-// `sheets` has only those that are in use, since a caller may allow far more than it needs.
-pub type Atlas { size: Size, max_sheets: Int, padding: Size, sheets: List<Sheet> = [] }
+pub type Atlas {
+  size: Size,
+  max_sheets: Int,
+  padding: Size,
+  // Only those that are in use, since a caller may allow far more than it needs.
+  sheets: List<Sheet> = [],
+  // Where the last piece of each kind went. The next seldom fits below that, so its search starts
+  // there. Otherwise every piece would be tried against all that came before it.
+  starts: Map<Kind, Start> = Map(),
+}
+
+// Pieces of about the same size and shape.
+data Kind { width: Int, height: Int, area: Int, choices: Int }
+data Start { sheet: Size, y: Size }
 
 pub fn Atlas.new(size: Size, max_sheets: Int, padding: Size) -> Atlas {
   Atlas { size, max_sheets, padding }
@@ -15,39 +27,61 @@ pub fn Atlas.new(size: Size, max_sheets: Int, padding: Size) -> Atlas {
 
 pub fn Atlas.sheets_used(self) -> Int { @sheets.size }
 
-// Places one of `choices`, which are the ways that a piece may be turned, on the first sheet that
-// has room. Returns none if no sheet has room for any of them.
+// Places one of `choices`, which are the ways that a piece may be turned, low on an early sheet.
+// Returns none only if no sheet has room for any of them.
 pub fn Atlas.add(edit self, choices: [Mask]) -> Spot? {
-  var found = @find_spot(choices)
+  kind = kind_of(try choices.first(), choices.size)
+  var found = @find_quickly(choices, @starts.get(kind) else Start { sheet: 0, y: 0 })
+  if found is none { found = @find_anywhere(choices) }
   if found is none and @sheets.size < @max_sheets {
     fresh = Sheet.new(@size)
-    found = best_spot(fresh, @sheets.size, choices)
+    found = lowest_spot(fresh, @sheets.size, choices, 0)
     if found is not none { @sheets.push(fresh) }
   }
 
   spot = try found
   @sheets[spot.sheet].occupy(choices[spot.choice], spot.offset, @padding)
+  @starts[kind] = Start { sheet: spot.sheet, y: spot.offset.y }
   spot
 }
 
-fn Atlas.find_spot(self, choices: [Mask]) -> Spot? {
-  for number, sheet in @sheets {
-    if best_spot(sheet, number, choices) is some(spot) { return spot }
+fn Atlas.find_quickly(self, choices: [Mask], start: Start) -> Spot? {
+  for number in start.sheet..@sheets.size {
+    lowest = if number == start.sheet { start.y } else { 0 }
+    if lowest_spot(@sheets[number], number, choices, lowest) is some(spot) { return spot }
   }
 
   none
 }
 
-// Returns the choice whose top is lowest, which leaves the most of the sheet in one piece.
-fn best_spot(sheet: Sheet, number: Size, choices: [Mask]) -> Spot? {
+// Looks for the choice whose top is lowest, which leaves the most of the sheet in one piece.
+fn lowest_spot(sheet: Sheet, number: Size, choices: [Mask], lowest: Size) -> Spot? {
   var best: Spot? = none, best_top = Int.max_value()
   for choice, mask in choices {
-    offset = sheet.find_room(mask) else continue
-    top = offset.y + mask.rows.size
-    if top < best_top {
-      (best, best_top) = (Spot { choice, sheet: number, offset }, top)
-    }
+    offset = sheet.find_room_quickly(mask, lowest, best_top - mask.rows.size - 1) else continue
+    (best, best_top) = (Spot { choice, sheet: number, offset }, offset.y + mask.rows.size)
   }
 
   best
+}
+
+fn Atlas.find_anywhere(self, choices: [Mask]) -> Spot? {
+  for number, sheet in @sheets {
+    for choice, mask in choices {
+      if sheet.find_room(mask) is some(offset) { return Spot { choice, sheet: number, offset } }
+    }
+  }
+
+  none
+}
+
+fn kind_of(mask: Mask, choices: Int) -> Kind {
+  area = mask.rows.sum(row => row.sum(span => span.right - span.left))
+  Kind { width: rounded(mask.width), height: rounded(mask.rows.size), area: rounded(area), choices }
+}
+
+// Keeps the first few bits of a number, so that those which are close come out the same.
+fn rounded(number: Int) -> Int {
+  dropped = max(u64(number).bit_width() - 3, 0)
+  (number >> dropped) << dropped
 }

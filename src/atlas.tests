@@ -1,4 +1,7 @@
-import /tests/pixels { Bits, Pixel, are_apart, lowest_room, mask_of, pixels_of, solid_mask }
+import ./mask { Span }
+import /tests/pixels {
+  Bits, Pixel, are_apart, lowest_room, mask_of, pixels_of, solid_mask, stretched,
+}
 
 test "a long piece is laid flat" {
   var atlas = Atlas.new(10, 1, 0)
@@ -11,22 +14,40 @@ test "a new sheet is only begun for what doesn't fit on the others" {
   expect sheets == [0, none, 1, 0, none]
 }
 
+test "a tight fit that the quick search skips is still found" {
+  // The frame leaves a slot that's 3 pixels up, and just 32 high.
+  side = Span { left: 0, right: 32 }
+  frame = Mask {
+    width: 64,
+    rows: solid_mask(64, 3).rows + List.filled(32, [side]) + solid_mask(64, 29).rows,
+  }
+
+  var atlas = Atlas.new(64, 2, 0)
+  _ = atlas.add([frame])
+  expect atlas.add([solid_mask(32, 32)])
+    == Spot { choice: 0, sheet: 0, offset: Offset { x: 32, y: 3 } }
+}
+
+type Stretch = Int where 1 <= it <= 4
 type Padding = Int where 0 <= it <= 3
 
 test "pieces stay apart, and one is refused only if the plain model has no room for it" (
-  pieces: List<(Bits, Bits)>,
+  pieces: List<(Bits, Bits, Stretch)>,
   padding: Padding,
 ) {
-  var atlas = Atlas.new(9, 2, padding), taken = List.filled(2, List<Pixel>())
-  for (first, second) in pieces {
-    choices = [mask_of(first), mask_of(second)]
+  size = each(9, 14)
+  var atlas = Atlas.new(size, 2, padding), taken = List.filled(2, List<Pixel>())
+  for (first, second, stretch) in pieces {
+    choices = [stretched(mask_of(first), stretch), mask_of(second)]
     spot = atlas.add(choices) else {
-      expect taken.all(sheet => choices.all(mask => lowest_room(sheet, mask, 9, padding) is none))
+      expect taken.all(
+        sheet => choices.all(mask => lowest_room(sheet, mask, size, padding) is none)
+      )
       continue
     }
 
     pixels = pixels_of(choices[spot.choice], spot.offset.x, spot.offset.y)
-    expect pixels.all(((x, y)) => 0 <= x < 9 and 0 <= y < 9)
+    expect pixels.all(((x, y)) => 0 <= x < size and 0 <= y < size)
     expect are_apart(pixels, taken[spot.sheet], padding)
     taken[spot.sheet].append(pixels)
   }

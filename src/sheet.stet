@@ -20,6 +20,36 @@ pub fn Sheet.find_room(self, mask: Mask) -> Offset? {
   none
 }
 
+// How many offsets a quick search tries in the height of the mask.
+const tries_per_height = 8
+
+// Is like `find_room` for a y from `lowest` to `highest`, but skips rows, and so may miss a tight
+// fit.
+pub fn Sheet.find_room_quickly(self, mask: Mask, lowest: Size, highest: Int) -> Offset? {
+  step = mask.rows.size / tries_per_height + 1
+  last = min(highest, @rows.size - mask.rows.size)
+  if lowest > last { return none }
+
+  var y = lowest
+  loop {
+    if @leftmost_room(mask, y) is some(x) { return @settle(mask, Offset { x, y }, step) }
+    if y == last { return none }
+    y = min(y + step, last)
+  }
+}
+
+// Lowers a mask into the `skipped` rows below an offset where it fits.
+fn Sheet.settle(self, mask: Mask, offset: Offset, skipped: Int) -> Offset {
+  var best = offset, drop = skipped
+  while drop > 1 {
+    drop = (drop + 1) / 2
+    y = best.y - drop
+    if y >= 0 and @leftmost_room(mask, y) is some(x) { best = Offset { x, y } }
+  }
+
+  best
+}
+
 // How many of a mask's rows are tried before the rest.
 const sample_rows = 6
 

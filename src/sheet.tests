@@ -14,6 +14,14 @@ test "the next mask is just the padding away" {
   expect sheet.find_room(solid_mask(5, 5)) is none
 }
 
+test "a quick search keeps to its rows, and lowers a mask onto what's below it" {
+  var sheet = Sheet.new(100)
+  sheet.occupy(solid_mask(100, 13), Offset { x: 0, y: 0 }, 0)
+  expect sheet.find_room_quickly(solid_mask(9, 56), 0, 100) == Offset { x: 0, y: 13 }
+  expect sheet.find_room_quickly(solid_mask(9, 56), 0, 12) is none
+  expect sheet.find_room_quickly(solid_mask(9, 87), 0, 100) == Offset { x: 0, y: 13 }
+}
+
 type Padding = Int where 0 <= it <= 3
 
 test "a sheet finds the same room as the plain model" (patterns: List<Bits>, padding: Padding) {

@@ -21,4 +21,6 @@ grep -q '^crest .* 10\.67$' dist/knight.txt  # It's locked, so its detail doesn'
 
 # The numbers are the pieces, the sheet size, the sheets, the padding and the least percent filled.
 build test_large
-dist/test_large 200 1024 2 4 65
+dist/test_large 200 1024 2 4 75
+dist/test_large 3000 4096 2 8 75
+dist/test_large 50 65536 1 16 55

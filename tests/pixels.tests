@@ -47,3 +47,8 @@ pub fn lowest_room(taken: [Pixel], mask: Mask, size: Int, padding: Int) -> Pixel
 
   none
 }
+
+// Repeats each row, so that the mask is tall enough for a search to skip rows.
+pub fn stretched(mask: Mask, times: Size) -> Mask {
+  Mask { ..mask, rows: mask.rows.flat_map(row => List.filled(times, row)) }
+}
