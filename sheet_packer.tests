@@ -146,3 +146,8 @@ test "twins are turned by an angle that both permit" {
   expect packed([original, twin], settings).placements.map(each => each.rotation) == [270.0, 270.0]
   expect pack([original, twin, twin_of(0, block(2, 1))], settings) fails :no_shared_rotation(2)
 }
+
+test "pieces that don't fit with the largest first are tried in another order" {
+  pieces = [locked(6, 6), locked(10, 3), locked(4, 7)]
+  expect packed(pieces, Settings { sheet_size: 10 }).sheets_used == 1
+}

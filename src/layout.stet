@@ -32,10 +32,37 @@ pub type Attempt = done(Layout) | stuck_at(Size)
 // Where a stack's center went, and how it was turned.
 data Position { sheet: Size, rotation: F64, center: Point }
 
+// With few stacks, their order matters most and trying another costs least. So the retries of one
+// layout are limited both in number and in the stacks that they pack between them.
+const max_retries = 12
+const max_retried_stacks = 1000
+
+// Packs the stacks. When one finds no room, it starts again with that one first.
 pub fn lay_out(pieces: [Piece], stacks: [Stack], settings: Settings, base: F64) -> Attempt {
+  var order = stacks.sorted_by(stack => packing_order(pieces[stack.original], base))
+  first_attempt = lay_out_in_order(pieces, order, settings, base)
+  :stuck_at(first_stuck) = first_attempt else return first_attempt
+
+  var stuck = first_stuck
+  for _ in 0..min(max_retries, max_retried_stacks / stacks.size) {
+    at = order.find_where(stack => stack.original == stuck) else panic("it was in the order")
+    if at == 0 { break }
+    promoted = order.remove(at)
+    order.insert(0, promoted)
+    match take lay_out_in_order(pieces, order, settings, base) {
+      :done(layout) => return :done(layout)
+      :stuck_at(piece) => stuck = piece
+    }
+  }
+
+  // In a later attempt, a locked piece may only be stuck because another was put ahead of it.
+  :stuck_at(first_stuck)
+}
+
+fn lay_out_in_order(pieces: [Piece], stacks: [Stack], settings: Settings, base: F64) -> Attempt {
   var atlas = Atlas.new(settings.sheet_size, settings.max_sheets, settings.padding)
   var positions = List<Position?>.filled(pieces.size, none)
-  for stack in stacks.sorted_by(stack => packing_order(pieces[stack.original], base)) {
+  for stack in stacks {
     positions[stack.original] =
       add_stack(edit atlas, pieces, stack, settings, base) else return :stuck_at(stack.original)
   }
