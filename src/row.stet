@@ -4,11 +4,27 @@ import ./mask { Span }
 
 // `gaps` are the runs of free pixels, from left to right.
 pub type Row { gaps: List<Span> }
+  claim every gap in @gaps { gap.left <= gap.right }
+  claim every j in 0..@gaps.size {
+    every i in 0..j { @gaps[i].right <= @gaps[j].left }
+  }
 
-pub fn Row.new(width: Int) -> Row { Row { gaps: [Span { left: 0, right: width }] } }
+pub spec fn Row.is_free(self, x: Int) -> Bool {
+  any gap in @gaps { gap.left <= x < gap.right }
+}
+
+pub fn Row.new(width: Size) -> Row {
+  claim every x: Int { result.is_free(x) == (0 <= x < width) }
+
+  Row { gaps: [Span { left: 0, right: width }] }
+}
 
 // Returns the first x, from `from` on, at which `width` pixels in a row are free.
 pub fn Row.next_room(self, from: Int, width: Int) -> Int? {
+  claim if result is some(start) {
+    start >= from and every x in start..start + width { @is_free(x) }
+  }
+
   for gap in @gaps[@gaps.partition_point(gap => gap.right < from + width)..] {
     x = max(from, gap.left)
     if x + width <= gap.right { return x }
@@ -19,6 +35,10 @@ pub fn Row.next_room(self, from: Int, width: Int) -> Int? {
 
 // Marks some pixels as taken. They may be taken already, or lie off the sheet.
 pub fn Row.block(edit self, span: Span) {
+  claim every x: Int {
+    if @is_free(x) { (old self).is_free(x) and not span.left <= x < span.right }
+  }
+
   if span.left >= span.right { return }
 
   first = @gaps.partition_point(gap => gap.right <= span.left)

@@ -9,10 +9,48 @@ pub data Offset { x: Int, y: Int }
 // A pixel is free if it's neither under a mask nor in the padding around one.
 pub type Sheet { rows: List<Row> }
 
-pub fn Sheet.new(size: Size) -> Sheet { Sheet { rows: List.filled(size, Row.new(size)) } }
+pub spec fn Sheet.is_free(self, x: Int, y: Int) -> Bool {
+  0 <= y < @rows.size and @rows[y].is_free(x)
+}
+
+// Whether a mask at an offset has the sheet's pixel (x, y).
+pub spec fn covers(mask: Mask, offset: Offset, x: Int, y: Int) -> Bool {
+  0 <= y - offset.y < mask.rows.size
+    and any span in mask.rows[y - offset.y] { span.left <= x - offset.x < span.right }
+}
+
+// Whether a mask at an offset has a pixel within `padding` of (x, y) along both axes.
+pub spec fn is_near(mask: Mask, offset: Offset, padding: Int, x: Int, y: Int) -> Bool {
+  any at in 0..mask.rows.size {
+    y - padding <= offset.y + at <= y + padding and spans_reach(mask.rows[at], offset.x, padding, x)
+  }
+}
+
+spec fn spans_reach(spans: [Span], shift: Int, padding: Int, x: Int) -> Bool {
+  any span in spans { span.left - padding <= x - shift < span.right + padding }
+}
+
+pub spec fn Sheet.fits(self, mask: Mask, offset: Offset) -> Bool {
+  0 <= offset.y <= @rows.size - mask.rows.size
+    and every at in 0..mask.rows.size { spans_fit(@rows[offset.y + at], mask.rows[at], offset.x) }
+}
+
+spec fn spans_fit(row: Row, spans: [Span], shift: Int) -> Bool {
+  every span in spans {
+    every x in shift + span.left..shift + span.right { row.is_free(x) }
+  }
+}
+
+pub fn Sheet.new(size: Size) -> Sheet {
+  claim every x: Int, y: Int { result.is_free(x, y) == (0 <= x < size and 0 <= y < size) }
+
+  Sheet { rows: List.filled(size, Row.new(size)) }
+}
 
 // Returns the lowest offset at which all of a mask's pixels are free, and of those the leftmost.
 pub fn Sheet.find_room(self, mask: Mask) -> Offset? {
+  claim if result is some(offset) { @fits(mask, offset) }
+
   for y in 0..=@rows.size - mask.rows.size {
     if @leftmost_room(mask, y) is some(x) { return Offset { x, y } }
   }
@@ -26,6 +64,8 @@ const tries_per_height = 8
 // Is like `find_room` for a y from `lowest` to `highest`, but skips rows, and so may miss a tight
 // fit.
 pub fn Sheet.find_room_quickly(self, mask: Mask, lowest: Size, highest: Int) -> Offset? {
+  claim if result is some(offset) { @fits(mask, offset) }
+
   step = mask.rows.size / tries_per_height + 1
   last = min(highest, @rows.size - mask.rows.size)
   if lowest > last { return none }
@@ -40,8 +80,12 @@ pub fn Sheet.find_room_quickly(self, mask: Mask, lowest: Size, highest: Int) -> 
 
 // Lowers a mask into the `skipped` rows below an offset where it fits.
 fn Sheet.settle(self, mask: Mask, offset: Offset, skipped: Int) -> Offset {
+  claim if @fits(mask, offset) { @fits(mask, result) }
+
   var best = offset, drop = skipped
   while drop > 1 {
+    invariant if @fits(mask, offset) { @fits(mask, best) }
+
     drop = (drop + 1) / 2
     y = best.y - drop
     if y >= 0 and @leftmost_room(mask, y) is some(x) { best = Offset { x, y } }
@@ -54,6 +98,9 @@ fn Sheet.settle(self, mask: Mask, offset: Offset, skipped: Int) -> Offset {
 const sample_rows = 6
 
 fn Sheet.leftmost_room(self, mask: Mask, y: Int) -> Int? {
+  require 0 <= y <= @rows.size - mask.rows.size
+  claim if result is some(x) { @fits(mask, Offset { x, y }) }
+
   height = mask.rows.size
   step = height / sample_rows + 1
   var x = 0
@@ -72,8 +119,22 @@ fn Sheet.leftmost_room(self, mask: Mask, y: Int) -> Int? {
 
 // Slides a mask by every `step`th row.
 fn Sheet.slide_rows(self, mask: Mask, start: Int, y: Int, step: Int) -> Int? {
+  claim if result is some(x) { x >= start }
+  claim if result == start and step == 1 {
+    every at in 0..mask.rows.size {
+      0 <= y + at < @rows.size and spans_fit(@rows[y + at], mask.rows[at], start)
+    }
+  }
+
   var x = start, at = 0
   while at < mask.rows.size {
+    invariant x >= start
+    invariant if x == start and step == 1 {
+      0 <= at <= mask.rows.size and every done in 0..at {
+        0 <= y + done < @rows.size and spans_fit(@rows[y + done], mask.rows[done], start)
+      }
+    }
+
     x = try slide(@rows[y + at], mask.rows[at], x)
     at += step
   }
@@ -84,8 +145,13 @@ fn Sheet.slide_rows(self, mask: Mask, start: Int, y: Int, step: Int) -> Int? {
 // Moves one row of a mask right from `start`, past offsets where it can't be. The answer is `start`
 // only if it fits there.
 fn slide(row: Row, spans: [Span], start: Int) -> Int? {
+  claim if result is some(x) { x >= start }
+  claim if result == start { spans_fit(row, spans, start) }
+
   var x = start
-  for span in spans {
+  for at, span in spans {
+    invariant x >= start and if x == start { spans_fit(row, spans[..at], start) }
+
     x = (try row.next_room(x + span.left, span.right - span.left)) - span.left
   }
 
@@ -93,9 +159,22 @@ fn slide(row: Row, spans: [Span], start: Int) -> Int? {
 }
 
 // Takes a mask's pixels, and all that are within `padding` of one along both axes.
-pub fn Sheet.occupy(edit self, mask: Mask, offset: Offset, padding: Int) {
+pub fn Sheet.occupy(edit self, mask: Mask, offset: Offset, padding: Size) {
+  claim every x: Int, y: Int {
+    if @is_free(x, y) {
+      (old self).is_free(x, y) and not is_near(mask, offset, padding, x, y)
+    }
+  }
+
   height = mask.rows.size
   for y in max(offset.y - padding, 0)..min(offset.y + height + padding, @rows.size) {
+    invariant every x: Int, other: Int {
+      if @is_free(x, other) {
+        (old self).is_free(x, other)
+          and not (other < y and is_near(mask, offset, padding, x, other))
+      }
+    }
+
     nearby = mask.rows[max(y - offset.y - padding, 0)..min(y - offset.y + padding + 1, height)]
     block_padded(edit @rows[y], nearby, offset.x, padding)
   }
@@ -103,11 +182,38 @@ pub fn Sheet.occupy(edit self, mask: Mask, offset: Offset, padding: Int) {
 
 // Takes the spans of several rows of a mask from one row of the sheet. Most of them overlap the one
 // before, so they're joined first.
-fn block_padded(edit row: Row, nearby: [List<Span>], x: Int, padding: Int) {
+fn block_padded(edit row: Row, nearby: [List<Span>], shift: Int, padding: Size) {
+  claim every x: Int {
+    if row.is_free(x) {
+      (old row).is_free(x) and every spans in nearby { not spans_reach(spans, shift, padding, x) }
+    }
+  }
+
   var joined = Span { left: 0, right: 0 }
-  for spans in nearby {
-    for span in spans {
-      padded = Span { left: x + span.left - padding, right: x + span.right + padding }
+  for at, spans in nearby {
+    invariant every x: Int {
+      if row.is_free(x) { (old row).is_free(x) }
+    }
+
+    invariant every x: Int {
+      if row.is_free(x) and not joined.left <= x < joined.right {
+        every done in 0..at { not spans_reach(nearby[done], shift, padding, x) }
+      }
+    }
+
+    for i, span in spans {
+      invariant every x: Int {
+        if row.is_free(x) { (old row).is_free(x) }
+      }
+
+      invariant every x: Int {
+        if row.is_free(x) and not joined.left <= x < joined.right {
+          not spans_reach(spans[..i], shift, padding, x)
+            and every done in 0..at { not spans_reach(nearby[done], shift, padding, x) }
+        }
+      }
+
+      padded = Span { left: shift + span.left - padding, right: shift + span.right + padding }
       if padded.left <= joined.right and joined.left <= padded.right {
         joined = Span {
           left: min(joined.left, padded.left),
