@@ -1,13 +1,16 @@
 // Arranges the flattened pieces of a model on square texture sheets.
 
 import ./src/geometry { Point }
-import ./src/job { Piece, Problem, Settings, check_job }
+import ./src/job { Piece, Problem, Settings, check_job, has_originals }
 import ./src/layout { Layout, Placement, lay_out }
+import ./src/promises { keeps_promises }
 import ./src/sizing { DetailRange, detail_range }
-import ./src/stack { Stack, stacks_of }
+import ./src/stack { Stack, stacks_of, turn_as_permitted }
 
 // Scales the pieces, stacks the twins and packs them all, with as much detail as it finds room for.
 export fn pack(pieces: [Piece], settings: Settings) -> Layout fails Problem {
+  claim if succeeds { keeps_promises(pieces, settings, result) }
+
   check_job(pieces, settings)
   if pieces.is_empty() { return Layout { placements: [], sheets_used: 0 } }
   shrink_to_fit(pieces, stacks_of(pieces), settings, detail_range(pieces, settings))
@@ -35,6 +38,9 @@ const close_enough = 1.005
 
 fn shrink_to_fit(pieces: [Piece], stacks: [Stack], settings: Settings, range: DetailRange) -> Layout
     fails Problem {
+  proved require has_originals(pieces), turn_as_permitted(stacks, pieces)
+  claim if succeeds { keeps_promises(pieces, settings, result) }
+
   // Shrink in ever larger steps, until the pieces fit.
   var fitting = range.high, too_large = range.high, step = 0.75
   loop {
@@ -61,8 +67,14 @@ fn grow_back(
   take layout: Layout,
   range: DetailRange,
 ) -> Layout {
+  proved require has_originals(pieces), turn_as_permitted(stacks, pieces)
+  proved require keeps_promises(pieces, settings, layout)
+  claim keeps_promises(pieces, settings, result)
+
   var best = layout, low = range.low, high = range.high
   while high > low * close_enough {
+    invariant keeps_promises(pieces, settings, best)
+
     middle = low.sqrt() * high.sqrt()
     match take lay_out(pieces, stacks, settings, middle) {
       :done(larger) => (best, low) = (larger, middle)

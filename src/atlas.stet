@@ -8,7 +8,7 @@ pub data Spot { choice: Size, sheet: Size, offset: Offset }
 
 pub type Atlas {
   size: Size,
-  max_sheets: Int,
+  pub readonly max_sheets: Int,
   padding: Size,
   // Only those that are in use, since a caller may allow far more than it needs.
   sheets: List<Sheet> = [],
@@ -78,6 +78,7 @@ pub fn Atlas.sheets_used(self) -> Int { @sheets.size }
 pub fn Atlas.add(edit self, choices: [Mask]) -> Spot? {
   claim if result is some(spot) {
     spot.choice < choices.size
+      and spot.sheet < @sheets.size
       and @placed
         == old @placed
           + [Placed { mask: choices[spot.choice], sheet: spot.sheet, offset: spot.offset }]
@@ -85,6 +86,7 @@ pub fn Atlas.add(edit self, choices: [Mask]) -> Spot? {
     @placed == old @placed
   }
 
+  claim @sheets.size >= old @sheets.size
   claim @size == old @size and @max_sheets == old @max_sheets and @padding == old @padding
 
   kind = kind_of(try choices.first(), choices.size)

@@ -126,8 +126,19 @@ pub fn Piece.bounds(self) -> Bounds {
   bounds
 }
 
+// Whether each twin names a piece that isn't a twin.
+pub spec fn has_originals(pieces: [Piece]) -> Bool {
+  every piece in pieces {
+    if piece.twin is some(twin) {
+      0 <= twin.original < pieces.size and pieces[twin.original].twin is none
+    }
+  }
+}
+
 // Fails with the first thing that's wrong with a job.
 pub fn check_job(pieces: [Piece], settings: Settings) fails Problem {
+  claim if succeeds { has_originals(pieces) }
+
   if not 1 <= settings.sheet_size <= max_sheet_size { fail :bad_sheet_size }
   if settings.max_sheets < 1 { fail :bad_sheet_count }
   if not 0 <= settings.padding <= max_sheet_size { fail :bad_padding }

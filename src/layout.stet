@@ -2,10 +2,11 @@
 
 import ./atlas { Atlas }
 import ./geometry { Point, Transform }
-import ./job { Piece, Settings, original_of }
+import ./job { Piece, Settings, has_originals, original_of }
 import ./mask { Mask }
+import ./promises { keeps_promises }
 import ./sizing { detail_of, pixel_area_of, scale_of }
-import ./stack { Stack, centered }
+import ./stack { Stack, centered, suits_stack, turn_as_permitted }
 
 // Where a piece went, and how large it is.
 pub data Placement {
@@ -39,12 +40,17 @@ const max_retried_stacks = 1000
 
 // Packs the stacks. When one finds no room, it starts again with that one first.
 pub fn lay_out(pieces: [Piece], stacks: [Stack], settings: Settings, base: F64) -> Attempt {
+  proved require has_originals(pieces), turn_as_permitted(stacks, pieces)
+  claim if result is :done(layout) { keeps_promises(pieces, settings, layout) }
+
   var order = stacks.sorted_by(stack => packing_order(pieces[stack.original], base))
   first_attempt = lay_out_in_order(pieces, order, settings, base)
   :stuck_at(first_stuck) = first_attempt else return first_attempt
 
   var stuck = first_stuck
   for _ in 0..min(max_retries, max_retried_stacks / stacks.size) {
+    invariant turn_as_permitted(order, pieces)
+
     at = order.find_where(stack => stack.original == stuck) else panic("it was in the order")
     if at == 0 { break }
     promoted = order.remove(at)
@@ -60,9 +66,19 @@ pub fn lay_out(pieces: [Piece], stacks: [Stack], settings: Settings, base: F64) 
 }
 
 fn lay_out_in_order(pieces: [Piece], stacks: [Stack], settings: Settings, base: F64) -> Attempt {
+  proved require has_originals(pieces), turn_as_permitted(stacks, pieces)
+  claim if result is :done(layout) { keeps_promises(pieces, settings, layout) }
+
   var atlas = Atlas.new(settings.sheet_size, settings.max_sheets, settings.padding)
   var positions = List<Position?>.filled(pieces.size, none)
   for stack in stacks {
+    invariant atlas.max_sheets == settings.max_sheets
+    invariant every original, each in positions {
+      if each is some(position) {
+        position.sheet < atlas.sheets_used() and suits_stack(pieces, original, position.rotation)
+      }
+    }
+
     positions[stack.original] =
       add_stack(edit atlas, pieces, stack, settings, base) else return :stuck_at(stack.original)
   }
@@ -88,8 +104,18 @@ fn add_stack(
   settings: Settings,
   base: F64,
 ) -> Position? {
+  claim atlas.max_sheets == old atlas.max_sheets and atlas.sheets_used() >= old atlas.sheets_used()
+  claim if result is some(position) {
+    position.sheet < atlas.sheets_used()
+      and any angle in stack.rotations { identical(angle, position.rotation) }
+  }
+
   var masks = List<Mask>(), turns = List<(F64, Point)>()
   for rotation in stack.rotations {
+    invariant every turn in turns {
+      any angle in stack.rotations { identical(angle, turn.0) }
+    }
+
     footprint = stack.footprint(pieces, base, rotation, settings.sheet_size) else continue
     turns.push((rotation, footprint.center))
     masks.push(footprint.mask)

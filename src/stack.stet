@@ -3,6 +3,7 @@
 import ./geometry { Bounds, Point, Shape, Transform }
 import ./job { Piece, Problem }
 import ./mask { Mask }
+import ./promises { may_turn }
 import ./sizing { scale_of }
 
 // Pieces that lie on top of each other, and so are moved and turned as one.
@@ -15,23 +16,49 @@ pub data Stack {
   rotations: List<F64>,
 }
 
+// Whether an angle suits a piece and all of its twins.
+pub spec fn suits_stack(pieces: [Piece], original: Int, degrees: F64) -> Bool {
+  every i, piece in pieces {
+    if (piece.twin?.original else i) == original { may_turn(piece, degrees) }
+  }
+}
+
+pub spec fn turn_as_permitted(stacks: [Stack], pieces: [Piece]) -> Bool {
+  every stack in stacks {
+    every angle in stack.rotations { suits_stack(pieces, stack.original, angle) }
+  }
+}
+
 // Returns a stack for each piece that isn't a twin. The job has to have been checked.
 pub fn stacks_of(pieces: [Piece]) -> List<Stack> fails Problem {
-  var stacks = List<Stack>(), stack_number = Map<Int, Size>()
-  for index, piece in pieces {
-    if piece.twin is not none { continue }
-    stack_number[index] = stacks.size
-    stacks.push(Stack { original: index, members: [index], rotations: piece.permitted_rotations() })
-  }
+  claim if succeeds { turn_as_permitted(result, pieces) }
+
+  // Each piece begins with a stack of its own, and the twins' are dropped at the end.
+  var stacks = List.filled_by(pieces.size, index => {
+    Stack { original: index, members: [index], rotations: pieces[index].permitted_rotations() }
+  })
 
   for index, piece in pieces {
+    invariant stacks.size == pieces.size and every i, stack in stacks { stack.original == i }
+    invariant every i, stack in stacks {
+      every angle in stack.rotations { may_turn(pieces[i], angle) }
+    }
+
+    invariant every i in 0..index {
+      if pieces[i].twin is some(twin) {
+        0 <= twin.original < stacks.size
+          and every angle in stacks[twin.original].rotations { may_turn(pieces[i], angle) }
+      }
+    }
+
     twin = piece.twin else continue
-    edit stack = stacks[stack_number.get(twin.original) else panic("an original isn't a twin")]
+    edit stack = stacks[twin.original]
     stack.members.push(index)
     stack.rotations.retain(angle => piece.permits(angle))
     if stack.rotations.is_empty() { fail :no_shared_rotation(index) }
   }
 
+  stacks.retain(stack => pieces[stack.original].twin is none)
   stacks
 }
 

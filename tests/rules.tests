@@ -25,6 +25,11 @@ pub fn expect_rules(pieces: [Piece], settings: Settings, layout: Layout) {
         expect placements[i].detail == placements[j].detail
       }
 
+      // Making a piece more important never costs it detail.
+      if piece.sizing is :importance(mine) and pieces[j].sizing is :importance(other) {
+        expect (mine > other) == (placements[i].detail > placements[j].detail)
+      }
+
       if (piece.twin?.original else i) == (pieces[j].twin?.original else j) {
         expect placements[i].sheet == placements[j].sheet
         expect placements[i].transform.target == placements[j].transform.target
