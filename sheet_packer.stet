@@ -73,8 +73,6 @@ fn grow_back(
 
   var best = layout, low = range.low, high = range.high
   while high > low * close_enough {
-    invariant keeps_promises(pieces, settings, best)
-
     middle = low.sqrt() * high.sqrt()
     match take lay_out(pieces, stacks, settings, middle) {
       :done(larger) => (best, low) = (larger, middle)

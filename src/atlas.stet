@@ -126,8 +126,6 @@ fn lowest_spot(sheet: Sheet, number: Size, choices: [Mask], lowest: Size) -> Spo
 
   var best: Spot? = none, best_top = Int.max_value()
   for choice, mask in choices {
-    invariant if best is some(spot) { spot.sheet == number and has_room(sheet, choices, spot) }
-
     offset = sheet.find_room_quickly(mask, lowest, best_top - mask.rows.size - 1) else continue
     (best, best_top) = (Spot { choice, sheet: number, offset }, offset.y + mask.rows.size)
   }

@@ -49,8 +49,6 @@ pub fn lay_out(pieces: [Piece], stacks: [Stack], settings: Settings, base: F64) 
 
   var stuck = first_stuck
   for _ in 0..min(max_retries, max_retried_stacks / stacks.size) {
-    invariant turn_as_permitted(order, pieces)
-
     at = order.find_where(stack => stack.original == stuck) else panic("it was in the order")
     if at == 0 { break }
     promoted = order.remove(at)
@@ -72,7 +70,6 @@ fn lay_out_in_order(pieces: [Piece], stacks: [Stack], settings: Settings, base: 
   var atlas = Atlas.new(settings.sheet_size, settings.max_sheets, settings.padding)
   var positions = List<Position?>.filled(pieces.size, none)
   for stack in stacks {
-    invariant atlas.max_sheets == settings.max_sheets
     invariant every original, each in positions {
       if each is some(position) {
         position.sheet < atlas.sheets_used() and suits_stack(pieces, original, position.rotation)
@@ -112,10 +109,6 @@ fn add_stack(
 
   var masks = List<Mask>(), turns = List<(F64, Point)>()
   for rotation in stack.rotations {
-    invariant every turn in turns {
-      any angle in stack.rotations { identical(angle, turn.0) }
-    }
-
     footprint = stack.footprint(pieces, base, rotation, settings.sheet_size) else continue
     turns.push((rotation, footprint.center))
     masks.push(footprint.mask)

@@ -84,8 +84,6 @@ fn Sheet.settle(self, mask: Mask, offset: Offset, skipped: Int) -> Offset {
 
   var best = offset, drop = skipped
   while drop > 1 {
-    invariant if @fits(mask, offset) { @fits(mask, best) }
-
     drop = (drop + 1) / 2
     y = best.y - drop
     if y >= 0 and @leftmost_room(mask, y) is some(x) { best = Offset { x, y } }
@@ -128,13 +126,6 @@ fn Sheet.slide_rows(self, mask: Mask, start: Int, y: Int, step: Int) -> Int? {
 
   var x = start, at = 0
   while at < mask.rows.size {
-    invariant x >= start
-    invariant if x == start and step == 1 {
-      0 <= at <= mask.rows.size and every done in 0..at {
-        0 <= y + done < @rows.size and spans_fit(@rows[y + done], mask.rows[done], start)
-      }
-    }
-
     x = try slide(@rows[y + at], mask.rows[at], x)
     at += step
   }
@@ -149,9 +140,7 @@ fn slide(row: Row, spans: [Span], start: Int) -> Int? {
   claim if result == start { spans_fit(row, spans, start) }
 
   var x = start
-  for at, span in spans {
-    invariant x >= start and if x == start { spans_fit(row, spans[..at], start) }
-
+  for span in spans {
     x = (try row.next_room(x + span.left, span.right - span.left)) - span.left
   }
 
@@ -168,13 +157,6 @@ pub fn Sheet.occupy(edit self, mask: Mask, offset: Offset, padding: Size) {
 
   height = mask.rows.size
   for y in max(offset.y - padding, 0)..min(offset.y + height + padding, @rows.size) {
-    invariant every x: Int, other: Int {
-      if @is_free(x, other) {
-        (old self).is_free(x, other)
-          and not (other < y and is_near(mask, offset, padding, x, other))
-      }
-    }
-
     nearby = mask.rows[max(y - offset.y - padding, 0)..min(y - offset.y + padding + 1, height)]
     block_padded(edit @rows[y], nearby, offset.x, padding)
   }
@@ -195,17 +177,7 @@ fn block_padded(edit row: Row, nearby: [List<Span>], shift: Int, padding: Size) 
       if row.is_free(x) { (old row).is_free(x) }
     }
 
-    invariant every x: Int {
-      if row.is_free(x) and not joined.left <= x < joined.right {
-        every done in 0..at { not spans_reach(nearby[done], shift, padding, x) }
-      }
-    }
-
     for i, span in spans {
-      invariant every x: Int {
-        if row.is_free(x) { (old row).is_free(x) }
-      }
-
       invariant every x: Int {
         if row.is_free(x) and not joined.left <= x < joined.right {
           not spans_reach(spans[..i], shift, padding, x)

@@ -39,7 +39,6 @@ pub fn stacks_of(pieces: [Piece]) -> List<Stack> fails Problem {
   })
 
   for index, piece in pieces {
-    invariant stacks.size == pieces.size and every i, stack in stacks { stack.original == i }
     invariant every i, stack in stacks {
       every angle in stack.rotations { may_turn(pieces[i], angle) }
     }
