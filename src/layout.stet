@@ -34,9 +34,9 @@ pub type Attempt = done(Layout) | stuck_at(Size)
 data Position { sheet: Size, rotation: F64, center: Point }
 
 // With few stacks, their order matters most and trying another costs least. So the retries of one
-// layout are limited both in number and in the stacks that they pack between them.
+// layout are limited both in number and in the masks that they try between them.
 const max_retries = 12
-const max_retried_stacks = 1000
+const max_retried_masks = 3000
 
 // Packs the stacks. When one finds no room, it starts again with that one first.
 pub fn lay_out(pieces: [Piece], stacks: [Stack], settings: Settings, base: F64) -> Attempt {
@@ -48,7 +48,8 @@ pub fn lay_out(pieces: [Piece], stacks: [Stack], settings: Settings, base: F64) 
   :stuck_at(first_stuck) = first_attempt else return first_attempt
 
   var stuck = first_stuck
-  for _ in 0..min(max_retries, max_retried_stacks / stacks.size) {
+  mask_count = stacks.sum(stack => stack.rotations.size)
+  for _ in 0..min(max_retries, max_retried_masks / mask_count) {
     at = order.find_where(stack => stack.original == stuck) else panic("it was in the order")
     if at == 0 { break }
     promoted = order.remove(at)
