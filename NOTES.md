@@ -9,6 +9,9 @@
   touch the edge. A texture that repeats can bleed across it.
 - **What if twins differ in importance, or only one is locked?** They couldn't share their pixels
   and keep their own sizes, so the job is refused.
+- **What if twins don't quite match, in outline or in surface area?** Even detail comes first, so
+  each keeps its own scale. They're centered on each other by their bounding boxes, room is kept for
+  both, and the mismatch isn't reported.
 
 ## Rules that must always hold
 1. **No overlap.** Two pieces never share a pixel, unless I marked them as twins.
@@ -19,3 +22,23 @@
    I'm told why not.
 6. **Rotations.** A piece is only turned by an angle that I permitted.
 7. **Twins.** Mirrored twins lie on top of each other, so that I paint them once.
+
+## Other rules
+- A piece takes every pixel that it covers at all. Padding is whole rows or columns between those
+  pixels, so across a diagonal the gap is up to 1.41 times as wide.
+- Without a maximum detail, pieces grow as well as shrink. A locked piece does neither, and the
+  maximum doesn't apply to it.
+- All sheets share one detail, and a piece is never cut. So one very long piece shrinks the rest.
+- A sheet is only begun for a piece that fits on none of the earlier ones.
+- The same job always gets the same layout. It's a good one, and seldom the best, so locked pieces
+  may be refused though some arrangement of them would fit.
+- A job is refused for lack of room only when it still doesn't fit with every piece that isn't locked
+  shrunk to one pixel. Short of that, the detail that's returned shows how far they shrank.
+- A piece may have several twins, but a twin can't be an original. They have to permit a common
+  angle, where angles that differ by whole turns are the same. It's reported as the original lists it.
+- A piece's flat area is its outline's less its holes'. Holes are trusted to be inside the outline and
+  apart. An outline may cross itself, and then nothing is put on any part that it goes around.
+- A piece with no flat area or no surface area is refused.
+- A sheet is 1 to 65,536 pixels wide, and the padding is 0 to 65,536. Coordinates are within 1e30 of
+  0. Surface areas, importances, locked scales and the maximum detail are from 1e-30 to 1e30, and a
+  flat area is at least 1e-30.
