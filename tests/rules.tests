@@ -5,9 +5,10 @@ import /sheet_packer { to_sheet }
 import /src/geometry { Point, Ring }
 import /src/job { Piece, Settings }
 import /src/layout { Layout, Placement }
+import ./coverage { covered_pixels, edges, is_inside }
 
 // How far a point may be from its true place through rounding, in pixels.
-const rounding = 1e-9
+pub const rounding = 1e-9
 
 pub fn expect_rules(pieces: [Piece], settings: Settings, layout: Layout) {
   placements = layout.placements
@@ -36,6 +37,28 @@ pub fn expect_rules(pieces: [Piece], settings: Settings, layout: Layout) {
       } else if placements[i].sheet == placements[j].sheet {
         expect_apart(placed[i], placed[j], F64(settings.padding))
       }
+    }
+  }
+
+  expect_pixels_apart(pieces, settings, layout)
+}
+
+// Outlines that are apart could still share a pixel, or have too few whole pixels between them.
+pub fn expect_pixels_apart(pieces: [Piece], settings: Settings, layout: Layout) {
+  (size, padding) = (settings.sheet_size, settings.padding)
+
+  // Each pixel of each sheet, with the original of the pieces that cover it.
+  var owners = List.filled(layout.sheets_used, List<Int?>.filled(size * size, none))
+  for i, piece in pieces {
+    (placement, original) = (layout.placements[i], piece.twin?.original else i)
+    edit sheet = owners[placement.sheet]
+    for (x, y) in covered_pixels(placed_rings(piece, placement), rounding) {
+      (left, right) = (max(x - padding, 0), min(x + padding + 1, size))
+      expect every row in max(y - padding, 0)..min(y + padding + 1, size) {
+        sheet[row * size + left..row * size + right].all(owner => (owner else original) == original)
+      }
+
+      sheet[y * size + x] = original
     }
   }
 }
@@ -87,19 +110,6 @@ fn has_a_part_inside(first: [Ring], second: [Ring]) -> Bool {
 
     is_inside(beside, first) and is_inside(beside, second)
   }))
-}
-
-fn is_inside(point: Point, rings: [Ring]) -> Bool {
-  crossings = edges(rings).count(((a, b)) => {
-    (a.y > point.y) != (b.y > point.y)
-      and point.x < a.x + (point.y - a.y) / (b.y - a.y) * (b.x - a.x)
-  })
-
-  crossings % 2 == 1
-}
-
-fn edges(rings: [Ring]) -> List<(Point, Point)> {
-  rings.flat_map(ring => List.filled_by(ring.size, i => (ring[i], ring[(i + 1) % ring.size])))
 }
 
 fn area(ring: Ring) -> F64 {
