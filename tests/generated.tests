@@ -3,7 +3,10 @@
 import /sheet_packer { pack }
 import /src/geometry { Mirror, Point }
 import /src/job { Piece, Settings, Sizing, Twin }
-import ./rules { expect_rules }
+import /src/layout { Layout }
+import ./coverage { covered_pixels }
+import ./forms { Form, shape_of }
+import ./rules { expect_pixels_apart, expect_rules, placed_rings, rounding }
 import ./shapes { rectangle }
 
 type Radius = Int where 2 <= it <= 9
@@ -64,16 +67,97 @@ test "every layout keeps the rules" (
   padding: Padding,
 ) {
   set_time_limit(120s)
-  pieces = pieces_of(stars)
-  settings = Settings { sheet_size, max_sheets, padding }
+  _ = packed_if_room(pieces_of(stars), Settings { sheet_size, max_sheets, padding })
+}
+
+// Packs the pieces and checks every rule, unless they're refused for a fair lack of room.
+fn packed_if_room(pieces: [Piece], settings: Settings) -> Layout? {
   layout = pack(pieces, settings) catch e {
     // Any of these pieces fits in a square of 19 pixels, so a grid of those would have had room.
     expect e is :no_room(_)
-    expect pieces.size > max_sheets * ((sheet_size + padding) / (19 + padding)).pow(2)
-    return
+    across = (settings.sheet_size + settings.padding) / (19 + settings.padding)
+    expect pieces.size > settings.max_sheets * across.pow(2)
+    return none
   }
 
   expect_rules(pieces, settings, layout)
+  layout
+}
+
+// Half of the angles are quarter turns, which put edges just on the lines between pixels.
+type Quarters = Int where 0 <= it <= 3
+type Angle = quarters(Quarters) | degrees(Degrees)
+
+fn Angle.in_degrees(self) -> F64 {
+  match self {
+    :quarters(quarters) => F64(quarters * 90)
+    :degrees(degrees) => F64(degrees)
+  }
+}
+
+// A piece with an awkward outline.
+data Design {
+  form: Form,
+  runs_backward: Bool,
+  surface: Radius,
+  level: Level,
+  is_locked: Bool,
+  rotations: [Angle; 2],
+}
+
+fn Design.piece(self) -> Piece {
+  shape = shape_of(@form)
+  Piece {
+    outline: if @runs_backward { shape.outline.reversed() } else { shape.outline },
+    holes: shape.holes,
+    // Some are small enough to go in the others' holes and hollows.
+    surface_area: F64(@surface).powi(3),
+    sizing: if @is_locked { :locked_scale(F64(@level) / 3.0) } else { :importance(F64(@level)) },
+    rotations: @rotations.map(angle => angle.in_degrees()),
+  }
+}
+
+type Designs = List<Design> where it.size <= 10
+
+test "pieces with crossings, hollows and holes keep the rules" (
+  designs: Designs,
+  sheet_size: Side,
+  max_sheets: Level,
+  padding: Padding,
+) {
+  set_time_limit(120s)
+  pieces = designs.map(design => design.piece())
+  _ = packed_if_room(pieces, Settings { sheet_size, max_sheets, padding })
+}
+
+// A job seldom puts anything in a given gap. Here every pixel that's thought to be free gets a
+// speck.
+fn expect_specks_keep_clear(stack: [Piece], padding: Int) -> Layout {
+  speck = Piece { outline: rectangle(0, 0, 1, 1), surface_area: 1.0, sizing: :locked_scale(0.01) }
+  pieces = stack + List.filled((19 + padding).ceil_div(padding + 1).pow(2), speck)
+  settings = Settings { sheet_size: 19, max_sheets: 3, padding }
+  layout = pack(pieces, settings)
+  expect_pixels_apart(pieces, settings, layout)
+  layout
+}
+
+test "specks keep off a piece, wherever they're let in" (design: Design) {
+  set_time_limit(120s)
+  piece = Piece { ..design.piece(), sizing: :locked_scale(F64(design.level + 2) / 5.0) }
+  _ = expect_specks_keep_clear([piece], each(0, 1))
+}
+
+test "specks fill every hole and hollow" (design: Design) {
+  set_time_limit(120s)
+  piece = Piece { ..design.piece(), sizing: :locked_scale(1.0) }
+  placements = expect_specks_keep_clear([piece], 0).placements
+
+  // What's left of a hole that crosses itself, or that's in a backward lobe, needn't be used.
+  if design.form is :figure_of_eight(_, _) { return }
+  if design.form is :sieve(holes) and holes.has(:crossed) { return }
+
+  touched = covered_pixels(placed_rings(piece, placements[0]), -rounding)
+  expect placements[1..].count(speck => speck.sheet == 0) >= 19 * 19 - touched.size
 }
 
 fn extreme() -> F64 { each(1e-30, 1e30) }
