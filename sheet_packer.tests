@@ -139,6 +139,13 @@ test "other pieces keep clear of both twins, if those don't match" {
   expect packed(pieces, Settings { sheet_size: 24, padding: 1 }).sheets_used == 1
 }
 
+test "other pieces keep clear of a twin that's a mere point in its original's hole" {
+  frame = Piece { ..locked(9, 9), holes: [rectangle(3, 3, 3, 3)] }
+  point = twin_of(0, Piece { ..block(1, 1), sizing: :locked_scale(1e-30) })
+  settings = Settings { sheet_size: 9, max_sheets: 2 }
+  expect packed([frame, point, locked(3, 3)], settings).sheets_used == 2
+}
+
 test "twins are turned by an angle that both permit" {
   settings = Settings { sheet_size: 64 }
   original = Piece { ..block(2, 1), rotations: [0.0, 270.0] }

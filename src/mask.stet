@@ -32,6 +32,10 @@ pub fn Mask.of(shapes: [Shape], width: Int, height: Int) -> Mask {
 // Traces a ring in the direction that has the shape's inside on the left of each edge.
 fn trace_ring(edit cuts: [List<Cut>], ring: [Point], backward: Bool, width: Int) {
   var previous = ring.last() else return
+
+  // Rounding can shrink a tiny ring to one point, which has no edges but still takes a pixel.
+  if ring.all(point => point == previous) { trace_edge(edit cuts, previous, previous, width) }
+
   for point in ring {
     (from, to) = if backward { (point, previous) } else { (previous, point) }
     if from != to { trace_edge(edit cuts, from, to, width) }

@@ -53,6 +53,15 @@ test "a spike with no width still takes pixels" {
   expect picture([solid(spiked)], 4, 2) == "#### ####"
 }
 
+test "a shape that has shrunk to a point still takes a pixel" {
+  expect picture([solid(List.filled(3, Point { x: 1.5, y: 0.5 }))], 3, 2) == ".#. ..."
+}
+
+test "a repeated corner takes no extra pixel" {
+  expect picture([solid(rectangle(0, 0, 1, 1).flat_map(corner => [corner, corner]))], 2, 2)
+    == "#. .."
+}
+
 test "several shapes make one mask" {
   expect picture([solid(rectangle(0, 0, 2, 2)), solid(rectangle(1, 1, 3, 1))], 4, 2) == "##.. ####"
 }

@@ -1,12 +1,12 @@
 // Packs generated jobs, and checks every rule on each layout.
 
 import /sheet_packer { pack }
-import /src/geometry { Mirror, Point }
+import /src/geometry { Mirror, Point, Ring }
 import /src/job { Piece, Settings, Sizing, Twin }
 import /src/layout { Layout }
 import ./coverage { covered_pixels }
 import ./forms { Form, shape_of }
-import ./rules { expect_pixels_apart, expect_rules, placed_rings, rounding }
+import ./rules { distance, expect_pixels_apart, expect_rules, placed_rings, rounding }
 import ./shapes { rectangle }
 
 type Radius = Int where 2 <= it <= 9
@@ -158,6 +158,82 @@ test "specks fill every hole and hollow" (design: Design) {
 
   touched = covered_pixels(placed_rings(piece, placements[0]), -rounding)
   expect placements[1..].count(speck => speck.sheet == 0) >= 19 * 19 - touched.size
+}
+
+type Shift = Int where -1000 <= it <= 1000
+
+// How a twin was flattened: flipped, at another size, somewhere else, and perhaps the other way
+// round.
+data Likeness { mirror: Mirror, zoom: Radius, shift: (Shift, Shift), runs_backward: Bool }
+
+fn Likeness.of_ring(self, ring: Ring) -> Ring {
+  zoom = F64(@zoom) / 4.0
+  x_zoom = if @mirror is :left_right | :both { -zoom } else { zoom }
+  y_zoom = if @mirror is :top_bottom | :both { -zoom } else { zoom }
+  moved = ring.map(p => Point { x: p.x * x_zoom + F64(@shift.0), y: p.y * y_zoom + F64(@shift.1) })
+  if @runs_backward { moved.reversed() } else { moved }
+}
+
+fn Likeness.twin_of(self, piece: Piece, original: Int) -> Piece {
+  Piece {
+    outline: @of_ring(piece.outline),
+    holes: piece.holes.map(hole => @of_ring(hole)),
+    surface_area: piece.surface_area,
+    sizing: match piece.sizing {
+      :locked_scale(scale) => :locked_scale(scale * 4.0 / F64(@zoom))
+      :importance(importance) => :importance(importance)
+    },
+    rotations: [7.5] + piece.rotations.map(angle => angle - 360.0),
+    twin: Twin { original, mirror: @mirror },
+  }
+}
+
+type Pairs = List<(Design, Likeness, Likeness?)> where it.size <= 5
+
+test "true twins meet at every corner of their outlines and holes" (
+  pairs: Pairs,
+  sheet_size: Side,
+  max_sheets: Level,
+  padding: Padding,
+) {
+  set_time_limit(120s)
+
+  // One twin comes before its original, and any other comes after it.
+  var pieces = List<Piece>(), twins = List<(Int, Int, Likeness)>()
+  for (design, first, second) in pairs {
+    (piece, original) = (design.piece(), pieces.size + 1)
+    pieces.extend([first.twin_of(piece, original), piece])
+    twins.push((original - 1, original, first))
+    likeness = second else continue
+    pieces.push(likeness.twin_of(piece, original))
+    twins.push((original + 1, original, likeness))
+  }
+
+  layout = packed_if_room(pieces, Settings { sheet_size, max_sheets, padding }) else return
+  for (twin, original, likeness) in twins {
+    twin_rings = placed_rings(pieces[twin], layout.placements[twin])
+    for i, ring in placed_rings(pieces[original], layout.placements[original]) {
+      met = if likeness.runs_backward { twin_rings[i].reversed() } else { twin_rings[i] }
+      expect every at, corner in ring { distance(corner, met[at]) <= rounding }
+    }
+  }
+}
+
+test "specks keep off both twins, however little those match" (
+  first: Design,
+  second: Design,
+  mirror: Mirror,
+) {
+  set_time_limit(120s)
+  original = Piece { ..first.piece(), sizing: :locked_scale(F64(first.level) / 3.0) }
+  twin = Piece {
+    ..second.piece(),
+    sizing: :locked_scale(each(F64(second.level) / 3.0, 1e-30)),
+    rotations: original.rotations,
+    twin: Twin { original: 0, mirror },
+  }
+
+  _ = expect_specks_keep_clear([original, twin], each(0, 1))
 }
 
 fn extreme() -> F64 { each(1e-30, 1e30) }
