@@ -130,6 +130,37 @@ test "pieces with crossings, hollows and holes keep the rules" (
   _ = packed_if_room(pieces, Settings { sheet_size, max_sheets, padding })
 }
 
+// From a thousandth to a thousand, and seldom a round number.
+type Exponent = Int where -30 <= it <= 30
+fn amount(exponent: Exponent) -> F64 { 10.0.pow(F64(exponent) / 10.0) }
+
+type Weighted = List<(Design, Exponent)> where it.size <= 6
+
+test "detail is in proportion to any importance, and reaches the maximum if there's room" (
+  weighted: Weighted,
+  wanted: Exponent,
+  sheet_size: Side,
+  padding: Padding,
+) {
+  set_time_limit(120s)
+  pieces = weighted.map(((design, weight)) => {
+    Piece { ..design.piece(), sizing: :importance(amount(weight)) }
+  })
+
+  // With a sheet for each piece, only one that's larger than a sheet can hold the others back.
+  max_detail = amount(wanted) / 100.0
+  settings = Settings { sheet_size, max_sheets: pieces.size + 1, padding, max_detail }
+  layout = pack(pieces, settings)
+  expect_rules(pieces, settings, layout)
+
+  wanted_details = weighted.map(((_, weight)) => max_detail * amount(weight))
+  details = layout.placements.map(placement => placement.detail)
+  if details != wanted_details {
+    // Any of these pieces fits in a square of 19 of its units.
+    expect layout.placements.any(placement => placement.scale * 19.0 > F64(sheet_size))
+  }
+}
+
 // A job seldom puts anything in a given gap. Here every pixel that's thought to be free gets a
 // speck.
 fn expect_specks_keep_clear(stack: [Piece], padding: Int) -> Layout {

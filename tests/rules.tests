@@ -20,15 +20,19 @@ pub fn expect_rules(pieces: [Piece], settings: Settings, layout: Layout) {
     expect 0 <= placements[i].sheet < layout.sheets_used
     edge = F64(settings.sheet_size) + rounding
     expect placed[i].flatten().all(p => -rounding <= p.x <= edge and -rounding <= p.y <= edge)
+    if piece.sizing is :importance(importance) and settings.max_detail is some(max_detail) {
+      expect placements[i].detail <= max_detail * importance
+    }
 
     for j in 0..i {
       if piece.sizing is :importance(_) and piece.sizing == pieces[j].sizing {
         expect placements[i].detail == placements[j].detail
       }
 
-      // Making a piece more important never costs it detail.
+      // Making a piece more important never costs it detail, and it gains in proportion.
       if piece.sizing is :importance(mine) and pieces[j].sizing is :importance(other) {
         expect (mine > other) == (placements[i].detail > placements[j].detail)
+        expect (placements[i].detail / placements[j].detail / (mine / other)).is_near(1.0, 1e-14)
       }
 
       if (piece.twin?.original else i) == (pieces[j].twin?.original else j) {
