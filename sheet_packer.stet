@@ -1,7 +1,7 @@
 // Arranges the flattened pieces of a model on square texture sheets.
 
 import ./src/geometry { Point }
-import ./src/job { Piece, Problem, Settings, check_job, has_originals }
+import ./src/job { Piece, Problem, Settings, check_job, is_valid_job }
 import ./src/layout { Layout, Placement, lay_out }
 import ./src/promises { keeps_promises }
 import ./src/sizing { DetailRange, detail_range }
@@ -10,6 +10,11 @@ import ./src/stack { Stack, stacks_of, turn_as_permitted }
 // Scales the pieces, stacks the twins and packs them all, with as much detail as it finds room for.
 export fn pack(pieces: [Piece], settings: Settings) -> Layout fails Problem {
   claim if succeeds { keeps_promises(pieces, settings, result) }
+  claim if is_valid_job(pieces, settings) {
+    succeeds or fails :no_shared_rotation(_) or fails :no_room(_)
+  } else {
+    fails
+  }
 
   check_job(pieces, settings)
   if pieces.is_empty() { return Layout { placements: [], sheets_used: 0 } }
@@ -38,7 +43,7 @@ const close_enough = 1.005
 
 fn shrink_to_fit(pieces: [Piece], stacks: [Stack], settings: Settings, range: DetailRange) -> Layout
     fails Problem {
-  proved require has_originals(pieces), turn_as_permitted(stacks, pieces)
+  proved require is_valid_job(pieces, settings), turn_as_permitted(stacks, pieces)
   claim if succeeds { keeps_promises(pieces, settings, result) }
 
   // Shrink in ever larger steps, until the pieces fit.
@@ -67,7 +72,7 @@ fn grow_back(
   take layout: Layout,
   range: DetailRange,
 ) -> Layout {
-  proved require has_originals(pieces), turn_as_permitted(stacks, pieces)
+  proved require is_valid_job(pieces, settings), turn_as_permitted(stacks, pieces)
   proved require keeps_promises(pieces, settings, layout)
   claim keeps_promises(pieces, settings, result)
 

@@ -127,7 +127,7 @@ pub fn Piece.bounds(self) -> Bounds {
 }
 
 // Whether each twin names a piece that isn't a twin.
-pub spec fn has_originals(pieces: [Piece]) -> Bool {
+spec fn has_originals(pieces: [Piece]) -> Bool {
   every piece in pieces {
     if piece.twin is some(twin) {
       0 <= twin.original < pieces.size and pieces[twin.original].twin is none
@@ -135,9 +135,44 @@ pub spec fn has_originals(pieces: [Piece]) -> Bool {
   }
 }
 
+// Whether a job keeps to the limits in NOTES.md.
+pub spec fn is_valid_job(pieces: [Piece], settings: Settings) -> Bool {
+  1 <= settings.sheet_size <= 65_536
+    and settings.max_sheets >= 1
+    and 0 <= settings.padding <= 65_536
+    and (if settings.max_detail is some(detail) { 1e-30 <= detail <= 1e30 })
+    and (every piece in pieces { is_valid_piece(piece) })
+    and has_originals(pieces)
+    and every piece in pieces {
+      if piece.twin is some(twin) { are_sized_alike(piece, pieces[twin.original]) }
+    }
+}
+
+pub spec fn is_valid_piece(piece: Piece) -> Bool {
+  is_valid_ring(piece.outline)
+    and (every hole in piece.holes { is_valid_ring(hole) })
+    and not piece.flat_area() < 1e-30
+    and 1e-30 <= piece.surface_area <= 1e30
+    and (every angle in piece.rotations { angle.is_finite() })
+    and match piece.sizing {
+      :importance(amount) | :locked_scale(amount) => 1e-30 <= amount <= 1e30
+    }
+}
+
+spec fn is_valid_ring(ring: [Point]) -> Bool {
+  every point in ring { -1e30 <= point.x <= 1e30 and -1e30 <= point.y <= 1e30 }
+}
+
+spec fn are_sized_alike(a: Piece, b: Piece) -> Bool {
+  match a.sizing {
+    :importance(importance) => b.sizing is :importance(other) and other == importance
+    :locked_scale(_) => b.sizing is :locked_scale(_)
+  }
+}
+
 // Fails with the first thing that's wrong with a job.
 pub fn check_job(pieces: [Piece], settings: Settings) fails Problem {
-  claim if succeeds { has_originals(pieces) }
+  claim succeeds == is_valid_job(pieces, settings)
 
   if not 1 <= settings.sheet_size <= max_sheet_size { fail :bad_sheet_size }
   if settings.max_sheets < 1 { fail :bad_sheet_count }

@@ -2,7 +2,7 @@
 
 import ./atlas { Atlas }
 import ./geometry { Point, Transform }
-import ./job { Piece, Settings, has_originals, original_of }
+import ./job { Piece, Settings, is_valid_job, original_of }
 import ./mask { Mask }
 import ./promises { keeps_promises }
 import ./sizing { detail_of, pixel_area_of, scale_of }
@@ -40,7 +40,7 @@ const max_retried_masks = 3000
 
 // Packs the stacks. When one finds no room, it starts again with that one first.
 pub fn lay_out(pieces: [Piece], stacks: [Stack], settings: Settings, base: F64) -> Attempt {
-  proved require has_originals(pieces), turn_as_permitted(stacks, pieces)
+  proved require is_valid_job(pieces, settings), turn_as_permitted(stacks, pieces)
   claim if result is :done(layout) { keeps_promises(pieces, settings, layout) }
 
   var order = stacks.sorted_by(stack => packing_order(pieces[stack.original], base))
@@ -65,7 +65,7 @@ pub fn lay_out(pieces: [Piece], stacks: [Stack], settings: Settings, base: F64) 
 }
 
 fn lay_out_in_order(pieces: [Piece], stacks: [Stack], settings: Settings, base: F64) -> Attempt {
-  proved require has_originals(pieces), turn_as_permitted(stacks, pieces)
+  proved require is_valid_job(pieces, settings), turn_as_permitted(stacks, pieces)
   claim if result is :done(layout) { keeps_promises(pieces, settings, layout) }
 
   var atlas = Atlas.new(settings.sheet_size, settings.max_sheets, settings.padding)
