@@ -4,7 +4,7 @@ import ./src/geometry { Point }
 import ./src/job { Piece, Problem, Settings, check_job, is_valid_job }
 import ./src/layout { Layout, Placement, lay_out }
 import ./src/promises { keeps_promises }
-import ./src/sizing { DetailRange, detail_range }
+import ./src/sizing { DetailRange, detail_range, is_allowed_base, is_allowed_range }
 import ./src/stack { Stack, stacks_of, turn_as_permitted }
 
 // Scales the pieces, stacks the twins and packs them all, with as much detail as it finds room for.
@@ -44,11 +44,15 @@ const close_enough = 1.005
 fn shrink_to_fit(pieces: [Piece], stacks: [Stack], settings: Settings, range: DetailRange) -> Layout
     fails Problem {
   proved require is_valid_job(pieces, settings), turn_as_permitted(stacks, pieces)
+  proved require is_allowed_range(pieces, settings, range)
   claim if succeeds { keeps_promises(pieces, settings, result) }
 
   // Shrink in ever larger steps, until the pieces fit.
   var fitting = range.high, too_large = range.high, step = 0.75
   loop {
+    invariant is_allowed_base(pieces, settings, fitting) and 0.0 <= step <= 1.0
+    invariant is_allowed_base(pieces, settings, too_large)
+
     match take lay_out(pieces, stacks, settings, fitting) {
       :done(layout) => {
         return grow_back(pieces, stacks, settings, layout, DetailRange {
@@ -73,11 +77,14 @@ fn grow_back(
   range: DetailRange,
 ) -> Layout {
   proved require is_valid_job(pieces, settings), turn_as_permitted(stacks, pieces)
+  proved require is_allowed_range(pieces, settings, range)
   proved require keeps_promises(pieces, settings, layout)
   claim keeps_promises(pieces, settings, result)
 
   var best = layout, low = range.low, high = range.high
   while high > low * close_enough {
+    invariant is_allowed_base(pieces, settings, low) and is_allowed_base(pieces, settings, high)
+
     middle = low.sqrt() * high.sqrt()
     match take lay_out(pieces, stacks, settings, middle) {
       :done(larger) => (best, low) = (larger, middle)

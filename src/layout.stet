@@ -4,8 +4,8 @@ import ./atlas { Atlas }
 import ./geometry { Point, Transform }
 import ./job { Piece, Settings, is_valid_job, original_of }
 import ./mask { Mask }
-import ./promises { keeps_promises }
-import ./sizing { detail_of, pixel_area_of, scale_of }
+import ./promises { keeps_promises, one_base_is_fair }
+import ./sizing { detail_of, is_allowed_base, pixel_area_of, scale_of }
 import ./stack { Stack, centered, suits_stack, turn_as_permitted }
 
 // Where a piece went, and how large it is.
@@ -41,6 +41,7 @@ const max_retried_masks = 3000
 // Packs the stacks. When one finds no room, it starts again with that one first.
 pub fn lay_out(pieces: [Piece], stacks: [Stack], settings: Settings, base: F64) -> Attempt {
   proved require is_valid_job(pieces, settings), turn_as_permitted(stacks, pieces)
+  proved require is_allowed_base(pieces, settings, base)
   claim if result is :done(layout) { keeps_promises(pieces, settings, layout) }
 
   var order = stacks.sorted_by(stack => packing_order(pieces[stack.original], base))
@@ -66,6 +67,7 @@ pub fn lay_out(pieces: [Piece], stacks: [Stack], settings: Settings, base: F64) 
 
 fn lay_out_in_order(pieces: [Piece], stacks: [Stack], settings: Settings, base: F64) -> Attempt {
   proved require is_valid_job(pieces, settings), turn_as_permitted(stacks, pieces)
+  proved require is_allowed_base(pieces, settings, base)
   claim if result is :done(layout) { keeps_promises(pieces, settings, layout) }
 
   var atlas = Atlas.new(settings.sheet_size, settings.max_sheets, settings.padding)
@@ -86,6 +88,7 @@ fn lay_out_in_order(pieces: [Piece], stacks: [Stack], settings: Settings, base: 
     placement_at(position, pieces[index], base)
   })
 
+  proof one_base_is_fair(pieces, settings, placements, base)
   :done(Layout { placements, sheets_used: atlas.sheets_used() })
 }
 

@@ -1,21 +1,21 @@
 // The rules in NOTES.md that can be read from a layout's numbers, for claims to use.
 
-import ./job { Piece, Settings }
+import ./job { Piece, Settings, is_valid_job }
 import ./layout { Layout, Placement }
+import ./sizing { is_allowed_base }
 
 pub spec fn keeps_promises(pieces: [Piece], settings: Settings, layout: Layout) -> Bool {
   placements = layout.placements
   placements.size == pieces.size
     and layout.sheets_used <= max(settings.max_sheets, 0)
+    and has_fair_detail(pieces, settings, placements)
     and every i, piece in pieces {
       0 <= placements[i].sheet < layout.sheets_used
         and has_its_size(piece, placements[i])
         and may_turn(piece, placements[i].rotation)
-        and every j, other in pieces {
-          have_even_detail(piece, placements[i], other, placements[j])
-            and if piece.twin is some(twin) and twin.original == j {
-              are_stacked(placements[i], placements[j])
-            }
+        and if piece.twin is some(twin) {
+          0 <= twin.original < placements.size
+            and are_stacked(placements[i], placements[twin.original])
         }
     }
 }
@@ -28,10 +28,49 @@ spec fn has_its_size(piece: Piece, placement: Placement) -> Bool {
   })
 }
 
-// **Even detail.**
+// **Even detail,** in proportion to importance, and no more than is wanted.
+spec fn has_fair_detail(pieces: [Piece], settings: Settings, placements: [Placement]) -> Bool {
+  opaque
+  placements.size == pieces.size
+    and (any base: F64 { follow_importance(pieces, placements, base) })
+    and every i, piece in pieces {
+      keeps_to_maximum(piece, placements[i], settings) and every j, other in pieces {
+        have_even_detail(piece, placements[i], other, placements[j])
+      }
+    }
+}
+
+pub proof fn one_base_is_fair(
+  pieces: [Piece],
+  settings: Settings,
+  placements: [Placement],
+  base: F64,
+) {
+  require is_valid_job(pieces, settings), is_allowed_base(pieces, settings, base)
+  require follow_importance(pieces, placements, base)
+  claim has_fair_detail(pieces, settings, placements)
+}
+
+// Equal importance gets equal detail, and less importance never gets more.
 spec fn have_even_detail(a: Piece, a_placed: Placement, b: Piece, b_placed: Placement) -> Bool {
-  if a.sizing is :importance(_) and identical(a.sizing, b.sizing) {
-    identical(a_placed.detail, b_placed.detail)
+  if a.sizing is :importance(a_importance) and b.sizing is :importance(b_importance) {
+    (if a_importance == b_importance { identical(a_placed.detail, b_placed.detail) })
+      and if a_importance < b_importance { not a_placed.detail > b_placed.detail }
+  }
+}
+
+// Whether the detail of each piece that isn't locked is `base` times its importance.
+spec fn follow_importance(pieces: [Piece], placements: [Placement], base: F64) -> Bool {
+  placements.size == pieces.size and every i, piece in pieces {
+    if piece.sizing is :importance(importance) {
+      identical(placements[i].detail, base * importance)
+    }
+  }
+}
+
+spec fn keeps_to_maximum(piece: Piece, placement: Placement, settings: Settings) -> Bool {
+  if piece.sizing is :importance(importance) and settings.max_detail is some(max_detail) {
+    not placement.detail > max_detail * importance
   }
 }
 

@@ -1,7 +1,7 @@
 // How large a piece is at a given base detail, which is the detail of an importance of 1.
 // Detail is the number of pixels for each unit of surface area.
 
-import ./job { Piece, Settings }
+import ./job { Piece, Settings, is_valid_job }
 
 pub fn detail_of(piece: Piece, base: F64) -> F64 {
   match piece.sizing {
@@ -21,16 +21,32 @@ pub fn scale_of(piece: Piece, base: F64) -> F64 {
 // Returns the number of pixels that the piece covers.
 pub fn pixel_area_of(piece: Piece, base: F64) -> F64 { detail_of(piece, base) * piece.surface_area }
 
+// Whether the pieces may be laid out at a base detail. It makes no difference to locked ones.
+pub spec fn is_allowed_base(pieces: [Piece], settings: Settings, base: F64) -> Bool {
+  not base < 0.0
+    and if settings.max_detail is some(max_detail) and base > max_detail {
+      every piece in pieces { piece.sizing is :locked_scale(_) }
+    }
+}
+
 // The base details that are worth trying.
 pub data DetailRange { low: F64, high: F64 }
+
+pub spec fn is_allowed_range(pieces: [Piece], settings: Settings, range: DetailRange) -> Bool {
+  is_allowed_base(pieces, settings, range.low) and is_allowed_base(pieces, settings, range.high)
+}
 
 // Above the range, the pieces have more area than the sheets, or more detail than is wanted. At its
 // low end each that isn't locked takes a single pixel, so shrinking further wouldn't make room.
 pub fn detail_range(pieces: [Piece], settings: Settings) -> DetailRange {
+  claim if is_valid_job(pieces, settings) { is_allowed_range(pieces, settings, result) }
+
   if pieces.all(piece => piece.is_locked()) { return DetailRange { low: 1.0, high: 1.0 } }
 
   var low = F64.infinity(), wanted_area = 0.0
   for piece in pieces {
+    invariant not low < 0.0
+
     if piece.is_locked() { continue }
     bounds = piece.bounds()
     half_a_pixel = 0.5 / (bounds.width().hypot(bounds.height()) * scale_of(piece, 1.0))
