@@ -22,7 +22,15 @@ export fn pack(pieces: [Piece], settings: Settings) -> Layout fails Problem {
 }
 
 // Returns where a point of a flattened piece lies on its sheet, in pixels.
-export fn to_sheet(placement: Placement, point: Point) -> Point { placement.transform.apply(point) }
+export fn to_sheet(placement: Placement, point: Point) -> Point {
+  spec transform = placement.transform
+  spec x = point.x - transform.pivot.x
+  spec y = point.y - transform.pivot.y
+  claim identical(result.x, transform.target.x + (transform.x_axis.x * x + transform.y_axis.x * y))
+  claim identical(result.y, transform.target.y + (transform.x_axis.y * x + transform.y_axis.y * y))
+
+  placement.transform.apply(point)
+}
 
 // Says in a sentence why a job was refused.
 export fn describe(problem: Problem) -> Text { "{problem}" }

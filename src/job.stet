@@ -3,7 +3,7 @@
 // The numbers here are plain Ints and floats and not ranged types, so that a bad one in a model
 // comes back as a Problem that names the piece, and doesn't stop the call.
 
-import ./geometry { Bounds, Mirror, Point, Ring, signed_area }
+import ./geometry { Bounds, Mirror, Point, Ring, Side, signed_area }
 
 // One flattened piece of the model.
 pub data Piece {
@@ -98,8 +98,15 @@ fn is_in_range(point: Point) -> Bool { point.x.abs() <= max_amount and point.y.a
 
 // Returns the area inside a piece's outline and outside its holes, in the outline's unit.
 pub fn Piece.flat_area(self) -> F64 {
+  claim if result > 0.0 { not @outline.is_empty() }
+
   var area = signed_area(@outline).abs()
-  for hole in @holes { area -= signed_area(hole).abs() }
+  for hole in @holes {
+    invariant if area > 0.0 { not @outline.is_empty() }
+
+    area -= signed_area(hole).abs()
+  }
+
   area
 }
 
@@ -119,10 +126,34 @@ pub fn Piece.permits(self, degrees: F64) -> Bool {
 // Returns the index of the piece that this one is stacked on, or its own if it isn't a twin.
 pub fn original_of(pieces: [Piece], index: Int) -> Int { pieces[index].twin?.original else index }
 
+// Whether a box holds all of a piece's points, and has one of them on each of its sides.
+pub spec fn is_box_of(piece: Piece, box: Bounds) -> Bool {
+  box.holds(piece.outline)
+    and (every hole in piece.holes { box.holds(hole) })
+    and every side: Side {
+      box.touches(side, piece.outline) or any hole in piece.holes { box.touches(side, hole) }
+    }
+}
+
 pub fn Piece.bounds(self) -> Bounds {
+  claim if is_valid_piece(self) { is_box_of(self, result) }
+
   var bounds = Bounds.empty()
   bounds.include(@outline)
-  for hole in @holes { bounds.include(hole) }
+  for at, hole in @holes {
+    invariant if is_valid_piece(self) {
+      bounds.holds(@outline) and every done in 0..at { bounds.holds(@holes[done]) }
+    }
+
+    invariant if is_valid_piece(self) {
+      every side: Side {
+        bounds.touches(side, @outline) or any done in 0..at { bounds.touches(side, @holes[done]) }
+      }
+    }
+
+    bounds.include(hole)
+  }
+
   bounds
 }
 
@@ -151,7 +182,7 @@ pub spec fn is_valid_job(pieces: [Piece], settings: Settings) -> Bool {
 pub spec fn is_valid_piece(piece: Piece) -> Bool {
   is_valid_ring(piece.outline)
     and (every hole in piece.holes { is_valid_ring(hole) })
-    and not piece.flat_area() < 1e-30
+    and piece.flat_area() >= 1e-30
     and 1e-30 <= piece.surface_area <= 1e30
     and (every angle in piece.rotations { angle.is_finite() })
     and match piece.sizing {
@@ -200,7 +231,7 @@ fn check_piece(piece: Piece, index: Int) fails Problem {
     fail :bad_point(index)
   }
 
-  if piece.flat_area() < min_amount { fail :flat_outline(index) }
+  if not piece.flat_area() >= min_amount { fail :flat_outline(index) }
   if not is_amount(piece.surface_area) { fail :bad_surface_area(index) }
   match piece.sizing {
     :importance(amount) | :locked_scale(amount) => if not is_amount(amount) {

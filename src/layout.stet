@@ -2,9 +2,9 @@
 
 import ./atlas { Atlas }
 import ./geometry { Point, Transform }
-import ./job { Piece, Settings, is_valid_job, original_of }
+import ./job { Piece, Settings, is_valid_job, is_valid_piece, original_of }
 import ./mask { Mask }
-import ./promises { keeps_promises, one_base_is_fair }
+import ./promises { keeps_promises, moves_as_reported, one_base_is_fair }
 import ./sizing { detail_of, is_allowed_base, pixel_area_of, scale_of }
 import ./stack { Stack, centered, suits_stack, turn_as_permitted }
 
@@ -128,6 +128,8 @@ fn add_stack(
 }
 
 fn placement_at(position: Position, piece: Piece, base: F64) -> Placement {
+  claim if is_valid_piece(piece) { moves_as_reported(piece, result) }
+
   Placement {
     sheet: position.sheet,
     rotation: position.rotation,

@@ -1,6 +1,7 @@
 // The rules in NOTES.md that can be read from a layout's numbers, for claims to use.
 
-import ./job { Piece, Settings, is_valid_job }
+import ./geometry { Bounds, has_axes, is_center_of }
+import ./job { Piece, Settings, is_box_of, is_valid_job }
 import ./layout { Layout, Placement }
 import ./sizing { is_allowed_base }
 
@@ -13,6 +14,7 @@ pub spec fn keeps_promises(pieces: [Piece], settings: Settings, layout: Layout) 
       0 <= placements[i].sheet < layout.sheets_used
         and has_its_size(piece, placements[i])
         and may_turn(piece, placements[i].rotation)
+        and moves_as_reported(piece, placements[i])
         and if piece.twin is some(twin) {
           0 <= twin.original < placements.size
             and are_stacked(placements[i], placements[twin.original])
@@ -82,6 +84,16 @@ pub spec fn may_turn(piece: Piece, degrees: F64) -> Bool {
 
 spec fn is_same_angle(a: F64, b: F64) -> Bool {
   identical(a, b) or a.floor_mod(360.0) == b.floor_mod(360.0)
+}
+
+// The transform is what the caller applies, so it has to have the reported scale and rotation, and
+// the flip that she asked for. It turns a piece about its center, which is what lines twins up.
+pub spec fn moves_as_reported(piece: Piece, placement: Placement) -> Bool {
+  opaque
+  mirror = piece.twin?.mirror else :unflipped
+  has_axes(placement.transform, placement.scale, placement.rotation, mirror) and any box: Bounds {
+    is_box_of(piece, box) and is_center_of(box, placement.transform.pivot)
+  }
 }
 
 // **Twins.**
