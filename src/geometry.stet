@@ -92,11 +92,8 @@ pub fn Bounds.center(self) -> Point {
 // An area with holes in it. Its rings may run either way round, and may cross themselves.
 pub data Shape { outline: Ring, holes: List<Ring> }
 
-pub fn Shape.move_points(edit self, move: fn(Point) -> Point) {
-  for edit point in @outline { point = move(point) }
-  for edit hole in @holes {
-    for edit point in hole { point = move(point) }
-  }
+pub fn Shape.moved(self, move: fn(Point) -> Point) -> Shape {
+  Shape { outline: @outline.map(move), holes: @holes.map(hole => hole.map(move)) }
 }
 
 // A way to flip a shape, with the factor for each coordinate.

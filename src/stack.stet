@@ -1,6 +1,7 @@
 // Groups each piece with its twins, and finds the pixels that such a stack takes.
 
-import ./geometry { Bounds, Point, Shape, Transform }
+import ./footprint { Footprint, is_drawn }
+import ./geometry { Point, Shape, Transform }
 import ./job { Piece, Problem }
 import ./mask { Mask }
 import ./promises { may_turn }
@@ -29,9 +30,19 @@ pub spec fn turn_as_permitted(stacks: [Stack], pieces: [Piece]) -> Bool {
   }
 }
 
+// Whether a stack has its original and all of that piece's twins.
+pub spec fn Stack.is_complete(self, pieces: [Piece]) -> Bool {
+  every i, piece in pieces {
+    if (piece.twin?.original else i) == @original { @members.has(i) }
+  }
+}
+
 // Returns a stack for each piece that isn't a twin. The job has to have been checked.
 pub fn stacks_of(pieces: [Piece]) -> List<Stack> fails Problem {
   claim if succeeds { turn_as_permitted(result, pieces) }
+  claim if succeeds {
+    every stack in result { stack.is_complete(pieces) }
+  }
 
   // Each piece begins with a stack of its own, and the twins' are dropped at the end.
   var stacks = List.filled_by(pieces.size, index => {
@@ -50,6 +61,11 @@ pub fn stacks_of(pieces: [Piece]) -> List<Stack> fails Problem {
       }
     }
 
+    invariant every i, stack in stacks { stack.original == i and stack.members.has(i) }
+    invariant every i in 0..index {
+      if pieces[i].twin is some(twin) { stacks[twin.original].members.has(i) }
+    }
+
     twin = piece.twin else continue
     edit stack = stacks[twin.original]
     stack.members.push(index)
@@ -66,8 +82,28 @@ pub fn centered(piece: Piece, base: F64, rotation: F64) -> Transform {
   Transform.about(piece.bounds().center(), scale_of(piece, base), rotation, piece.mirror())
 }
 
-// The pixels that a stack takes when it's turned one way, and where its center is among them.
-pub data Footprint { mask: Mask, center: Point }
+// Whether a mask was drawn around a piece, which was moved by `transform` and then by `shift`.
+pub spec fn holds_piece(mask: Mask, piece: Piece, transform: Transform, shift: Point) -> Bool {
+  opaque
+  any shape: Shape {
+    is_transformed(shape, piece, transform) and is_drawn(mask, shape, shift)
+  }
+}
+
+spec fn is_transformed(shape: Shape, piece: Piece, transform: Transform) -> Bool {
+  opaque
+  identical(shape.outline, piece.outline.map(point => transform.apply(point)))
+    and shape.holes.size == piece.holes.size
+    and every i, hole in piece.holes {
+      identical(shape.holes[i], hole.map(point => transform.apply(point)))
+    }
+}
+
+fn transformed(piece: Piece, transform: Transform) -> Shape {
+  claim is_transformed(result, piece, transform)
+
+  Shape { outline: piece.outline, holes: piece.holes }.moved(point => transform.apply(point))
+}
 
 // Covers every member, since twins needn't match exactly. Returns none if that's larger than a
 // sheet.
@@ -78,24 +114,17 @@ pub fn Stack.footprint(
   rotation: F64,
   sheet_size: Int,
 ) -> Footprint? {
-  var shapes = List<Shape>(), bounds = Bounds.empty()
-  for member in @members {
-    piece = pieces[member]
-    transform = centered(piece, base, rotation)
-    var shape = Shape { outline: piece.outline, holes: piece.holes }
-    shape.move_points(point => transform.apply(point))
-    bounds.include(shape.outline)
-    for hole in shape.holes { bounds.include(hole) }
-    shapes.push(shape)
+  claim if result is some(footprint) {
+    every i, piece in pieces {
+      if @members.has(i) {
+        holds_piece(footprint.mask, piece, centered(piece, base, rotation), footprint.center)
+      }
+    }
   }
 
-  // A piece that's too thin for a float to tell its sides apart still takes a pixel.
-  width = max(try bounds.width().ceil().to_int(0, sheet_size), 1)
-  height = max(try bounds.height().ceil().to_int(0, sheet_size), 1)
-  center = Point { x: -bounds.low.x, y: -bounds.low.y }
-  for edit shape in shapes {
-    shape.move_points(point => Point { x: point.x + center.x, y: point.y + center.y })
-  }
+  shapes = @members.map(member => {
+    transformed(pieces[member], centered(pieces[member], base, rotation))
+  })
 
-  Footprint { mask: Mask.of(shapes, width, height), center }
+  Footprint.of(shapes, sheet_size)
 }
