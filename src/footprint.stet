@@ -20,8 +20,13 @@ spec fn is_mask_of(mask: Mask, shapes: [Shape], width: Int, height: Int) -> Bool
   opaque
   width >= 1
     and height >= 1
+    and (every shape in shapes { shape.is_within(box_of(width, height)) })
     and Mask.of(shapes, width, height) returns _
     and Mask.of(shapes, width, height) == mask
+}
+
+spec fn box_of(width: Int, height: Int) -> Bounds {
+  Bounds { low: Point { x: 0.0, y: 0.0 }, high: Point { x: F64(width), y: F64(height) } }
 }
 
 spec fn is_shifted(shifted: Shape, shape: Shape, shift: Point) -> Bool {
@@ -43,11 +48,7 @@ pub fn Footprint.of(shapes: [Shape], sheet_size: Int) -> Footprint? {
     every shape in shapes { is_drawn(footprint.mask, shape, footprint.center) }
   }
 
-  var bounds = Bounds.empty()
-  for shape in shapes {
-    bounds.include(shape.outline)
-    for hole in shape.holes { bounds.include(hole) }
-  }
+  bounds = bounds_of(shapes)
 
   // A piece that's too thin for a float to tell its sides apart still takes a pixel.
   width = max(try bounds.width().ceil().to_int(0, sheet_size), 1)
@@ -55,9 +56,69 @@ pub fn Footprint.of(shapes: [Shape], sheet_size: Int) -> Footprint? {
   center = Point { x: -bounds.low.x, y: -bounds.low.y }
   moved = shapes.map(shape => shifted(shape, center))
   mask = Mask.of(moved, width, height)
-  prove is_mask_of(mask, moved, width, height)
   prove every i, shape in shapes { is_shifted(moved[i], shape, center) }
+  prove bounds.has_no_nan()
+  prove bounds.high.x - bounds.low.x <= F64(width) and bounds.high.y - bounds.low.y <= F64(height)
+  prove every i, shape in shapes { moved[i].is_within(box_of(width, height)) } by {
+    lands_in_box(shape, moved[i], bounds, width, height)
+  }
+
+  prove is_mask_of(mask, moved, width, height)
   Footprint { mask, center }
+}
+
+proof fn lands_in_box(shape: Shape, moved: Shape, bounds: Bounds, width: Int, height: Int) {
+  require shape.is_within(bounds),
+    is_shifted(moved, shape, Point { x: -bounds.low.x, y: -bounds.low.y })
+  require 1 <= width <= Int.max_value(), 1 <= height <= Int.max_value()
+  require bounds.high.x - bounds.low.x <= F64(width), bounds.high.y - bounds.low.y <= F64(height)
+  claim moved.is_within(box_of(width, height))
+
+  prove every point: Point {
+    if bounds.low.x <= point.x <= bounds.high.x { 0.0 <= point.x + -bounds.low.x <= F64(width) }
+  } by {
+    lands_between(point.x, bounds.low.x, bounds.high.x, F64(width))
+  }
+
+  prove every point: Point {
+    if bounds.low.y <= point.y <= bounds.high.y { 0.0 <= point.y + -bounds.low.y <= F64(height) }
+  } by {
+    lands_between(point.y, bounds.low.y, bounds.high.y, F64(height))
+  }
+}
+
+proof fn lands_between(x: F64, low: F64, high: F64, length: F64) {
+  require low <= x <= high, high - low <= length, length <= 1e19
+  claim 0.0 <= x + -low <= length
+
+  prove identical(x + -low, x - low)
+  prove 0.0 <= x - low <= length
+}
+
+fn bounds_of(shapes: [Shape]) -> Bounds {
+  claim if result.has_no_nan() {
+    every shape in shapes { shape.is_within(result) }
+  }
+
+  var bounds = Bounds.empty()
+  for at, shape in shapes {
+    invariant if bounds.has_no_nan() {
+      every done in 0..at { shapes[done].is_within(bounds) }
+    }
+
+    bounds.include(shape.outline)
+    for i, hole in shape.holes {
+      invariant if bounds.has_no_nan() {
+        (every done in 0..at { shapes[done].is_within(bounds) })
+          and bounds.holds(shape.outline)
+          and every done in 0..i { bounds.holds(shape.holes[done]) }
+      }
+
+      bounds.include(hole)
+    }
+  }
+
+  bounds
 }
 
 fn shifted(shape: Shape, shift: Point) -> Shape {

@@ -27,12 +27,12 @@ pub fn Bounds.empty() -> Bounds {
 }
 
 pub fn Bounds.include(edit self, points: [Point]) {
-  spec has_no_nan = (old self).has_no_nan()
-    and every point in points { not point.x.is_nan() and not point.y.is_nan() }
-  claim if has_no_nan { @has_grown(old self, points) }
+  claim @has_no_nan() == ((old self).has_no_nan() and are_numbers(points))
+  claim if @has_no_nan() { @has_grown(old self, points) }
 
   for at, point in points {
-    invariant if has_no_nan { @has_grown(old self, points[..at]) }
+    invariant @has_no_nan() == ((old self).has_no_nan() and are_numbers(points[..at]))
+    invariant if @has_no_nan() { @has_grown(old self, points[..at]) }
 
     @low = Point { x: min(@low.x, point.x), y: min(@low.y, point.y) }
     @high = Point { x: max(@high.x, point.x), y: max(@high.y, point.y) }
@@ -63,7 +63,11 @@ spec fn Bounds.is_on(self, side: Side, point: Point) -> Bool {
   }
 }
 
-spec fn Bounds.has_no_nan(self) -> Bool {
+spec fn are_numbers(points: [Point]) -> Bool {
+  every point in points { not point.x.is_nan() and not point.y.is_nan() }
+}
+
+pub spec fn Bounds.has_no_nan(self) -> Bool {
   not (@low.x.is_nan() or @low.y.is_nan() or @high.x.is_nan() or @high.y.is_nan())
 }
 
@@ -91,6 +95,10 @@ pub fn Bounds.center(self) -> Point {
 
 // An area with holes in it. Its rings may run either way round, and may cross themselves.
 pub data Shape { outline: Ring, holes: List<Ring> }
+
+pub spec fn Shape.is_within(self, box: Bounds) -> Bool {
+  box.holds(@outline) and every hole in @holes { box.holds(hole) }
+}
 
 pub fn Shape.moved(self, move: fn(Point) -> Point) -> Shape {
   Shape { outline: @outline.map(move), holes: @holes.map(hole => hole.map(move)) }
