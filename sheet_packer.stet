@@ -3,9 +3,9 @@
 import ./src/geometry { Point }
 import ./src/job { Piece, Problem, Settings, check_job, is_valid_job }
 import ./src/layout { Layout, Placement, lay_out }
-import ./src/promises { keeps_promises }
+import ./src/promises { have_own_rooms, keeps_promises }
 import ./src/sizing { DetailRange, detail_range, is_allowed_base, is_allowed_range }
-import ./src/stack { Stack, stacks_of, turn_as_permitted }
+import ./src/stack { Stack, are_stacks_of, stacks_of }
 
 // Scales the pieces, stacks the twins and packs them all, with as much detail as it finds room for.
 export fn pack(pieces: [Piece], settings: Settings) -> Layout fails Problem {
@@ -17,7 +17,11 @@ export fn pack(pieces: [Piece], settings: Settings) -> Layout fails Problem {
   }
 
   check_job(pieces, settings)
-  if pieces.is_empty() { return Layout { placements: [], sheets_used: 0 } }
+  if pieces.is_empty() {
+    prove have_own_rooms(pieces, settings, [], [])
+    return Layout { placements: [], sheets_used: 0 }
+  }
+
   shrink_to_fit(pieces, stacks_of(pieces), settings, detail_range(pieces, settings))
 }
 
@@ -51,9 +55,9 @@ const close_enough = 1.005
 
 fn shrink_to_fit(pieces: [Piece], stacks: [Stack], settings: Settings, range: DetailRange) -> Layout
     fails Problem {
-  proved require is_valid_job(pieces, settings), turn_as_permitted(stacks, pieces)
+  proved require is_valid_job(pieces, settings), are_stacks_of(stacks, pieces)
   proved require is_allowed_range(pieces, settings, range)
-  claim if succeeds { keeps_promises(pieces, settings, result) }
+  claim if succeeds { keeps_promises(pieces, settings, result) } else { fails :no_room(_) }
 
   // Shrink in ever larger steps, until the pieces fit.
   var fitting = range.high, too_large = range.high, step = 0.75
@@ -84,7 +88,7 @@ fn grow_back(
   take layout: Layout,
   range: DetailRange,
 ) -> Layout {
-  proved require is_valid_job(pieces, settings), turn_as_permitted(stacks, pieces)
+  proved require is_valid_job(pieces, settings), are_stacks_of(stacks, pieces)
   proved require is_allowed_range(pieces, settings, range)
   proved require keeps_promises(pieces, settings, layout)
   claim keeps_promises(pieces, settings, result)

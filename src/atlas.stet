@@ -7,15 +7,15 @@ import ./sheet { Offset, Sheet, covers, is_near }
 pub data Spot { choice: Size, sheet: Size, offset: Offset }
 
 pub type Atlas {
-  size: Size,
+  pub readonly size: Size,
   pub readonly max_sheets: Int,
-  padding: Size,
+  pub readonly padding: Size,
   // Only those that are in use, since a caller may allow far more than it needs.
   sheets: List<Sheet> = [],
   // Where the last piece of each kind went. The next seldom fits below that, so its search starts
   // there. Otherwise every piece would be tried against all that came before it.
   starts: Map<Kind, Start> = Map(),
-  placed: ProofOnly<List<Placed>> = proof_only([]),
+  pub readonly placed: ProofOnly<List<Placed>> = proof_only([]),
 }
   // **No overlap,** and **Padding.**
   claim every j in 0..@placed.size {
@@ -30,10 +30,10 @@ pub type Atlas {
     each.sheet < @sheets.size and is_fenced(each, @sheets[each.sheet], @padding)
   }
 
-spec data Placed { mask: Mask, sheet: Size, offset: Offset }
+pub spec data Placed { mask: Mask, sheet: Size, offset: Offset }
 
 // Between any pixel of one and any of the other, there are `padding` whole columns or rows.
-spec fn keep_apart(a: Placed, b: Placed, padding: Int) -> Bool {
+pub spec fn keep_apart(a: Placed, b: Placed, padding: Int) -> Bool {
   a.sheet != b.sheet or every x: Int, y: Int, u: Int, v: Int {
     if covers(a.mask, a.offset, x, y) and covers(b.mask, b.offset, u, v) {
       (x - u).abs() > padding or (y - v).abs() > padding
@@ -41,7 +41,7 @@ spec fn keep_apart(a: Placed, b: Placed, padding: Int) -> Bool {
   }
 }
 
-spec fn is_on_sheet(placed: Placed, size: Int) -> Bool {
+pub spec fn is_on_sheet(placed: Placed, size: Int) -> Bool {
   every x: Int, y: Int {
     if covers(placed.mask, placed.offset, x, y) { 0 <= x < size and 0 <= y < size }
   }

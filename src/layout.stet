@@ -1,12 +1,14 @@
 // Lays the pieces out at one base detail.
 
-import ./atlas { Atlas }
+import ./atlas { Atlas, Placed }
 import ./geometry { Point, Transform }
 import ./job { Piece, Settings, is_valid_job, is_valid_piece, original_of }
 import ./mask { Mask }
-import ./promises { keeps_promises, moves_as_reported, one_base_is_fair }
+import ./promises {
+  have_own_rooms, is_at, keeps_promises, lies_in, moves_as_reported, one_base_is_fair,
+}
 import ./sizing { detail_of, is_allowed_base, pixel_area_of, scale_of }
-import ./stack { Stack, centered, suits_stack, turn_as_permitted }
+import ./stack { Stack, are_stacks_of, centered, holds_piece, suits_stack }
 
 // Where a piece went, and how large it is.
 pub data Placement {
@@ -33,6 +35,30 @@ pub type Attempt = done(Layout) | stuck_at(Size)
 // Where a stack's center went, and how it was turned.
 data Position { sheet: Size, rotation: F64, center: Point }
 
+// Whether a position puts a piece and all of its twins where they were drawn in a room.
+spec fn Position.is_in(self, room: Placed, pieces: [Piece], original: Int, base: F64) -> Bool {
+  opaque
+  @sheet == room.sheet and any inner: Point {
+    is_at(@center, room, inner) and holds_stack(room.mask, inner, pieces, original, base, @rotation)
+  }
+}
+
+spec fn holds_stack(
+  mask: Mask,
+  center: Point,
+  pieces: [Piece],
+  original: Int,
+  base: F64,
+  rotation: F64,
+) -> Bool {
+  opaque
+  every i, piece in pieces {
+    if (piece.twin?.original else i) == original {
+      holds_piece(mask, piece, centered(piece, base, rotation), center)
+    }
+  }
+}
+
 // With few stacks, their order matters most and trying another costs least. So the retries of one
 // layout are limited both in number and in the masks that they try between them.
 const max_retries = 12
@@ -40,7 +66,7 @@ const max_retried_masks = 3000
 
 // Packs the stacks. When one finds no room, it starts again with that one first.
 pub fn lay_out(pieces: [Piece], stacks: [Stack], settings: Settings, base: F64) -> Attempt {
-  proved require is_valid_job(pieces, settings), turn_as_permitted(stacks, pieces)
+  proved require is_valid_job(pieces, settings), are_stacks_of(stacks, pieces)
   proved require is_allowed_base(pieces, settings, base)
   claim if result is :done(layout) { keeps_promises(pieces, settings, layout) }
 
@@ -66,13 +92,31 @@ pub fn lay_out(pieces: [Piece], stacks: [Stack], settings: Settings, base: F64) 
 }
 
 fn lay_out_in_order(pieces: [Piece], stacks: [Stack], settings: Settings, base: F64) -> Attempt {
-  proved require is_valid_job(pieces, settings), turn_as_permitted(stacks, pieces)
+  proved require is_valid_job(pieces, settings), are_stacks_of(stacks, pieces)
   proved require is_allowed_base(pieces, settings, base)
   claim if result is :done(layout) { keeps_promises(pieces, settings, layout) }
 
   var atlas = Atlas.new(settings.sheet_size, settings.max_sheets, settings.padding)
   var positions = List<Position?>.filled(pieces.size, none)
+
+  // For each original that has a position, which of the atlas's masks is its own.
+  spec var slots = pieces.map(_ => 0)
   for stack in stacks {
+    invariant atlas.size == settings.sheet_size and atlas.padding == settings.padding
+    invariant slots.size == pieces.size
+    invariant every original, each in positions {
+      if each is some(position) {
+        0 <= slots[original] < atlas.placed.size
+          and position.is_in(atlas.placed[slots[original]], pieces, original, base)
+      }
+    }
+
+    invariant every a, first in positions {
+      every b, second in positions {
+        if first is not none and second is not none and a != b { slots[a] != slots[b] }
+      }
+    }
+
     invariant every original, each in positions {
       if each is some(position) {
         position.sheet < atlas.sheets_used() and suits_stack(pieces, original, position.rotation)
@@ -81,6 +125,7 @@ fn lay_out_in_order(pieces: [Piece], stacks: [Stack], settings: Settings, base: 
 
     positions[stack.original] =
       add_stack(edit atlas, pieces, stack, settings, base) else return :stuck_at(stack.original)
+    spec slots = slots.with_item_at(stack.original, atlas.placed.size - 1)
   }
 
   placements = List.filled_by(pieces.size, index => {
@@ -88,6 +133,10 @@ fn lay_out_in_order(pieces: [Piece], stacks: [Stack], settings: Settings, base: 
     placement_at(position, pieces[index], base)
   })
 
+  spec rooms =
+    range_list(0, pieces.size).map(i => atlas.placed[slots[pieces[i].twin?.original else i]])
+  prove every i, piece in pieces { lies_in(piece, placements[i], rooms[i]) }
+  prove have_own_rooms(pieces, settings, placements, rooms)
   proof one_base_is_fair(pieces, settings, placements, base)
   :done(Layout { placements, sheets_used: atlas.sheets_used() })
 }
@@ -111,8 +160,22 @@ fn add_stack(
       and any angle in stack.rotations { identical(angle, position.rotation) }
   }
 
+  claim atlas.size == old atlas.size and atlas.padding == old atlas.padding
+  claim if result is some(position) and stack.is_complete(pieces) {
+    atlas.placed.size == (old atlas.placed).size + 1
+      and (old atlas.placed).is_prefix_of(atlas.placed)
+      and position.is_in(atlas.placed[atlas.placed.size - 1], pieces, stack.original, base)
+  }
+
   var masks = List<Mask>(), turns = List<(F64, Point)>()
   for rotation in stack.rotations {
+    invariant masks.size == turns.size
+    invariant if stack.is_complete(pieces) {
+      every i, turn in turns {
+        holds_stack(masks[i], turn.1, pieces, stack.original, base, turn.0)
+      }
+    }
+
     footprint = stack.footprint(pieces, base, rotation, settings.sheet_size) else continue
     turns.push((rotation, footprint.center))
     masks.push(footprint.mask)

@@ -1,14 +1,17 @@
-// The rules in NOTES.md that can be read from a layout's numbers, for claims to use.
+// The rules in NOTES.md, as they apply to a layout, for claims to use.
 
-import ./geometry { Bounds, has_axes, is_center_of }
+import ./atlas { Placed, is_on_sheet, keep_apart }
+import ./geometry { Bounds, Point, Transform, has_axes, is_center_of }
 import ./job { Piece, Settings, is_box_of, is_valid_job }
 import ./layout { Layout, Placement }
 import ./sizing { is_allowed_base }
+import ./stack { holds_piece }
 
 pub spec fn keeps_promises(pieces: [Piece], settings: Settings, layout: Layout) -> Bool {
   placements = layout.placements
   placements.size == pieces.size
     and layout.sheets_used <= max(settings.max_sheets, 0)
+    and (any rooms: List<Placed> { have_own_rooms(pieces, settings, placements, rooms) })
     and has_fair_detail(pieces, settings, placements)
     and every i, piece in pieces {
       0 <= placements[i].sheet < layout.sheets_used
@@ -20,6 +23,41 @@ pub spec fn keeps_promises(pieces: [Piece], settings: Settings, layout: Layout) 
             and are_stacked(placements[i], placements[twin.original])
         }
     }
+}
+
+// **No overlap,** **Padding** and **Nothing is lost.** A piece's room is the pixels that are kept
+// for it. Those are on the caller's sheet, and her padding away from the room of any but its twins.
+pub spec fn have_own_rooms(
+  pieces: [Piece],
+  settings: Settings,
+  placements: [Placement],
+  rooms: [Placed],
+) -> Bool {
+  opaque
+  placements.size == pieces.size and rooms.size == pieces.size and every i, piece in pieces {
+    lies_in(piece, placements[i], rooms[i])
+      and is_on_sheet(rooms[i], settings.sheet_size)
+      and every j, other in pieces {
+        if (piece.twin?.original else i) != (other.twin?.original else j) {
+          keep_apart(rooms[i], rooms[j], settings.padding)
+        }
+      }
+  }
+}
+
+// Whether a placement takes a piece to where it was drawn in its room.
+pub spec fn lies_in(piece: Piece, placement: Placement, room: Placed) -> Bool {
+  opaque
+  about_origin = Transform { ..placement.transform, target: Point { x: 0.0, y: 0.0 } }
+  placement.sheet == room.sheet and any center: Point {
+    holds_piece(room.mask, piece, about_origin, center)
+      and is_at(placement.transform.target, room, center)
+  }
+}
+
+// Whether a point of a sheet is at `inner` among a room's pixels.
+pub spec fn is_at(point: Point, room: Placed, inner: Point) -> Bool {
+  identical(point, Point { x: F64(room.offset.x) + inner.x, y: F64(room.offset.y) + inner.y })
 }
 
 // **Locks.** Any other piece has the scale that gives it the detail that's reported.

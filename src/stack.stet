@@ -24,9 +24,11 @@ pub spec fn suits_stack(pieces: [Piece], original: Int, degrees: F64) -> Bool {
   }
 }
 
-pub spec fn turn_as_permitted(stacks: [Stack], pieces: [Piece]) -> Bool {
+// Whether each stack has all of its pieces, and only angles that they permit.
+pub spec fn are_stacks_of(stacks: [Stack], pieces: [Piece]) -> Bool {
   every stack in stacks {
-    every angle in stack.rotations { suits_stack(pieces, stack.original, angle) }
+    stack.is_complete(pieces)
+      and every angle in stack.rotations { suits_stack(pieces, stack.original, angle) }
   }
 }
 
@@ -39,10 +41,7 @@ pub spec fn Stack.is_complete(self, pieces: [Piece]) -> Bool {
 
 // Returns a stack for each piece that isn't a twin. The job has to have been checked.
 pub fn stacks_of(pieces: [Piece]) -> List<Stack> fails Problem {
-  claim if succeeds { turn_as_permitted(result, pieces) }
-  claim if succeeds {
-    every stack in result { stack.is_complete(pieces) }
-  }
+  claim if succeeds { are_stacks_of(result, pieces) } else { fails :no_shared_rotation(_) }
 
   // Each piece begins with a stack of its own, and the twins' are dropped at the end.
   var stacks = List.filled_by(pieces.size, index => {
