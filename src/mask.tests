@@ -1,4 +1,5 @@
 import ./geometry { Ring }
+import /tests/coverage { covered_pixels }
 import /tests/shapes { rectangle, ring }
 
 fn Mask.has(self, x: Int, y: Int) -> Bool {
@@ -95,6 +96,48 @@ test "every point inside any outlines is in a pixel of their mask" (
       if outlines.any(outline => winding_around(outline, point) != 0) {
         expect mask.has(x / 3, y / 3)
       }
+    }
+  }
+}
+
+// A coordinate is on a quarter of a pixel, a hair to one side of that, or well past it.
+type Nudge = exact | hair_below | hair_above | past
+type Corners = List<(Quarters, Nudge, Quarters, Nudge)> where 1 <= it.size <= 9
+type Rings = List<Corners> where 1 <= it.size <= 4
+
+fn coordinate(quarters: Quarters, nudge: Nudge) -> F64 {
+  nudged = F64(quarters) / 4.0 + match nudge {
+    :exact => 0.0
+    :hair_below => -1e-7
+    :hair_above => 1e-7
+    :past => 0.1371
+  }
+
+  nudged.clamp(0.0, 8.0)
+}
+
+fn ring_of(corners: Corners) -> Ring {
+  corners.map(((x, x_nudge, y, y_nudge)) => {
+    Point { x: coordinate(x, x_nudge), y: coordinate(y, y_nudge) }
+  })
+}
+
+// The proofs of no overlap and of the padding rest on this.
+test "a mask has every pixel that any of its shapes reaches into" (first: Rings, second: Rings) {
+  shapes = [first, second].map(rings => rings.map(corners => ring_of(corners)))
+  mask = Mask.of(shapes.map(rings => Shape { outline: rings[0], holes: rings[1..] }), 8, 8)
+  for rings in shapes {
+    expect covered_pixels(rings, 1e-9).all(((x, y)) => mask.has(x, y))
+  }
+}
+
+test "a mask has no pixel that its outlines don't touch" (first: Corners, second: Corners) {
+  outlines = [ring_of(first), ring_of(second)]
+  mask = Mask.of(outlines.map(outline => solid(outline)), 8, 8)
+  touched = outlines.flat_map(outline => covered_pixels([outline], -1e-9))
+  for y, row in mask.rows {
+    for span in row {
+      expect every x in span.left..span.right { touched.has((x, y)) }
     }
   }
 }
