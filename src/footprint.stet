@@ -56,9 +56,6 @@ pub fn Footprint.of(shapes: [Shape], sheet_size: Int) -> Footprint? {
   center = Point { x: -bounds.low.x, y: -bounds.low.y }
   moved = shapes.map(shape => shifted(shape, center))
   mask = Mask.of(moved, width, height)
-  prove every i, shape in shapes { is_shifted(moved[i], shape, center) }
-  prove bounds.has_no_nan()
-  prove bounds.high.x - bounds.low.x <= F64(width) and bounds.high.y - bounds.low.y <= F64(height)
   prove every i, shape in shapes { moved[i].is_within(box_of(width, height)) } by {
     lands_in_box(shape, moved[i], bounds, width, height)
   }

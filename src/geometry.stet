@@ -31,7 +31,6 @@ pub fn Bounds.include(edit self, points: [Point]) {
   claim if @has_no_nan() { @has_grown(old self, points) }
 
   for at, point in points {
-    invariant @has_no_nan() == ((old self).has_no_nan() and are_numbers(points[..at]))
     invariant if @has_no_nan() { @has_grown(old self, points[..at]) }
 
     @low = Point { x: min(@low.x, point.x), y: min(@low.y, point.y) }

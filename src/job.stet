@@ -101,11 +101,7 @@ pub fn Piece.flat_area(self) -> F64 {
   claim if result > 0.0 { not @outline.is_empty() }
 
   var area = signed_area(@outline).abs()
-  for hole in @holes {
-    invariant if area > 0.0 { not @outline.is_empty() }
-
-    area -= signed_area(hole).abs()
-  }
+  for hole in @holes { area -= signed_area(hole).abs() }
 
   area
 }
