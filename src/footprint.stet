@@ -43,9 +43,9 @@ spec fn is_shifted_ring(shifted: [Point], ring: [Point], shift: Point) -> Bool {
 }
 
 // Returns none if the shapes are larger than a sheet.
-pub fn Footprint.of(shapes: [Shape], sheet_size: Int) -> Footprint? {
+pub fn Footprint.of(take shapes: List<Shape>, sheet_size: Int) -> Footprint? {
   claim if result is some(footprint) {
-    every shape in shapes { is_drawn(footprint.mask, shape, footprint.center) }
+    every shape in old shapes { is_drawn(footprint.mask, shape, footprint.center) }
   }
 
   bounds = bounds_of(shapes)
@@ -54,13 +54,13 @@ pub fn Footprint.of(shapes: [Shape], sheet_size: Int) -> Footprint? {
   width = max(try bounds.width().ceil().to_int(0, sheet_size), 1)
   height = max(try bounds.height().ceil().to_int(0, sheet_size), 1)
   center = Point { x: -bounds.low.x, y: -bounds.low.y }
-  moved = shapes.map(shape => shifted(shape, center))
-  mask = Mask.of(moved, width, height)
-  prove every i, shape in shapes { moved[i].is_within(box_of(width, height)) } by {
-    lands_in_box(shape, moved[i], bounds, width, height)
+  for edit shape in shapes { shift_shape(edit shape, center) }
+  mask = Mask.of(shapes, width, height)
+  prove every i, shape in old shapes { shapes[i].is_within(box_of(width, height)) } by {
+    lands_in_box(shape, shapes[i], bounds, width, height)
   }
 
-  prove is_mask_of(mask, moved, width, height)
+  prove is_mask_of(mask, shapes, width, height)
   Footprint { mask, center }
 }
 
@@ -118,8 +118,15 @@ fn bounds_of(shapes: [Shape]) -> Bounds {
   bounds
 }
 
-fn shifted(shape: Shape, shift: Point) -> Shape {
-  claim is_shifted(result, shape, shift)
+fn shift_shape(edit shape: Shape, shift: Point) {
+  claim is_shifted(shape, old shape, shift)
 
-  shape.moved(point => Point { x: point.x + shift.x, y: point.y + shift.y })
+  shift_ring(edit shape.outline, shift)
+  for edit hole in shape.holes { shift_ring(edit hole, shift) }
+}
+
+fn shift_ring(edit ring: [Point], shift: Point) {
+  claim is_shifted_ring(ring, old ring, shift)
+
+  for edit point in ring { point = Point { x: point.x + shift.x, y: point.y + shift.y } }
 }

@@ -99,10 +99,6 @@ pub spec fn Shape.is_within(self, box: Bounds) -> Bool {
   box.holds(@outline) and every hole in @holes { box.holds(hole) }
 }
 
-pub fn Shape.moved(self, move: fn(Point) -> Point) -> Shape {
-  Shape { outline: @outline.map(move), holes: @holes.map(hole => hole.map(move)) }
-}
-
 // A way to flip a shape, with the factor for each coordinate.
 pub table Mirror | x_sign: F64 | y_sign: F64 {
   unflipped      | 1.0         | 1.0

@@ -101,7 +101,10 @@ spec fn is_transformed(shape: Shape, piece: Piece, transform: Transform) -> Bool
 fn transformed(piece: Piece, transform: Transform) -> Shape {
   claim is_transformed(result, piece, transform)
 
-  Shape { outline: piece.outline, holes: piece.holes }.moved(point => transform.apply(point))
+  Shape {
+    outline: piece.outline.map(point => transform.apply(point)),
+    holes: piece.holes.map(hole => hole.map(point => transform.apply(point))),
+  }
 }
 
 // Covers every member, since twins needn't match exactly. Returns none if that's larger than a
