@@ -69,6 +69,14 @@ test "a job with a bad number is refused" {
   expect pack([block(1, 1), block(1, 0)], Settings { sheet_size: 64 }) fails :flat_outline(1)
 }
 
+test "a refusal names a piece just when its message does" (problem: Problem) {
+  if piece_at_fault(problem) is some(piece) {
+    expect describe(problem).contains("piece {piece}")
+  } else {
+    expect not describe(problem).contains("piece")
+  }
+}
+
 fn locked(width: Int, height: Int) -> Piece {
   Piece { ..block(width, height), sizing: :locked_scale(1.0) }
 }

@@ -60,12 +60,14 @@ pub spec fn is_at(point: Point, room: Placed, inner: Point) -> Bool {
   identical(point, Point { x: F64(room.offset.x) + inner.x, y: F64(room.offset.y) + inner.y })
 }
 
-// **Locks.** Any other piece has the scale that gives it the detail that's reported.
+// **Locks.** For every piece, the scale and the detail that are reported agree.
 spec fn has_its_size(piece: Piece, placement: Placement) -> Bool {
-  identical(placement.scale, match piece.sizing {
-    :locked_scale(scale) => scale
-    :importance(_) => (placement.detail * piece.surface_area / piece.flat_area()).sqrt()
-  })
+  (scale, detail) = (placement.scale, placement.detail)
+  match piece.sizing {
+    :locked_scale(locked) => identical(scale, locked)
+      and identical(detail, scale * scale * piece.flat_area() / piece.surface_area)
+    :importance(_) => identical(scale, (detail * piece.surface_area / piece.flat_area()).sqrt())
+  }
 }
 
 // **Even detail,** in proportion to importance, and no more than is wanted.
