@@ -12,6 +12,10 @@
 - **What if twins don't quite match, in outline or in surface area?** Even detail comes first, so
   each keeps its own scale. They're centered on each other by their bounding boxes, room is kept for
   both, and the mismatch isn't reported.
+- **What's the flat area of an outline that crosses itself?** An outline doesn't say how its mesh was
+  folded. Here a part counts once for each time that it's gone around, and a part that's gone around
+  backward is taken off. So a figure of eight covers more pixels than its detail says, and one with
+  equal lobes is refused as having no area.
 
 ## Rules that must always hold
 1. **No overlap.** Two pieces never share a pixel, unless I marked them as twins.
@@ -24,8 +28,8 @@
 7. **Twins.** Mirrored twins lie on top of each other, so that I paint them once.
 
 ## Other rules
-- A piece takes every pixel that it covers at all. Padding is whole rows or columns between those
-  pixels, so across a diagonal the gap is up to 1.41 times as wide.
+- A piece takes every pixel that it covers at all, and always at least one. Padding is whole rows
+  or columns between those pixels, so across a diagonal the gap is up to 1.41 times as wide.
 - Without a maximum detail, pieces grow as well as shrink. A locked piece does neither, and the
   maximum doesn't apply to it.
 - All sheets share one detail, and a piece is never cut. So one very long piece shrinks the rest.

@@ -72,24 +72,42 @@ The time also grows with the number of rotations, and with the padding. Thousand
 padding on the largest sheet take minutes.
 
 ## What's proved
-For every layout that `pack` returns:
-- Each piece has a placement, on one of the sheets that are allowed.
-- A locked piece's `scale` is the one that was locked.
-- Pieces of equal importance have the same `detail`, and each has the `scale` that gives that detail
-  to its flat area.
-- Each `rotation` is one that the piece permits.
-- A twin has its original's sheet, rotation and center.
+For every layout that `pack` returns (src/promises.stet has the exact words):
+- **Pixels.** Each piece has a set of pixels kept for it, which lies wholly on a sheet of your size,
+  among those that you allow. Unless two pieces are twins, their sets have your padding between
+  them, and so never overlap.
+- **Where a piece lies.** Its set was drawn from its outline and holes, moved by the axes and the
+  pivot of the transform that you get, in a box that holds every corner. The transform's `target`
+  is where that drawing was put on the sheet.
+- **Locks.** A locked piece's `scale` is the one that was locked.
+- **Detail.** Any other piece's `detail` is its importance times one number, which is the same for
+  the whole layout. So equal importance gets equal detail, and less importance never gets more. It's
+  never above `max_detail` times the importance. Each `scale` and `detail` agree, given the piece's
+  flat area.
+- **Rotations.** Each `rotation` is one that the piece permits.
+- **Transforms.** The axes are those of the reported `scale` and `rotation`, after the flip that you
+  asked for. The pivot is the center of the piece's bounding box. `to_sheet` applies just those.
+- **Twins.** A twin has its original's sheet and rotation, and their centers go to the same point.
 
-The packer works on sets of pixels, one for each piece together with its twins. It's proved that the
-sets which it places never overlap, keep its padding between them, and lie wholly on their sheets.
+A job outside the limits in NOTES.md is always refused. One inside them is only refused for lack of
+room, or of a rotation that its twins share.
+
+The formulas are proved as floats work them out, with their rounding. The proofs cover calls that
+return.
 
 ## What's only tested
-- That those sets hold all of each piece, that the packer is given your sheet size and padding, and
-  that `to_sheet` puts a piece on its set, at the scale and rotation that are reported. So no overlap
-  and the padding are proved for pixels, and tested for outlines. The tests measure the placed
-  outlines of generated jobs, allowing a billionth of a pixel for rounding.
-- Measuring flat areas, and that mirrored twins meet corner for corner.
-- That a job which has room gets a layout, how well the sheets are filled, and the refusals.
-- That a call ends without a panic. Indexes and sums are checked as it runs, and if one fails or
-  memory runs out, C++ gets a `std::runtime_error`.
+- **That the drawing has every pixel which a shape covers** (src/mask.stet). The proofs of no overlap
+  and of the padding stop here. It's compared with a plain version, on generated shapes.
+- **That rounding moves a point by no more than a billionth of a pixel** from where it was drawn.
+  This and the drawing are also tested through `pack`, by measuring the placed outlines and their
+  pixels. The generated jobs have crossings, deep hollows, many holes and twins that don't match,
+  and some fill every free pixel with specks.
+- That a turn keeps an axis's length, to one part in 1e14, since that rests on `cos` and `sin`.
+- Measuring flat areas, which the proofs take as given.
+- That true twins meet corner for corner, holes included.
+- That pieces shrink no more than they need to, and that a detail is never 0 or NaN.
+- That a job which has room, and whose twins share a rotation, gets a layout. Also how well the
+  sheets are filled, and which reason and piece a refusal gives.
+- That a call ends without a panic. Indexes and sums are checked as it runs, as is that no piece was
+  left unplaced. If a check fails or memory runs out, C++ gets a `std::runtime_error`.
 - The C++ header.
