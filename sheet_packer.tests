@@ -166,3 +166,17 @@ test "pieces that don't fit with the largest first are tried in another order" {
   pieces = [locked(6, 6), locked(10, 3), locked(4, 7)]
   expect packed(pieces, Settings { sheet_size: 10 }).sheets_used == 1
 }
+
+// Each of these has as much surface as it has flat area, so at a detail of 4 its scale has to be 2.
+test "a piece gets no extra detail for a backward lobe or a misplaced hole" {
+  hole = rectangle(1, 1, 2, 2)
+  piece = each(
+    Piece { outline: ring([(0, 0), (3, 0), (3, 5), (5, 5), (5, 3), (0, 3)]), surface_area: 13.0 },
+    Piece { outline: ring([(0, 0), (4, 4), (4, 0), (0, 4)]), surface_area: 8.0 },
+    Piece { ..block(4, 4), holes: [rectangle(3, 1, 3, 2)], surface_area: 14.0 },
+    Piece { ..block(4, 4), holes: [hole, hole], surface_area: 12.0 },
+  )
+
+  layout = pack([block(1, 1), piece], Settings { sheet_size: 64, max_detail: 4.0 })
+  expect layout.placements.map(placement => placement.scale) == [2.0, 2.0]
+}
