@@ -27,6 +27,47 @@ fn winding(corners: Ring, point: Point) -> Int {
   turns
 }
 
+// Returns the area that a piece has to be painted on. A part counts each time that the outline goes
+// around it, whichever way, and once less for each hole over it.
+pub fn painted_area(rings: [Ring]) -> F64 {
+  // Between two of these levels no edges end or cross, so the width halfway up is the mean.
+  borders = edges(rings)
+  crossings = borders.flat_map(((a, b)) => borders.filter_map(((c, d)) => crossing_y(a, b, c, d)))
+  levels = (borders.map(((a, _)) => a.y) + crossings).sorted()
+
+  var area = 0.0
+  for i in 1..levels.size {
+    (bottom, top) = (levels[i - 1], levels[i])
+    if bottom < top {
+      area += (top - bottom) * painted_width(rings, (bottom + top) / 2.0)
+    }
+  }
+
+  area
+}
+
+fn crossing_y(a: Point, b: Point, c: Point, d: Point) -> F64? {
+  sides = [a, b].map(p => (d.x - c.x) * (p.y - c.y) - (d.y - c.y) * (p.x - c.x))
+  if sides[0] < 0.0 < sides[1] {
+    a.y + (b.y - a.y) * sides[0] / (sides[0] - sides[1])
+  } else {
+    none
+  }
+}
+
+fn painted_width(rings: [Ring], y: F64) -> F64 {
+  met = edges(rings).filter(((a, b)) => (a.y > y) != (b.y > y))
+  xs = met.map(((a, b)) => a.x + (y - a.y) / (b.y - a.y) * (b.x - a.x)).sorted()
+
+  var width = 0.0
+  for i in 1..xs.size {
+    turns = rings.map(each => winding(each, Point { x: (xs[i - 1] + xs[i]) / 2.0, y }).abs())
+    width += (xs[i] - xs[i - 1]) * F64(max(turns[0] - turns[1..].sum(), 0))
+  }
+
+  width
+}
+
 // Returns the pixels that a piece reaches `depth` into. With a negative depth, coming that near to
 // a pixel is enough.
 pub fn covered_pixels(rings: [Ring], depth: F64) -> List<Pixel> {
@@ -68,4 +109,10 @@ test "the plain way finds the pixels that were counted by hand" {
   expect covered_pixels([rectangle(0, 0, 3, 3), rectangle(1, 1, 1, 1)], 1e-9).size == 8
   expect covered_pixels([rectangle(0, 0, 3, 3) + rectangle(0, 0, 3, 3)], 1e-9).size == 9
   expect covered_pixels([rectangle(0, 0, 1, 1)], -1e-9).size == 9
+}
+
+test "the plain way finds the areas that were worked out by hand" {
+  expect painted_area([ring([(0, 0), (4, 4), (4, 0), (0, 4)])]) == 8.0
+  expect painted_area([rectangle(0, 0, 3, 3) + rectangle(0, 0, 2, 2)]) == 13.0
+  expect painted_area([rectangle(0, 0, 3, 3), rectangle(1, 1, 5, 1)]) == 7.0
 }

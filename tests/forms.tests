@@ -3,7 +3,7 @@
 import /src/geometry { Ring, Shape }
 import ./shapes { rectangle, ring }
 
-type Coordinate = Int where 0 <= it <= 13
+pub type Coordinate = Int where 0 <= it <= 13
 type Depth = Int where 1 <= it <= 12
 type Few = Int where 1 <= it <= 3
 pub type Hole = square | triangle | backward_square | crossed
@@ -83,7 +83,7 @@ fn with_area(corners: [(Coordinate, Coordinate)]) -> List<(Int, Int)> {
 }
 
 // Returns a hole in the square of 3 by 3 that starts at (left, bottom).
-fn hole_at(left: Int, bottom: Int, hole: Hole) -> Ring {
+pub fn hole_at(left: Int, bottom: Int, hole: Hole) -> Ring {
   corners: List<(Int, Int)> = match hole {
     :square => [(0, 0), (3, 0), (3, 3), (0, 3)]
     :triangle => [(0, 0), (3, 1), (1, 3)]

@@ -5,7 +5,7 @@ import /src/geometry { Mirror, Point, Ring }
 import /src/job { Piece, Settings, Sizing, Twin }
 import /src/layout { Layout }
 import ./coverage { covered_pixels }
-import ./forms { Form, shape_of }
+import ./forms { Coordinate, Form, Hole, hole_at, shape_of }
 import ./rules { distance, expect_pixels_apart, expect_rules, placed_rings, rounding }
 import ./shapes { rectangle }
 
@@ -128,6 +128,19 @@ test "pieces with crossings, hollows and holes keep the rules" (
   set_time_limit(120s)
   pieces = designs.map(design => design.piece())
   _ = packed_if_room(pieces, Settings { sheet_size, max_sheets, padding })
+}
+
+type Strays = List<(Coordinate, Coordinate, Hole)> where it.size <= 4
+
+test "holes that overlap or stick out of the outline keep the rules" (
+  strays: Strays,
+  other: Design,
+  sheet_size: Side,
+) {
+  set_time_limit(120s)
+  holes = strays.map(((left, bottom, hole)) => hole_at(left, bottom, hole))
+  piece = Piece { outline: rectangle(3, 3, 9, 9), holes, surface_area: 81.0 }
+  _ = packed_if_room([piece, other.piece()], Settings { sheet_size })
 }
 
 // From a thousandth to a thousand, and seldom a round number.

@@ -5,7 +5,7 @@ import /sheet_packer { to_sheet }
 import /src/geometry { Point, Ring }
 import /src/job { Piece, Settings }
 import /src/layout { Layout, Placement }
-import ./coverage { covered_pixels, edges, is_inside }
+import ./coverage { covered_pixels, edges, is_inside, painted_area }
 
 // How far a point may be from its true place through rounding, in pixels.
 pub const rounding = 1e-9
@@ -87,9 +87,8 @@ fn expect_placed_as_reported(piece: Piece, placement: Placement) {
   expect distance(x_axis, Point { x: x_scale * cos, y: x_scale * sin }) <= scale * 1e-12
   expect distance(y_axis, Point { x: -y_scale * sin, y: y_scale * cos }) <= scale * 1e-12
 
-  var flat_area = area(piece.outline)
-  for hole in piece.holes { flat_area -= area(hole) }
-  expect (flat_area * scale * scale / piece.surface_area / placement.detail).is_near(1.0, 1e-9)
+  pixels = painted_area([piece.outline] + piece.holes) * scale * scale
+  expect (pixels / piece.surface_area / placement.detail).is_near(1.0, 1e-9)
 }
 
 fn expect_apart(first: [Ring], second: [Ring], padding: F64) {
@@ -114,12 +113,6 @@ fn has_a_part_inside(first: [Ring], second: [Ring]) -> Bool {
 
     is_inside(beside, first) and is_inside(beside, second)
   }))
-}
-
-fn area(ring: Ring) -> F64 {
-  var total = 0.0
-  for (a, b) in edges([ring]) { total += (a.x - b.x) * (a.y + b.y) / 2.0 }
-  total.abs()
 }
 
 // Whether c and d are clearly on opposite sides of the line through a and b.
