@@ -12,10 +12,6 @@
 - **What if twins don't quite match, in outline or in surface area?** Even detail comes first, so
   each keeps its own scale. They're centered on each other by their bounding boxes, room is kept for
   both, and the mismatch isn't reported.
-- **What's the flat area of an outline that crosses itself?** An outline doesn't say how its mesh was
-  folded. Here a part counts once for each time that it's gone around, and a part that's gone around
-  backward is taken off. So a figure of eight covers more pixels than its detail says, and one with
-  equal lobes is refused as having no area.
 
 ## Rules that must always hold
 1. **No overlap.** Two pieces never share a pixel, unless I marked them as twins.
@@ -40,8 +36,9 @@
   shrunk to one pixel. Short of that, the detail that's returned shows how far they shrank.
 - A piece may have several twins, but a twin can't be an original. They have to permit a common
   angle, where angles that differ by whole turns are the same. It's reported as the original lists it.
-- A piece's flat area is its outline's less its holes'. Holes are trusted to be inside the outline and
-  apart. An outline may cross itself, and then nothing is put on any part that it goes around.
+- A piece's flat area is what's inside its outline and outside its holes, wherever those lie. An
+  outline may cross itself. Then nothing is put on any part that it goes around, and a part counts
+  each time that it's gone around, whichever way. Each hole over it takes one of those times off.
 - A piece with no flat area or no surface area is refused.
 - A sheet is 1 to 65,536 pixels wide, and the padding is 0 to 65,536. Coordinates are within 1e30 of
   0. Surface areas, importances, locked scales and the maximum detail are from 1e-30 to 1e30, and a

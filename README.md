@@ -103,7 +103,8 @@ return.
   pixels. The generated jobs have crossings, deep hollows, many holes and twins that don't match,
   and some fill every free pixel with specks.
 - That a turn keeps an axis's length, to one part in 1e14, since that rests on `cos` and `sin`.
-- Measuring flat areas, which the proofs take as given.
+- Measuring flat areas (src/area.stet), which the proofs take as given. So the detail that a piece
+  really gets is tested too, by measuring it in a plain way.
 - That true twins meet corner for corner, holes included.
 - That pieces shrink no more than they need to, and that a detail is never 0 or NaN.
 - That a job which has room, and whose twins share a rotation, gets a layout. Also how well the

@@ -1,7 +1,7 @@
 // Arranges the flattened pieces of a model on square texture sheets.
 
 import ./src/geometry { Point }
-import ./src/job { Piece, Problem, Settings, check_job, is_valid_job }
+import ./src/job { Piece, Problem, Settings, are_flat_areas_of, check_job, is_valid_job }
 import ./src/layout { Layout, Placement, lay_out }
 import ./src/promises { have_own_rooms, keeps_promises }
 import ./src/sizing { DetailRange, detail_range, is_allowed_base, is_allowed_range }
@@ -22,7 +22,9 @@ export fn pack(pieces: [Piece], settings: Settings) -> Layout fails Problem {
     return Layout { placements: [], sheets_used: 0 }
   }
 
-  shrink_to_fit(pieces, stacks_of(pieces), settings, detail_range(pieces, settings))
+  flat_areas = pieces.map(piece => piece.flat_area())
+  range = detail_range(pieces, flat_areas, settings)
+  shrink_to_fit(pieces, flat_areas, stacks_of(pieces), settings, range)
 }
 
 // Returns where a point of a flattened piece lies on its sheet, in pixels.
@@ -53,10 +55,15 @@ export fn piece_at_fault(problem: Problem) -> Int? {
 // The search ends when a detail that fits is this close to one that doesn't.
 const close_enough = 1.005
 
-fn shrink_to_fit(pieces: [Piece], stacks: [Stack], settings: Settings, range: DetailRange) -> Layout
-    fails Problem {
+fn shrink_to_fit(
+  pieces: [Piece],
+  flat_areas: [F64],
+  stacks: [Stack],
+  settings: Settings,
+  range: DetailRange,
+) -> Layout fails Problem {
   proved require is_valid_job(pieces, settings), are_stacks_of(stacks, pieces)
-  proved require is_allowed_range(pieces, settings, range)
+  proved require are_flat_areas_of(flat_areas, pieces), is_allowed_range(pieces, settings, range)
   claim if succeeds { keeps_promises(pieces, settings, result) } else { fails :no_room(_) }
 
   // Shrink in ever larger steps, until the pieces fit.
@@ -65,9 +72,9 @@ fn shrink_to_fit(pieces: [Piece], stacks: [Stack], settings: Settings, range: De
     invariant is_allowed_base(pieces, settings, fitting) and 0.0 <= step <= 1.0
     invariant is_allowed_base(pieces, settings, too_large)
 
-    match take lay_out(pieces, stacks, settings, fitting) {
+    match take lay_out(pieces, flat_areas, stacks, settings, fitting) {
       :done(layout) => {
-        return grow_back(pieces, stacks, settings, layout, DetailRange {
+        return grow_back(pieces, flat_areas, stacks, settings, layout, DetailRange {
           low: fitting,
           high: too_large,
         })
@@ -83,13 +90,14 @@ fn shrink_to_fit(pieces: [Piece], stacks: [Stack], settings: Settings, range: De
 // fit.
 fn grow_back(
   pieces: [Piece],
+  flat_areas: [F64],
   stacks: [Stack],
   settings: Settings,
   take layout: Layout,
   range: DetailRange,
 ) -> Layout {
   proved require is_valid_job(pieces, settings), are_stacks_of(stacks, pieces)
-  proved require is_allowed_range(pieces, settings, range)
+  proved require are_flat_areas_of(flat_areas, pieces), is_allowed_range(pieces, settings, range)
   proved require keeps_promises(pieces, settings, layout)
   claim keeps_promises(pieces, settings, result)
 
@@ -98,7 +106,7 @@ fn grow_back(
     invariant is_allowed_base(pieces, settings, low) and is_allowed_base(pieces, settings, high)
 
     middle = low.sqrt() * high.sqrt()
-    match take lay_out(pieces, stacks, settings, middle) {
+    match take lay_out(pieces, flat_areas, stacks, settings, middle) {
       :done(larger) => (best, low) = (larger, middle)
       :stuck_at(_) => high = middle
     }

@@ -17,6 +17,11 @@ pub fn signed_area(ring: [Point]) -> F64 {
   doubled / 2.0
 }
 
+// Returns where an edge is at a height between those of its ends.
+pub fn x_at(low: Point, high: Point, y: F64) -> F64 {
+  low.x + (high.x - low.x) * ((y - low.y) / (high.y - low.y))
+}
+
 // The smallest upright rectangle around some points.
 pub data Bounds { low: Point, high: Point }
 

@@ -3,7 +3,8 @@
 // The numbers here are plain Ints and floats and not ranged types, so that a bad one in a model
 // comes back as a Problem that names the piece, and doesn't stop the call.
 
-import ./geometry { Bounds, Mirror, Point, Ring, Side, signed_area }
+import ./area { area_inside }
+import ./geometry { Bounds, Mirror, Point, Ring, Side }
 
 // One flattened piece of the model.
 pub data Piece {
@@ -96,14 +97,17 @@ const max_amount = 1e30
 fn is_amount(number: F64) -> Bool { min_amount <= number <= max_amount }
 fn is_in_range(point: Point) -> Bool { point.x.abs() <= max_amount and point.y.abs() <= max_amount }
 
-// Returns the area inside a piece's outline and outside its holes, in the outline's unit.
+// Returns the area inside a piece's outline and outside its holes, in the outline's unit. That's
+// too slow to repeat at each size, so the layout is given a list of them.
 pub fn Piece.flat_area(self) -> F64 {
   claim if result > 0.0 { not @outline.is_empty() }
 
-  var area = signed_area(@outline).abs()
-  for hole in @holes { area -= signed_area(hole).abs() }
+  area_inside(@outline, @holes)
+}
 
-  area
+pub spec fn are_flat_areas_of(flat_areas: [F64], pieces: [Piece]) -> Bool {
+  flat_areas.size == pieces.size
+    and every i, piece in pieces { identical(flat_areas[i], piece.flat_area()) }
 }
 
 pub fn Piece.is_locked(self) -> Bool { @sizing is :locked_scale(_) }

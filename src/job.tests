@@ -11,11 +11,11 @@ test "holes are taken off a piece's area, whichever way they run" {
   expect Piece { ..square(), holes }.flat_area() == 14.0
 }
 
-test "a part counts each time that an outline goes around it, and a backward part is taken off" {
+test "a part counts each time that an outline goes around it, whichever way" {
   twice = rectangle(0, 0, 4, 4) + rectangle(0, 0, 2, 2)
   expect Piece { ..square(), outline: twice }.flat_area() == 20.0
   lobes = ring([(0, 0), (3, 0), (3, 5), (5, 5), (5, 3), (0, 3)])
-  expect Piece { ..square(), outline: lobes }.flat_area() == 5.0
+  expect Piece { ..square(), outline: lobes }.flat_area() == 13.0
 }
 
 test "settings at their limits are accepted" {

@@ -2,7 +2,7 @@
 
 import ./atlas { Atlas, Placed }
 import ./geometry { Point, Transform }
-import ./job { Piece, Settings, is_valid_job, is_valid_piece, original_of }
+import ./job { Piece, Settings, are_flat_areas_of, is_valid_job, is_valid_piece, original_of }
 import ./mask { Mask }
 import ./promises {
   have_own_rooms, is_at, keeps_promises, lies_in, moves_as_reported, one_base_is_fair,
@@ -54,7 +54,7 @@ spec fn holds_stack(
   opaque
   every i, piece in pieces {
     if (piece.twin?.original else i) == original {
-      holds_piece(mask, piece, centered(piece, base, rotation), center)
+      holds_piece(mask, piece, centered(piece, piece.flat_area(), base, rotation), center)
     }
   }
 }
@@ -65,13 +65,21 @@ const max_retries = 12
 const max_retried_masks = 3000
 
 // Packs the stacks. When one finds no room, it starts again with that one first.
-pub fn lay_out(pieces: [Piece], stacks: [Stack], settings: Settings, base: F64) -> Attempt {
+pub fn lay_out(
+  pieces: [Piece],
+  flat_areas: [F64],
+  stacks: [Stack],
+  settings: Settings,
+  base: F64,
+) -> Attempt {
   proved require is_valid_job(pieces, settings), are_stacks_of(stacks, pieces)
-  proved require is_allowed_base(pieces, settings, base)
+  proved require are_flat_areas_of(flat_areas, pieces), is_allowed_base(pieces, settings, base)
   claim if result is :done(layout) { keeps_promises(pieces, settings, layout) }
 
-  var order = stacks.sorted_by(stack => packing_order(pieces[stack.original], base))
-  first_attempt = lay_out_in_order(pieces, order, settings, base)
+  var order = stacks.sorted_by(
+    stack => packing_order(pieces[stack.original], flat_areas[stack.original], base)
+  )
+  first_attempt = lay_out_in_order(pieces, flat_areas, order, settings, base)
   :stuck_at(first_stuck) = first_attempt else return first_attempt
 
   var stuck = first_stuck
@@ -81,7 +89,7 @@ pub fn lay_out(pieces: [Piece], stacks: [Stack], settings: Settings, base: F64) 
     if at == 0 { break }
     promoted = order.remove(at)
     order.insert(0, promoted)
-    match take lay_out_in_order(pieces, order, settings, base) {
+    match take lay_out_in_order(pieces, flat_areas, order, settings, base) {
       :done(layout) => return :done(layout)
       :stuck_at(piece) => stuck = piece
     }
@@ -91,9 +99,15 @@ pub fn lay_out(pieces: [Piece], stacks: [Stack], settings: Settings, base: F64) 
   :stuck_at(first_stuck)
 }
 
-fn lay_out_in_order(pieces: [Piece], stacks: [Stack], settings: Settings, base: F64) -> Attempt {
+fn lay_out_in_order(
+  pieces: [Piece],
+  flat_areas: [F64],
+  stacks: [Stack],
+  settings: Settings,
+  base: F64,
+) -> Attempt {
   proved require is_valid_job(pieces, settings), are_stacks_of(stacks, pieces)
-  proved require is_allowed_base(pieces, settings, base)
+  proved require are_flat_areas_of(flat_areas, pieces), is_allowed_base(pieces, settings, base)
   claim if result is :done(layout) { keeps_promises(pieces, settings, layout) }
 
   var atlas = Atlas.new(settings.sheet_size, settings.max_sheets, settings.padding)
@@ -123,14 +137,14 @@ fn lay_out_in_order(pieces: [Piece], stacks: [Stack], settings: Settings, base: 
       }
     }
 
-    positions[stack.original] =
-      add_stack(edit atlas, pieces, stack, settings, base) else return :stuck_at(stack.original)
+    positions[stack.original] = add_stack(edit atlas, pieces, flat_areas, stack, settings, base)
+      else return :stuck_at(stack.original)
     spec slots = slots.with_item_at(stack.original, atlas.placed.size - 1)
   }
 
   placements = List.filled_by(pieces.size, index => {
     position = positions[original_of(pieces, index)] else panic("every original has a stack")
-    placement_at(position, pieces[index], base)
+    placement_at(position, pieces[index], flat_areas[index], base)
   })
 
   spec rooms =
@@ -143,17 +157,19 @@ fn lay_out_in_order(pieces: [Piece], stacks: [Stack], settings: Settings, base: 
 
 // Locked pieces go first, since they can't give way. Then the largest do, so that the small ones
 // can fill the gaps between them.
-fn packing_order(piece: Piece, base: F64) -> (Bool, F64) {
-  (not piece.is_locked(), -pixel_area_of(piece, base))
+fn packing_order(piece: Piece, flat_area: F64, base: F64) -> (Bool, F64) {
+  (not piece.is_locked(), -pixel_area_of(piece, flat_area, base))
 }
 
 fn add_stack(
   edit atlas: Atlas,
   pieces: [Piece],
+  flat_areas: [F64],
   stack: Stack,
   settings: Settings,
   base: F64,
 ) -> Position? {
+  proved require are_flat_areas_of(flat_areas, pieces)
   claim atlas.max_sheets == old atlas.max_sheets and atlas.sheets_used() >= old atlas.sheets_used()
   claim if result is some(position) {
     position.sheet < atlas.sheets_used()
@@ -176,7 +192,8 @@ fn add_stack(
       }
     }
 
-    footprint = stack.footprint(pieces, base, rotation, settings.sheet_size) else continue
+    footprint =
+      stack.footprint(pieces, flat_areas, base, rotation, settings.sheet_size) else continue
     turns.push((rotation, footprint.center))
     masks.push(footprint.mask)
   }
@@ -190,14 +207,17 @@ fn add_stack(
   }
 }
 
-fn placement_at(position: Position, piece: Piece, base: F64) -> Placement {
+fn placement_at(position: Position, piece: Piece, flat_area: F64, base: F64) -> Placement {
   claim if is_valid_piece(piece) { moves_as_reported(piece, result) }
 
   Placement {
     sheet: position.sheet,
     rotation: position.rotation,
-    scale: scale_of(piece, base),
-    detail: detail_of(piece, base),
-    transform: Transform { ..centered(piece, base, position.rotation), target: position.center },
+    scale: scale_of(piece, flat_area, base),
+    detail: detail_of(piece, flat_area, base),
+    transform: Transform {
+      ..centered(piece, flat_area, base, position.rotation),
+      target: position.center,
+    },
   }
 }

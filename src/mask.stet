@@ -1,6 +1,6 @@
 // Finds the pixels that a shape touches. Pixel (x, y) is the square from there to (x + 1, y + 1).
 
-import ./geometry { Point, Shape, signed_area }
+import ./geometry { Point, Shape, signed_area, x_at }
 
 // The pixels of one row from `left` up to, but not including, `right`.
 pub data Span { left: Int, right: Int }
@@ -56,10 +56,6 @@ fn trace_edge(edit cuts: [List<Cut>], from: Point, to: Point, width: Int) {
     cuts[y].push(Cut { left: columns.left, right: columns.right, winding })
     enters = leaves
   }
-}
-
-fn x_at(low: Point, high: Point, y: F64) -> F64 {
-  low.x + (high.x - low.x) * ((y - low.y) / (high.y - low.y))
 }
 
 // Returns the pixels along one axis that hold `low` to `high`. An edge that lies just on the line

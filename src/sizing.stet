@@ -1,25 +1,27 @@
 // How large a piece is at a given base detail, which is the detail of an importance of 1.
 // Detail is the number of pixels for each unit of surface area.
 
-import ./job { Piece, Settings, is_valid_job }
+import ./job { Piece, Settings, are_flat_areas_of, is_valid_job }
 
-pub fn detail_of(piece: Piece, base: F64) -> F64 {
+pub fn detail_of(piece: Piece, flat_area: F64, base: F64) -> F64 {
   match piece.sizing {
     :importance(importance) => base * importance
-    :locked_scale(scale) => scale * scale * piece.flat_area() / piece.surface_area
+    :locked_scale(scale) => scale * scale * flat_area / piece.surface_area
   }
 }
 
 // Returns the pixels for each unit of length in the piece's outline.
-pub fn scale_of(piece: Piece, base: F64) -> F64 {
+pub fn scale_of(piece: Piece, flat_area: F64, base: F64) -> F64 {
   match piece.sizing {
-    :importance(importance) => (base * importance * piece.surface_area / piece.flat_area()).sqrt()
+    :importance(importance) => (base * importance * piece.surface_area / flat_area).sqrt()
     :locked_scale(scale) => scale
   }
 }
 
 // Returns the number of pixels that the piece covers.
-pub fn pixel_area_of(piece: Piece, base: F64) -> F64 { detail_of(piece, base) * piece.surface_area }
+pub fn pixel_area_of(piece: Piece, flat_area: F64, base: F64) -> F64 {
+  detail_of(piece, flat_area, base) * piece.surface_area
+}
 
 // Whether the pieces may be laid out at a base detail. It makes no difference to locked ones.
 pub spec fn is_allowed_base(pieces: [Piece], settings: Settings, base: F64) -> Bool {
@@ -38,20 +40,22 @@ pub spec fn is_allowed_range(pieces: [Piece], settings: Settings, range: DetailR
 
 // Above the range, the pieces have more area than the sheets, or more detail than is wanted. At its
 // low end each that isn't locked takes a single pixel, so shrinking further wouldn't make room.
-pub fn detail_range(pieces: [Piece], settings: Settings) -> DetailRange {
+pub fn detail_range(pieces: [Piece], flat_areas: [F64], settings: Settings) -> DetailRange {
+  proved require are_flat_areas_of(flat_areas, pieces)
   claim if is_valid_job(pieces, settings) { is_allowed_range(pieces, settings, result) }
 
   if pieces.all(piece => piece.is_locked()) { return DetailRange { low: 1.0, high: 1.0 } }
 
   var low = F64.infinity(), wanted_area = 0.0
-  for piece in pieces {
+  for i, piece in pieces {
     invariant not low < 0.0
 
     if piece.is_locked() { continue }
     bounds = piece.bounds()
-    half_a_pixel = 0.5 / (bounds.width().hypot(bounds.height()) * scale_of(piece, 1.0))
+    half_a_pixel =
+      0.5 / (bounds.width().hypot(bounds.height()) * scale_of(piece, flat_areas[i], 1.0))
     low = min(low, half_a_pixel * half_a_pixel)
-    if piece.twin is none { wanted_area += pixel_area_of(piece, 1.0) }
+    if piece.twin is none { wanted_area += pixel_area_of(piece, flat_areas[i], 1.0) }
   }
 
   room = F64(min(settings.max_sheets, pieces.size)) * F64(settings.sheet_size).powi(2)

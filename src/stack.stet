@@ -77,8 +77,13 @@ pub fn stacks_of(pieces: [Piece]) -> List<Stack> fails Problem {
 }
 
 // Returns the transform that flips, scales and turns a piece, and puts its center at the origin.
-pub fn centered(piece: Piece, base: F64, rotation: F64) -> Transform {
-  Transform.about(piece.bounds().center(), scale_of(piece, base), rotation, piece.mirror())
+pub fn centered(piece: Piece, flat_area: F64, base: F64, rotation: F64) -> Transform {
+  Transform.about(
+    piece.bounds().center(),
+    scale_of(piece, flat_area, base),
+    rotation,
+    piece.mirror(),
+  )
 }
 
 // Whether a mask was drawn around a piece, which was moved by `transform` and then by `shift`.
@@ -112,20 +117,27 @@ fn transformed(piece: Piece, transform: Transform) -> Shape {
 pub fn Stack.footprint(
   self,
   pieces: [Piece],
+  flat_areas: [F64],
   base: F64,
   rotation: F64,
   sheet_size: Int,
 ) -> Footprint? {
+  proved require flat_areas.size == pieces.size
   claim if result is some(footprint) {
     every i, piece in pieces {
       if @members.has(i) {
-        holds_piece(footprint.mask, piece, centered(piece, base, rotation), footprint.center)
+        holds_piece(
+          footprint.mask,
+          piece,
+          centered(piece, flat_areas[i], base, rotation),
+          footprint.center,
+        )
       }
     }
   }
 
   shapes = @members.map(member => {
-    transformed(pieces[member], centered(pieces[member], base, rotation))
+    transformed(pieces[member], centered(pieces[member], flat_areas[member], base, rotation))
   })
 
   Footprint.of(shapes, sheet_size)
