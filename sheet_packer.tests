@@ -180,3 +180,9 @@ test "a piece gets no extra detail for a backward lobe or a misplaced hole" {
   layout = pack([block(1, 1), piece], Settings { sheet_size: 64, max_detail: 4.0 })
   expect layout.placements.map(placement => placement.scale) == [2.0, 2.0]
 }
+
+test "a piece that's a mere line is refused, and doesn't shrink the rest to nothing" {
+  outline = [Point { x: 0.1, y: 0.2 }, Point { x: 0.2, y: 0.5 }, Point { x: 0.4, y: 1.1 }]
+  pieces = [block(1, 1), Piece { outline, surface_area: 1.0 }]
+  expect pack(pieces, Settings { sheet_size: 1024 }) fails :flat_outline(1)
+}
