@@ -4,7 +4,7 @@ import /sheet_packer { pack }
 import /src/geometry { Mirror, Point, Ring }
 import /src/job { Piece, Settings, Sizing, Twin }
 import /src/layout { Layout }
-import ./coverage { covered_pixels }
+import ./coverage { covered_pixels, edges }
 import ./forms { Coordinate, Form, Hole, hole_at, shape_of }
 import ./rules { distance, expect_pixels_apart, expect_rules, placed_rings, rounding }
 import ./shapes { rectangle }
@@ -278,6 +278,41 @@ test "specks keep off both twins, however little those match" (
   }
 
   _ = expect_specks_keep_clear([original, twin], each(0, 1))
+}
+
+// Where a piece happened to be flattened, which rounds its corners.
+data Pose { degrees: Degrees, zoom: Exponent, shift: (Shift, Shift)? }
+
+fn Pose.of_ring(self, ring: Ring) -> Ring {
+  (zoom, angle) = (amount(@zoom), F64(@degrees).to_radians())
+  (x, y) = @shift else (0, 0)
+  ring.map(p => Point {
+    x: (p.x * angle.cos() - p.y * angle.sin()) * zoom + F64(x),
+    y: (p.x * angle.sin() + p.y * angle.cos()) * zoom + F64(y),
+  })
+}
+
+// Returns the same ring, with another corner part of the way along each edge.
+fn subdivided(ring: Ring) -> Ring {
+  edges([ring]).flat_map(((a, b)) => {
+    [a, Point { x: a.x + (b.x - a.x) / 4.0, y: a.y + (b.y - a.y) / 4.0 }]
+  })
+}
+
+test "a piece with nothing inside it is refused, wherever it lies" (form: Form, pose: Pose) {
+  path = shape_of(form).outline
+  on_a_line = path.map(p => Point { x: p.x, y: p.x })
+  there_and_back = path + [path[0]] + subdivided(path).reversed()
+  rings: List<Ring> = each([on_a_line], [there_and_back], [path, subdivided(path)])
+  posed = rings.map(ring => pose.of_ring(ring))
+  piece = Piece { outline: posed[0], holes: posed[1..], surface_area: 1.0 }
+  expect pack([piece], Settings { sheet_size: 8 }) fails :flat_outline(0)
+}
+
+test "a sliver is still packed, wherever it lies" (pose: Pose) {
+  sliver = [Point { x: 0.0, y: 0.0 }, Point { x: 13.0, y: 0.0 }, Point { x: 5.0, y: 1e-7 }]
+  piece = Piece { outline: pose.of_ring(sliver), surface_area: 1.0 }
+  expect pack([piece], Settings { sheet_size: 8 }).sheets_used == 1
 }
 
 fn extreme() -> F64 { each(1e-30, 1e30) }
