@@ -39,7 +39,8 @@
 - A piece's flat area is what's inside its outline and outside its holes, wherever those lie. An
   outline may cross itself. Then nothing is put on any part that it goes around, and a part counts
   each time that it's gone around, whichever way. Each hole over it takes one of those times off.
-- A piece with no flat area or no surface area is refused.
+- A piece with no flat area or no surface area is refused. So is one whose flat area could be mere
+  rounding: no more than the length of its border times 1e-15 of its largest coordinate.
 - A sheet is 1 to 65,536 pixels wide, and the padding is 0 to 65,536. Coordinates are within 1e30 of
   0. Surface areas, importances, locked scales and the maximum detail are from 1e-30 to 1e30, and a
   flat area is at least 1e-30.

@@ -25,7 +25,8 @@ data Strand {
 data Crossing { height: F64, left: Size }
 
 // Returns the area inside an outline and outside its holes. Where an outline crosses itself, the
-// surface has folded over, so a part counts each time that it's gone around, whichever way.
+// surface has folded over, so a part counts each time that it's gone around, whichever way. It's 0
+// if rounding alone could account for it.
 pub fn area_inside(outline: [Point], holes: [Ring]) -> F64 {
   claim if result > 0.0 { not outline.is_empty() }
 
@@ -56,7 +57,24 @@ pub fn area_inside(outline: [Point], holes: [Ring]) -> F64 {
     area += (top - bottom) * (width + uncross(edit strands))
   }
 
-  area
+  blur = blur_of(outline) + holes.sum(hole => blur_of(hole))
+  if area > blur { area } else { 0.0 }
+}
+
+// How far a few roundings may have moved a corner, as a share of its ring's largest coordinate.
+const rounding = 1e-15
+
+// Returns the area that rounding could give a ring that has none. Scaling that up to hold a real
+// surface would leave no room for any other piece.
+fn blur_of(points: [Point]) -> F64 {
+  var length = 0.0, largest = 0.0
+  for i, point in points {
+    next = points[(i + 1) % points.size]
+    length += (next.x - point.x).hypot(next.y - point.y)
+    largest = max(largest, max(point.x.abs(), point.y.abs()))
+  }
+
+  length * largest * rounding
 }
 
 fn edges_of(points: [Point], ring: Size, origin_x: F64) -> List<Edge> {

@@ -47,6 +47,12 @@ test "a piece with no area is refused" {
   expect check_second(Piece { ..square(), holes: [square().outline] }) fails :flat_outline(1)
 }
 
+test "a piece that's no thicker than the rounding of its corners is refused" {
+  height = each(2e-60, 1.9e15)
+  outline = rectangle(0, 0, 1, 1).map(corner => Point { x: corner.x * 1e30, y: corner.y * height })
+  expect check_second(Piece { ..square(), outline }) fails :flat_outline(1)
+}
+
 test "a bad surface area, importance, locked scale or rotation is refused" {
   amount = bad_amount()
   expect check_second(Piece { ..square(), surface_area: amount }) fails :bad_surface_area(1)

@@ -318,7 +318,7 @@ test "a sliver is still packed, wherever it lies" (pose: Pose) {
 fn extreme() -> F64 { each(1e-30, 1e30) }
 
 test "numbers at their limits still give a layout" {
-  (width, height) = each((1e30, 1e30), (2e-15, 1e-15), (1e30, 2e-60))
+  (width, height) = each((1e30, 1e30), (2e-15, 1e-15), (1e30, 2.1e15))
   odd = Piece {
     outline: rectangle(0, 0, 1, 1)
       .map(corner => Point { x: corner.x * width, y: corner.y * height }),
