@@ -186,3 +186,13 @@ test "a piece that's a mere line is refused, and doesn't shrink the rest to noth
   pieces = [block(1, 1), Piece { outline, surface_area: 1.0 }]
   expect pack(pieces, Settings { sheet_size: 1024 }) fails :flat_outline(1)
 }
+
+test "one thin strap doesn't cost a large model its detail" {
+  set_time_limit(120s)
+  plates = List.filled(800, Piece { ..block(8, 8), rotations: [0.0, 90.0, 180.0, 270.0] })
+
+  // At this detail there's room for 31 plates across beside the strap, and 32 down.
+  settings = Settings { sheet_size: 256, max_detail: 1.0 }
+  strap = Piece { ..block(1, 1000), surface_area: 62.5 }
+  expect pack(plates + [strap], settings).placements[0].detail == 1.0
+}
