@@ -174,6 +174,33 @@ test "detail is in proportion to any importance, and reaches the maximum if ther
   }
 }
 
+type Straps = Int where 1 <= it <= 40
+type Length = Int where 32 <= it <= 96
+type Tile = Int where 3 <= it <= 12
+
+// The straps lie side by side along one edge, and a grid of tiles has the rest of the sheet.
+test "straps and tiles that were cut from a sheet go back on it at their full size" (
+  straps: Straps,
+  length: Length,
+  is_upright: Bool,
+  tile: Tile,
+  is_locked: Bool,
+) {
+  set_time_limit(120s)
+  (width, height) = if is_upright { (1, length) } else { (length, 1) }
+  outlines = List.filled((96 - straps) / tile * (96 / tile), rectangle(0, 0, tile, tile))
+    + List.filled(straps, rectangle(0, 0, width, height))
+
+  pieces = outlines.map(outline => Piece {
+    outline,
+    surface_area: outline[2].x * outline[2].y,
+    sizing: if is_locked { :locked_scale(1.0) } else { :importance(1.0) },
+  })
+
+  layout = pack(pieces, Settings { sheet_size: 96, max_detail: 1.0 })
+  expect layout.placements.all(placement => placement.scale == 1.0)
+}
+
 // A job seldom puts anything in a given gap. Here every pixel that's thought to be free gets a
 // speck.
 fn expect_specks_keep_clear(stack: [Piece], padding: Int) -> Layout {
