@@ -196,3 +196,12 @@ test "one thin strap doesn't cost a large model its detail" {
   strap = Piece { ..block(1, 1000), surface_area: 62.5 }
   expect pack(plates + [strap], settings).placements[0].detail == 1.0
 }
+
+test "locked pieces that don't fit with the longest first are tried by their area" {
+  pieces = [locked(68, 45), locked(84, 24), locked(86, 39), locked(54, 68)].map(piece => Piece {
+    ..piece,
+    rotations: [0.0, 90.0],
+  })
+
+  expect packed(pieces, Settings { sheet_size: 128 }).sheets_used == 1
+}

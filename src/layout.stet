@@ -7,7 +7,7 @@ import ./mask { Mask }
 import ./promises {
   have_own_rooms, is_at, keeps_promises, lies_in, moves_as_reported, one_base_is_fair,
 }
-import ./sizing { detail_of, is_allowed_base, pixel_area_of, scale_of }
+import ./sizing { detail_of, is_allowed_base, length_of, pixel_area_of, scale_of }
 import ./stack { Stack, are_stacks_of, centered, holds_piece, suits_stack }
 
 // Where a piece went, and how large it is.
@@ -64,7 +64,7 @@ spec fn holds_stack(
 const max_retries = 12
 const max_retried_masks = 3000
 
-// Packs the stacks. When one finds no room, it starts again with that one first.
+// Packs the stacks, in whichever order it finds room for them.
 pub fn lay_out(
   pieces: [Piece],
   flat_areas: [F64],
@@ -76,9 +76,29 @@ pub fn lay_out(
   proved require are_flat_areas_of(flat_areas, pieces), is_allowed_base(pieces, settings, base)
   claim if result is :done(layout) { keeps_promises(pieces, settings, layout) }
 
-  var order = stacks.sorted_by(
-    stack => packing_order(pieces[stack.original], flat_areas[stack.original], base)
-  )
+  // A strap or a frame has little area, but wouldn't fit in the gaps that are left at the end.
+  by_length = stacks.sorted_by(stack => packing_order(stack, pieces, flat_areas, base, length_of))
+  attempt = lay_out_with_retries(pieces, flat_areas, by_length, settings, base)
+  if not (attempt is :stuck_at(stuck) and pieces[stuck].is_locked()) { return attempt }
+
+  // Shrinking won't help a locked piece, and another order may.
+  by_area = stacks.sorted_by(stack => packing_order(stack, pieces, flat_areas, base, pixel_area_of))
+  lay_out_with_retries(pieces, flat_areas, by_area, settings, base)
+}
+
+// When a stack finds no room, this starts again with that one first.
+fn lay_out_with_retries(
+  pieces: [Piece],
+  flat_areas: [F64],
+  stacks: [Stack],
+  settings: Settings,
+  base: F64,
+) -> Attempt {
+  proved require is_valid_job(pieces, settings), are_stacks_of(stacks, pieces)
+  proved require are_flat_areas_of(flat_areas, pieces), is_allowed_base(pieces, settings, base)
+  claim if result is :done(layout) { keeps_promises(pieces, settings, layout) }
+
+  var order = copy stacks
   first_attempt = lay_out_in_order(pieces, flat_areas, order, settings, base)
   :stuck_at(first_stuck) = first_attempt else return first_attempt
 
@@ -155,10 +175,17 @@ fn lay_out_in_order(
   :done(Layout { placements, sheets_used: atlas.sheets_used() })
 }
 
-// Locked pieces go first, since they can't give way. Then the largest do, so that the small ones
-// can fill the gaps between them.
-fn packing_order(piece: Piece, flat_area: F64, base: F64) -> (Bool, F64) {
-  (not piece.is_locked(), -pixel_area_of(piece, flat_area, base))
+// Locked pieces go first, since they can't give way. Then the largest do, by some measure, so that
+// the small ones can fill the gaps between them.
+fn packing_order(
+  stack: Stack,
+  pieces: [Piece],
+  flat_areas: [F64],
+  base: F64,
+  measure: fn(Piece, F64, F64) -> F64,
+) -> (Bool, F64) {
+  sizes = stack.members.map(member => measure(pieces[member], flat_areas[member], base))
+  (not pieces[stack.original].is_locked(), -(sizes.max() else panic("it has its original")))
 }
 
 fn add_stack(

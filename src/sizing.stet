@@ -18,6 +18,12 @@ pub fn scale_of(piece: Piece, flat_area: F64, base: F64) -> F64 {
   }
 }
 
+// Returns the diagonal of the piece's bounding box, in pixels.
+pub fn length_of(piece: Piece, flat_area: F64, base: F64) -> F64 {
+  bounds = piece.bounds()
+  bounds.width().hypot(bounds.height()) * scale_of(piece, flat_area, base)
+}
+
 // Returns the number of pixels that the piece covers.
 pub fn pixel_area_of(piece: Piece, flat_area: F64, base: F64) -> F64 {
   detail_of(piece, flat_area, base) * piece.surface_area
@@ -51,9 +57,7 @@ pub fn detail_range(pieces: [Piece], flat_areas: [F64], settings: Settings) -> D
     invariant not low < 0.0
 
     if piece.is_locked() { continue }
-    bounds = piece.bounds()
-    half_a_pixel =
-      0.5 / (bounds.width().hypot(bounds.height()) * scale_of(piece, flat_areas[i], 1.0))
+    half_a_pixel = 0.5 / length_of(piece, flat_areas[i], 1.0)
     low = min(low, half_a_pixel * half_a_pixel)
     if piece.twin is none { wanted_area += pixel_area_of(piece, flat_areas[i], 1.0) }
   }
