@@ -205,3 +205,8 @@ test "locked pieces that don't fit with the longest first are tried by their are
 
   expect packed(pieces, Settings { sheet_size: 128 }).sheets_used == 1
 }
+
+test "a piece that overlaps itself still grows to fill the sheet" {
+  twice = Piece { outline: rectangle(0, 0, 4, 4) + rectangle(0, 0, 4, 4), surface_area: 32.0 }
+  expect packed([twice], Settings { sheet_size: 64 }).placements[0].scale > 15.9
+}
