@@ -174,6 +174,13 @@ test "detail is in proportion to any importance, and reaches the maximum if ther
   }
 }
 
+test "a piece that's alone grows until it spans the sheet" (design: Design, sheet_size: Side) {
+  piece = Piece { ..design.piece(), sizing: :importance(F64(design.level)) }
+  corners = placed_rings(piece, pack([piece], Settings { sheet_size }).placements[0])[0]
+  span = F64(sheet_size) * 0.997
+  expect corners.any(a => corners.any(b => a.x - b.x > span or a.y - b.y > span))
+}
+
 type Straps = Int where 1 <= it <= 40
 type Length = Int where 32 <= it <= 96
 type Tile = Int where 3 <= it <= 12
