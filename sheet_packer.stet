@@ -4,7 +4,7 @@ import ./src/geometry { Point }
 import ./src/job { Piece, Problem, Settings, are_flat_areas_of, check_job, is_valid_job }
 import ./src/layout { Layout, Placement, lay_out }
 import ./src/promises { have_own_rooms, keeps_promises }
-import ./src/sizing { DetailRange, detail_range, is_allowed_base, is_allowed_range }
+import ./src/sizing { DetailRange, detail_range, first_guess, is_allowed_base, is_allowed_range }
 import ./src/stack { Stack, are_stacks_of, stacks_of }
 
 // Scales the pieces, stacks the twins and packs them all, with as much detail as it finds room for.
@@ -67,7 +67,8 @@ fn shrink_to_fit(
   claim if succeeds { keeps_promises(pieces, settings, result) } else { fails :no_room(_) }
 
   // Shrink in ever larger steps, until the pieces fit.
-  var fitting = range.high, too_large = range.high, step = 0.75
+  var fitting = first_guess(pieces, flat_areas, settings, range)
+  var too_large = range.high, step = 0.75
   loop {
     invariant is_allowed_base(pieces, settings, fitting) and 0.0 <= step <= 1.0
     invariant is_allowed_base(pieces, settings, too_large)

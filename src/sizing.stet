@@ -44,25 +44,47 @@ pub spec fn is_allowed_range(pieces: [Piece], settings: Settings, range: DetailR
   is_allowed_base(pieces, settings, range.low) and is_allowed_base(pieces, settings, range.high)
 }
 
-// Above the range, the pieces have more area than the sheets, or more detail than is wanted. At its
-// low end each that isn't locked takes a single pixel, so shrinking further wouldn't make room.
+// Above the range, a piece is too long for a sheet however it's turned, or has more detail than is
+// wanted. At its low end each that isn't locked takes a single pixel, so shrinking further wouldn't
+// make room.
 pub fn detail_range(pieces: [Piece], flat_areas: [F64], settings: Settings) -> DetailRange {
   proved require are_flat_areas_of(flat_areas, pieces)
   claim if is_valid_job(pieces, settings) { is_allowed_range(pieces, settings, result) }
 
   if pieces.all(piece => piece.is_locked()) { return DetailRange { low: 1.0, high: 1.0 } }
 
-  var low = F64.infinity(), wanted_area = 0.0
+  var low = F64.infinity()
   for i, piece in pieces {
     invariant not low < 0.0
 
     if piece.is_locked() { continue }
     half_a_pixel = 0.5 / length_of(piece, flat_areas[i], 1.0)
     low = min(low, half_a_pixel * half_a_pixel)
-    if piece.twin is none { wanted_area += pixel_area_of(piece, flat_areas[i], 1.0) }
+  }
+
+  // The longest piece goes from half a pixel to twice a sheet's side.
+  growth = 4.0 * F64(settings.sheet_size)
+  high = min(low * (growth * growth), settings.max_detail else F64.infinity())
+  DetailRange { low: min(low, high), high }
+}
+
+// Returns the base detail at which the pieces have as much area as the sheets. More can still fit
+// if they overlap themselves.
+pub fn first_guess(
+  pieces: [Piece],
+  flat_areas: [F64],
+  settings: Settings,
+  range: DetailRange,
+) -> F64 {
+  proved require are_flat_areas_of(flat_areas, pieces), is_allowed_range(pieces, settings, range)
+  claim is_allowed_base(pieces, settings, result)
+
+  var wanted_area = 0.0
+  for i, piece in pieces {
+    if piece.is_locked() or piece.twin is not none { continue }
+    wanted_area += pixel_area_of(piece, flat_areas[i], 1.0)
   }
 
   room = F64(min(settings.max_sheets, pieces.size)) * F64(settings.sheet_size).powi(2)
-  high = min(max(room / wanted_area, low), settings.max_detail else F64.infinity())
-  DetailRange { low: min(low, high), high }
+  min(max(room / wanted_area, range.low), range.high)
 }
