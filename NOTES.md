@@ -11,7 +11,19 @@
   and keep their own sizes, so the job is refused.
 - **What if twins don't quite match, in outline or in surface area?** Even detail comes first, so
   each keeps its own scale. They're centered on each other by their bounding boxes, room is kept for
-  both, and the mismatch isn't reported.
+  both, and the mismatch isn't reported. That includes a twin that was flattened at another angle,
+  which isn't turned to match.
+- **Should a job be refused when its detail is useless?** There's no least detail. A sliver that has
+  a real surface is stretched until that surface gets its share, and the rest shrink with it. One
+  line that was rounded to 32-bit floats left its neighbor 0.04 pixels wide, and `pack` succeeded.
+  A `min_detail` setting could refuse that.
+- **May a locked piece overhang by a hair of rounding?** It may not, since the padding is "at least".
+  So a tile that's 7.55 wide, locked at 500 / 7.55, takes 501 pixels, and four are refused on a sheet
+  of 1,000. Up to three in ten such exact fits are. Forgiving a billionth of a pixel would let them
+  in, and would loosen rules 1, 2 and 5 by as much.
+- **Are twins' angles the same if only rounding parts them?** They aren't. As floats, 0.1 and -359.9
+  don't differ by just a whole turn, so twins that list only those are refused. Forgiving that would
+  loosen rule 6.
 
 ## Rules that must always hold
 1. **No overlap.** Two pieces never share a pixel, unless I marked them as twins.
@@ -34,6 +46,7 @@
   may be refused though some arrangement of them would fit.
 - A job is refused for lack of room only when it still doesn't fit with every piece that isn't locked
   shrunk to one pixel. Short of that, the detail that's returned shows how far they shrank.
+- A refusal for lack of room names the original, even if it's a twin of it that's too large.
 - A piece may have several twins, but a twin can't be an original. They have to permit a common
   angle, where angles that differ by whole turns are the same. It's reported as the original lists it.
 - A piece's flat area is what's inside its outline and outside its holes, wherever those lie. An

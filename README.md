@@ -63,13 +63,14 @@ These are generated models of blobs, strips and triangles, with up to four rotat
 
 | Pieces | Sheets | Padding | Filled | Time |
 |-:|-|-:|-:|-:|
-| 200 | 1 of 2048 | 4 | 84% | 0.4 s |
-| 2,000 | 2 of 4096 | 8 | 80% | 2.5 s |
-| 10,000 | 4 of 8192 | 8 | 82% | 28 s, in 33 MB |
-| 100,000 | 1 of 4096 | 1 | 70% | 63 s |
+| 200 | 1 of 2048 | 4 | 83% | 0.3 s |
+| 2,000 | 2 of 4096 | 8 | 79% | 2 s |
+| 10,000 | 4 of 8192 | 8 | 82% | 23 s, in 33 MB |
+| 100,000 | 1 of 4096 | 1 | 69% | 60 s |
 
 The time also grows with the number of rotations, and with the padding. Thousands of pixels of
-padding on the largest sheet take minutes.
+padding on the largest sheet take minutes. Measuring a piece takes time for each of its corners and
+each edge that's level with it, so a jagged outline of a million corners takes half a minute.
 
 ## What's proved
 For every layout that `pack` returns (src/promises.stet has the exact words):
@@ -89,8 +90,9 @@ For every layout that `pack` returns (src/promises.stet has the exact words):
   asked for. The pivot is the center of the piece's bounding box. `to_sheet` applies just those.
 - **Twins.** A twin has its original's sheet and rotation, and their centers go to the same point.
 
-A job outside the limits in NOTES.md is always refused. One inside them is only refused for lack of
-room, or of a rotation that its twins share.
+A job outside the limits in NOTES.md is always refused. If one inside them is refused, the reason
+that's given is lack of room, or of a rotation that its twins share. That the reason is true is only
+tested.
 
 The formulas are proved as floats work them out, with their rounding. The proofs cover calls that
 return.
@@ -104,10 +106,12 @@ return.
   and some fill every free pixel with specks.
 - That a turn keeps an axis's length, to one part in 1e14, since that rests on `cos` and `sin`.
 - Measuring flat areas (src/area.stet), which the proofs take as given. So the detail that a piece
-  really gets is tested too, by measuring it in a plain way.
+  really gets is tested too, by measuring it in a plain way. So is refusing a piece whose area is
+  only rounding.
 - That true twins meet corner for corner, holes included.
-- That pieces shrink no more than they need to, and that a detail is never 0 or NaN.
-- That a job which has room, and whose twins share a rotation, gets a layout. Also how well the
+- That a piece that's alone grows to span its sheet, that thin straps don't shrink the rest, and
+  that a detail is never 0 or NaN. The detail isn't always the most that could fit.
+- That a job gets a layout if it has room to spare and its twins share a rotation. Also how well the
   sheets are filled, and which reason and piece a refusal gives.
 - That a call ends without a panic. Indexes and sums are checked as it runs, as is that no piece was
   left unplaced. If a check fails or memory runs out, C++ gets a `std::runtime_error`.
