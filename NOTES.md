@@ -1,29 +1,9 @@
 # Notes
 
 ## Open questions
-- **Does a locked piece have to match the detail of pieces that are as important?** It can't, once
-  they shrink. So a piece has either an importance or a locked size, and never both.
-- **What does an importance of 2 buy?** Here it's twice the pixels for each unit of surface area,
-  which is 1.41 times as many along a side.
-- **Is padding wanted at a sheet's edge?** The spec asks for it only between pieces, so a piece may
-  touch the edge. A texture that repeats can bleed across it.
-- **What if twins differ in importance, or only one is locked?** They couldn't share their pixels
-  and keep their own sizes, so the job is refused.
-- **What if twins don't quite match, in outline or in surface area?** Even detail comes first, so
-  each keeps its own scale. They're centered on each other by their bounding boxes, room is kept for
-  both, and the mismatch isn't reported. That includes a twin that was flattened at another angle,
-  which isn't turned to match.
-- **Should a job be refused when its detail is useless?** There's no least detail. A sliver that has
-  a real surface is stretched until that surface gets its share, and the rest shrink with it. One
-  line that was rounded to 32-bit floats left its neighbor 0.04 pixels wide, and `pack` succeeded.
-  A `min_detail` setting could refuse that.
-- **May a locked piece overhang by a hair of rounding?** It may not, since the padding is "at least".
-  So a tile that's 7.55 wide, locked at 500 / 7.55, takes 501 pixels, and four are refused on a sheet
-  of 1,000. Up to three in ten such exact fits are. Forgiving a billionth of a pixel would let them
-  in, and would loosen rules 1, 2 and 5 by as much.
-- **Are twins' angles the same if only rounding parts them?** They aren't. As floats, 0.1 and -359.9
-  don't differ by just a whole turn, so twins that list only those are refused. Forgiving that would
-  loosen rule 6.
+- **Should a mismatch be measured along the edges too?** It's measured from the corners, as the owner
+  defined it. So twins that have the same corners, joined in another order, report 0 though their
+  borders differ. Rule 9 holds only by that measure.
 
 ## Rules that must always hold
 1. **No overlap.** Two pieces never share a pixel, unless I marked them as twins.
@@ -34,26 +14,46 @@
    I'm told why not.
 6. **Rotations.** A piece is only turned by an angle that I permitted.
 7. **Twins.** Mirrored twins lie on top of each other, so that I paint them once.
+8. **Least detail.** If I set one, no piece that isn't locked ever comes back with less than that
+   times its importance.
+9. **Mismatch.** A twin that's off its original always tells me by how much.
 
 ## Other rules
+- A piece has an importance or a lock, never both. Importance is by area, so twice as much gets 1.41
+  times the pixels along a side.
 - A piece takes every pixel that it covers at all, and always at least one. Padding is whole rows
   or columns between those pixels, so across a diagonal the gap is up to 1.41 times as wide.
+- Padding lies between pieces, and not at a sheet's edge.
+- A locked piece may not overhang, even by rounding.
 - Without a maximum detail, pieces grow as well as shrink. A locked piece does neither, and the
-  maximum doesn't apply to it.
+  maximum and the least detail don't apply to it.
 - All sheets share one detail, and a piece is never cut. So one very long piece shrinks the rest.
 - A sheet is only begun for a piece that fits on none of the earlier ones.
 - The same job always gets the same layout. It's a good one, and seldom the best, so locked pieces
   may be refused though some arrangement of them would fit.
-- A job is refused for lack of room only when it still doesn't fit with every piece that isn't locked
-  shrunk to one pixel. Short of that, the detail that's returned shows how far they shrank.
-- A refusal for lack of room names the original, even if it's a twin of it that's too large.
+- A job is refused for lack of room (`no_room`) only when it still doesn't fit with every piece that
+  isn't locked shrunk to one pixel.
+- A least detail changes nothing for a job that gets enough without it, or is refused without it.
+  Any other job is tried at exactly the least detail, and gets that layout if it fits.
+- If it doesn't fit, it's `too_large` when some piece, with its twins, fits no empty sheet at any
+  angle that they permit. That names the first such piece in the list, where a twin counts at its own
+  place. Otherwise it's `too_crowded`, which names a piece that found no room, and that may be locked.
+- Each of those three refusals names the original, even if it's a twin of it that's too large.
 - A piece may have several twins, but a twin can't be an original. They have to permit a common
   angle, where angles that differ by whole turns are the same. It's reported as the original lists it.
+  Angles that rounding parts, such as 0.1 and -359.9, are different angles.
+- Twins that are sized unlike are refused: they need the same importance, or all to be locked.
+- Twins that don't match each keep their own scale. They're centered on each other by their bounding
+  boxes, and room is kept for both.
+- A twin's mismatch is the farthest that any corner of it or of its original, as placed, lies from
+  the other one's border. Holes count, as corners and as borders. It's in pixels of the sheet, and
+  right to a millionth of one. A piece that isn't marked as a twin reports 0.
 - A piece's flat area is what's inside its outline and outside its holes, wherever those lie. An
   outline may cross itself. Then nothing is put on any part that it goes around, and a part counts
   each time that it's gone around, whichever way. Each hole over it takes one of those times off.
 - A piece with no flat area or no surface area is refused. So is one whose flat area could be mere
   rounding: no more than the length of its border times 1e-15 of its largest coordinate.
 - A sheet is 1 to 65,536 pixels wide, and the padding is 0 to 65,536. Coordinates are within 1e30 of
-  0. Surface areas, importances, locked scales and the maximum detail are from 1e-30 to 1e30, and a
-  flat area is at least 1e-30.
+  0. Surface areas, importances, locked scales and the least and maximum detail are from 1e-30 to
+  1e30, and a flat area is at least 1e-30. The least detail may equal the maximum, but not exceed it.
+  Bad settings are reported before anything that's wrong with a piece.
