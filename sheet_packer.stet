@@ -3,15 +3,19 @@
 import ./src/geometry { Point }
 import ./src/job { Piece, Problem, Settings, are_flat_areas_of, check_job, is_valid_job }
 import ./src/layout { Layout, Placement, lay_out }
-import ./src/promises { have_own_rooms, keeps_promises }
+import ./src/promises { have_own_rooms, keeps_promises, keeps_to_minimum }
 import ./src/sizing { DetailRange, detail_range, first_guess, is_allowed_base, is_allowed_range }
 import ./src/stack { Stack, are_stacks_of, stacks_of }
 
 // Scales the pieces, stacks the twins and packs them all, with as much detail as it finds room for.
 export fn pack(pieces: [Piece], settings: Settings) -> Layout fails Problem {
   claim if succeeds { keeps_promises(pieces, settings, result) }
+  claim if succeeds { keeps_to_minimum(pieces, settings, result) }
   claim if is_valid_job(pieces, settings) {
-    succeeds or fails :no_shared_rotation(_) or fails :no_room(_)
+    succeeds
+      or fails :no_shared_rotation(_)
+      or fails :no_room(_)
+      or (settings.min_detail is not none and (fails :too_large(_) or fails :too_crowded(_)))
   } else {
     fails
   }
@@ -24,7 +28,15 @@ export fn pack(pieces: [Piece], settings: Settings) -> Layout fails Problem {
 
   flat_areas = pieces.map(piece => piece.flat_area())
   range = detail_range(pieces, flat_areas, settings)
-  shrink_to_fit(pieces, flat_areas, stacks_of(pieces), settings, range)
+  stacks = stacks_of(pieces)
+
+  // The search ignores the least detail, so that setting one can't change a layout that has enough.
+  var layout = shrink_to_fit(pieces, flat_areas, stacks, settings, range)
+  if settings.min_detail is some(least) and not has_enough_detail(pieces, layout, least) {
+    layout = lay_out_at_least_detail(pieces, flat_areas, stacks, settings, least)
+  }
+
+  layout
 }
 
 // Returns where a point of a flattened piece lies on its sheet, in pixels.
@@ -44,11 +56,11 @@ export fn describe(problem: Problem) -> Text { "{problem}" }
 // Returns the index of the piece that a job was refused for, or none if it was for its settings.
 export fn piece_at_fault(problem: Problem) -> Int? {
   match problem {
-    :bad_sheet_size | :bad_sheet_count | :bad_padding | :bad_max_detail => none
+    :bad_sheet_size | :bad_sheet_count | :bad_padding | :bad_max_detail | :bad_min_detail => none
     :bad_point(piece) | :flat_outline(piece) | :bad_surface_area(piece) | :bad_sizing(piece) =>
       piece
     :bad_rotation(piece) | :bad_original(piece) | :sized_unlike_original(piece) => piece
-    :no_shared_rotation(piece) | :no_room(piece) => piece
+    :no_shared_rotation(piece) | :no_room(piece) | :too_large(piece) | :too_crowded(piece) => piece
   }
 }
 
@@ -114,4 +126,42 @@ fn grow_back(
   }
 
   best
+}
+
+fn has_enough_detail(pieces: [Piece], layout: Layout, least: F64) -> Bool {
+  for i, piece in pieces {
+    :importance(importance) = piece.sizing else continue
+    if not layout.placements[i].detail >= least * importance { return false }
+  }
+
+  true
+}
+
+// The search may stop short of a detail that fits, so the least is tried before a job is refused.
+fn lay_out_at_least_detail(
+  pieces: [Piece],
+  flat_areas: [F64],
+  stacks: [Stack],
+  settings: Settings,
+  least: F64,
+) -> Layout fails Problem {
+  proved require is_valid_job(pieces, settings), are_stacks_of(stacks, pieces)
+  proved require are_flat_areas_of(flat_areas, pieces), settings.min_detail == least
+  claim if succeeds {
+    keeps_promises(pieces, settings, result) and keeps_to_minimum(pieces, settings, result)
+  } else {
+    fails :too_large(_) or fails :too_crowded(_)
+  }
+
+  match take lay_out(pieces, flat_areas, stacks, settings, least) {
+    :done(layout) => layout
+    :stuck_at(stuck) => {
+      too_large =
+        stacks.filter(stack => not stack.fits_alone(pieces, flat_areas, least, settings.sheet_size))
+
+      // A twin may be listed before its original.
+      first = too_large.min_by(stack => stack.members.min() else panic("it has its original"))
+      fail if first is some(stack) { :too_large(stack.original) } else { :too_crowded(stuck) }
+    }
+  }
 }

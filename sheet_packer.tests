@@ -210,3 +210,73 @@ test "a piece that overlaps itself still grows to fill the sheet" {
   twice = Piece { outline: rectangle(0, 0, 4, 4) + rectangle(0, 0, 4, 4), surface_area: 32.0 }
   expect packed([twice], Settings { sheet_size: 64 }).placements[0].scale > 15.9
 }
+
+test "a sliver shrinks the rest, unless a least detail has it refused" {
+  outline = [(0.1, 0.2), (0.2, 0.5), (0.4, 1.1)].map(((x, y)) => {
+    Point { x: F64(F32(x)), y: F64(F32(y)) }
+  })
+
+  pieces = [block(1, 1), Piece { outline, surface_area: 1.0 }]
+  expect pack(pieces, Settings { sheet_size: 1024 }).placements[0].scale.is_near(0.04, 0.005)
+  expect pack(pieces, Settings { sheet_size: 1024, min_detail: 10_000.0 }) fails :too_large(1)
+}
+
+test "pieces that each fit alone at the least detail, but not together, are too crowded" {
+  pieces = List.filled(4, block(1, 1))
+  layout = pack(pieces, Settings { sheet_size: 1024, min_detail: 262_144.0 })
+  expect layout.placements.all(placement => placement.scale == 512.0)
+  expect pack(pieces, Settings { sheet_size: 1024, min_detail: 262_145.0 }) fails :too_crowded(1)
+}
+
+test "the least detail is tried exactly, and only if the search falls short of it" {
+  pieces = [block(10, 10), block(1000, 1)]
+  settings = Settings { sheet_size: 1000 }
+  usual = pack(pieces, settings)
+  expect usual.placements.all(placement => placement.detail.is_near(0.997, 0.001))
+  expect pack(pieces, Settings { ..settings, min_detail: 0.5 }) == usual
+
+  exact = packed(pieces, Settings { ..settings, min_detail: 1.0 })
+  expect exact.placements.map(placement => placement.detail) == [1.0, 1.0]
+  expect pack(pieces, Settings { ..settings, min_detail: 1.1 }) fails :too_large(1)
+}
+
+test "the least detail goes by importance, and doesn't apply to a locked piece" {
+  pieces = [
+    Piece { ..block(10, 10), sizing: :importance(0.25) },
+    Piece { ..block(10, 10), sizing: :importance(4.0) },
+    Piece { ..block(1, 1), sizing: :locked_scale(2.0) },
+  ]
+
+  settings = Settings { sheet_size: 1000, max_detail: 100.0, min_detail: 100.0 }
+  expect pack(pieces, settings).placements.map(each => each.detail) == [25.0, 400.0, 4.0]
+  expect pack(pieces, Settings {
+    ..settings,
+    min_detail: each(101.0, 0.0, F64.nan()),
+  }) fails :bad_min_detail
+
+  expect packed([locked(8, 8)], Settings { sheet_size: 8, min_detail: 1e30 }).sheets_used == 1
+}
+
+test "a job that's refused without a least detail keeps that refusal" {
+  pieces = [block(1, 1), Piece { ..block(1, 1), sizing: :locked_scale(2000.0) }]
+  expect pack(pieces, Settings { sheet_size: 1024, min_detail: each(1.0, 1e30) }) fails :no_room(1)
+}
+
+test "the first piece that's too large is named, and not the largest or one that's crowded out" {
+  pieces = [locked(60, 60), locked(1, 1), block(60, 60), block(65, 1), block(99, 99)]
+  expect pack(pieces, Settings { sheet_size: 64, min_detail: 1.0 }) fails :too_large(3)
+}
+
+test "a piece isn't too large if it fits at an angle that it and its twins permit" {
+  settings = Settings { sheet_size: 64, min_detail: 1.0 }
+  pole = Piece { ..block(80, 2), rotations: [0.0, 45.0] }
+  expect pack([pole, block(60, 60)], settings) fails :too_crowded(0)
+  expect pack([pole, twin_of(0, block(80, 2))], settings) fails :too_large(0)
+}
+
+test "twins that are too large are named by their original, from wherever the first is listed" {
+  settings = Settings { sheet_size: 64, min_detail: 1.0 }
+  (small, long) = (block(1, 1), block(65, 1))
+  expect pack([small, small, twin_of(1, long)], settings) fails :too_large(1)
+  expect pack([twin_of(2, long), long, long], settings) fails :too_large(2)
+}

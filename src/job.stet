@@ -45,6 +45,9 @@ pub data Settings {
   // The most pixels that are wanted for each unit of surface area, at an importance of 1. Without
   // it, the pieces are made as large as will fit.
   max_detail: F64? = none,
+  // The fewest pixels that will do for each unit of surface area, at an importance of 1. Without
+  // it, the pieces are shrunk as far as it takes.
+  min_detail: F64? = none,
 }
 
 // Why a job was refused. Where a case has a number, it's the index of the piece at fault.
@@ -63,6 +66,11 @@ pub type Problem =
   | no_shared_rotation(Int)
   // No room was found for this piece, even with all but the locked ones shrunk to a pixel.
   | no_room(Int)
+  | bad_min_detail
+  // At the least detail, this piece and its twins fit no empty sheet at any angle that they permit.
+  | too_large(Int)
+  // At the least detail each piece would fit alone, but no room was found for this one.
+  | too_crowded(Int)
 
 Problem is Shown {
   fn text(self) -> Text {
@@ -82,6 +90,9 @@ Problem is Shown {
         "piece {piece} and its twin need the same importance, or both to be locked"
       :no_shared_rotation(piece) => "piece {piece} permits no rotation that all of its twins do"
       :no_room(piece) => "no room was found for piece {piece}, however far the others were shrunk"
+      :bad_min_detail => "the least detail has to be {range}, and no more than the maximum"
+      :too_large(piece) => "piece {piece} is too large for a sheet at the least detail"
+      :too_crowded(piece) => "the sheets are too crowded for piece {piece} at the least detail"
     }
   }
 }
@@ -172,6 +183,9 @@ pub spec fn is_valid_job(pieces: [Piece], settings: Settings) -> Bool {
     and settings.max_sheets >= 1
     and 0 <= settings.padding <= 65_536
     and (if settings.max_detail is some(detail) { 1e-30 <= detail <= 1e30 })
+    and (if settings.min_detail is some(least) {
+      1e-30 <= least <= 1e30 and if settings.max_detail is some(most) { least <= most }
+    })
     and (every piece in pieces { is_valid_piece(piece) })
     and has_originals(pieces)
     and every piece in pieces {
@@ -209,6 +223,10 @@ pub fn check_job(pieces: [Piece], settings: Settings) fails Problem {
   if settings.max_sheets < 1 { fail :bad_sheet_count }
   if not 0 <= settings.padding <= max_sheet_size { fail :bad_padding }
   if settings.max_detail is some(detail) and not is_amount(detail) { fail :bad_max_detail }
+  if settings.min_detail is some(least) {
+    if not is_amount(least) { fail :bad_min_detail }
+    if settings.max_detail is some(most) and least > most { fail :bad_min_detail }
+  }
 
   for index, piece in pieces { check_piece(piece, index) }
   for index in 0..pieces.size { check_twin(pieces, index) }

@@ -34,6 +34,17 @@ test "bad settings are refused" {
   expect check_job([], Settings { ..settings, max_detail: bad_amount() }) fails :bad_max_detail
 }
 
+test "a least detail has the maximum's limits, and may equal it but not exceed it" {
+  limit = each(1e-30, 1e30)
+  check_job([], Settings { ..settings, min_detail: limit, max_detail: each(none, some(limit)) })
+  expect check_job([], Settings { ..settings, min_detail: bad_amount() }) fails :bad_min_detail
+  expect check_job([], Settings {
+    ..settings,
+    min_detail: 101.0,
+    max_detail: 100.0,
+  }) fails :bad_min_detail
+}
+
 test "a bad point is refused, in an outline or a hole" {
   bad = [Point { x: 0.0, y: each(F64.nan(), F64.infinity(), -1e31) }]
   expect check_second(Piece { ..square(), outline: square().outline + bad }) fails :bad_point(1)

@@ -116,6 +116,15 @@ spec fn keeps_to_maximum(piece: Piece, placement: Placement, settings: Settings)
   }
 }
 
+// **Least detail.** It's no part of `keeps_promises`, which the search's drafts keep too.
+pub spec fn keeps_to_minimum(pieces: [Piece], settings: Settings, layout: Layout) -> Bool {
+  layout.placements.size == pieces.size and every i, piece in pieces {
+    if piece.sizing is :importance(importance) and settings.min_detail is some(min_detail) {
+      layout.placements[i].detail >= min_detail * importance
+    }
+  }
+}
+
 // **Rotations.**
 pub spec fn may_turn(piece: Piece, degrees: F64) -> Bool {
   if piece.rotations.is_empty() { return is_same_angle(0.0, degrees) }

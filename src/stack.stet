@@ -142,3 +142,16 @@ pub fn Stack.footprint(
 
   Footprint.of(shapes, sheet_size)
 }
+
+// Whether a stack fits an empty sheet at one of its angles.
+pub fn Stack.fits_alone(
+  self,
+  pieces: [Piece],
+  flat_areas: [F64],
+  base: F64,
+  sheet_size: Int,
+) -> Bool {
+  proved require flat_areas.size == pieces.size
+
+  @rotations.any(angle => @footprint(pieces, flat_areas, base, angle, sheet_size) is not none)
+}

@@ -174,6 +174,73 @@ test "detail is in proportion to any importance, and reaches the maximum if ther
   }
 }
 
+// Whether a piece and its twins, at a base detail, are no larger than a sheet at one of their
+// angles. `layout` is at any other detail, and only says where their centers are.
+fn fits_alone(pieces: [Piece], layout: Layout, original: Int, base: F64, size: Int) -> Bool {
+  :importance(importance) = pieces[original].sizing else return true
+  var corners = List<Point>(), angles = copy pieces[original].rotations
+  for i, piece in pieces {
+    if (piece.twin?.original else i) != original { continue }
+    angles.retain(angle => piece.rotations.any(own => (own - angle).floor_mod(360.0) == 0.0))
+    placement = layout.placements[i]
+    (zoom, center) = ((base * importance / placement.detail).sqrt(), placement.transform.target)
+    for p in placed_rings(piece, placement).flatten() {
+      corners.push(Point { x: (p.x - center.x) * zoom, y: (p.y - center.y) * zoom })
+    }
+  }
+
+  angles.any(angle => [0.0, 90.0].all(axis => {
+    turn = (angle + axis - layout.placements[original].rotation).to_radians()
+    along = corners.map(p => p.x * turn.cos() - p.y * turn.sin()).sorted()
+    along[along.size - 1] - along[0] <= F64(size)
+  }))
+}
+
+test "a least detail only changes a job that falls short of it, and a refusal's reason is true" (
+  stars: Stars,
+  sheet_size: Side,
+  max_sheets: Level,
+  padding: Padding,
+) {
+  set_time_limit(120s)
+  pieces = pieces_of(stars)
+  without = Settings { sheet_size, max_sheets, padding }
+  usual = pack(pieces, without) catch e {
+    _ = pack(pieces, Settings { ..without, min_detail: 1.0 }) catch again {
+      expect again == e
+      return
+    }
+
+    panic("a least detail got a refused job through")
+  }
+
+  // Each importance is 1, 2 or 3, so this is within rounding of the base detail.
+  free = pieces.find_where(piece => not piece.is_locked()) else return
+  :importance(importance) = pieces[free].sizing else panic("it isn't locked")
+  reached = usual.placements[free].detail / importance
+  expect pack(pieces, Settings { ..without, min_detail: reached * (1.0 - 1e-15) }) == usual
+
+  for least in [reached * 1.001, reached * 1.3, reached * 4.1] {
+    settings = Settings { ..without, min_detail: least }
+    originals = List.filled_by(pieces.size, i => pieces[i].twin?.original else i)
+    too_large = originals.first_where(i => not fits_alone(pieces, usual, i, least, sheet_size))
+    layout = pack(pieces, settings) catch e {
+      if too_large is some(first) {
+        expect e == :too_large(first)
+      } else {
+        expect e is :too_crowded(stuck)
+          and originals.has(stuck)
+          and Set.of(originals).size > max_sheets
+      }
+
+      continue
+    }
+
+    expect_rules(pieces, settings, layout)
+    expect layout.placements[free].detail == least * importance
+  }
+}
+
 test "a piece that's alone grows until it spans the sheet" (design: Design, sheet_size: Side) {
   piece = Piece { ..design.piece(), sizing: :importance(F64(design.level)) }
   corners = placed_rings(piece, pack([piece], Settings { sheet_size }).placements[0])[0]

@@ -24,6 +24,10 @@ pub fn expect_rules(pieces: [Piece], settings: Settings, layout: Layout) {
       expect placements[i].detail <= max_detail * importance
     }
 
+    if piece.sizing is :importance(importance) and settings.min_detail is some(min_detail) {
+      expect placements[i].detail >= min_detail * importance
+    }
+
     for j in 0..i {
       if piece.sizing is :importance(_) and piece.sizing == pieces[j].sizing {
         expect placements[i].detail == placements[j].detail
