@@ -24,6 +24,7 @@ int main() {
   settings.sheet_size = 1024;
   settings.max_sheets = 1;
   settings.padding = 8;
+  settings.min_detail = 10000;  // At least 100 pixels for each unit of length on the model.
 
   try {
     Layout layout = pack(pieces, settings);
@@ -49,8 +50,13 @@ dist/example
 
 - **Detail** is pixels for each unit of surface area. Its square root is the usual texel density.
   Pieces get as much as will fit, up to `settings.max_detail` times their importance if you set that.
+- **Set `settings.min_detail`.** Without it, one sliver can shrink everything, and `pack` still
+  succeeds. With it, each piece that isn't locked gets at least that times its importance, or the
+  job is refused. Then `refusal.kind` is `sheet_packer_Problem_too_large` if `refusal.piece` fits no
+  empty sheet at that detail, or `sheet_packer_Problem_too_crowded` if each piece would fit alone.
 - **`Importance{2}`** gets twice the detail of `Importance{1}`. **`LockedScale{256}`** gets just 256
-  pixels for each unit of length in its outline.
+  pixels for each unit of length in its outline. A locked piece may not overhang, even by rounding,
+  so leave a pixel spare in an exact fit. A tile of 7.55 that's locked at 500 / 7.55 takes 501 pixels.
 - **Rotations** are any angles, in degrees from the x axis toward the y axis. None means unturned.
 - **A twin** is flipped as you say, centered on its original, and turned with it.
 - **`piece.holes`** are rings inside the outline, where smaller pieces may go.

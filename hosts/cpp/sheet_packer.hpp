@@ -50,6 +50,7 @@ struct Settings {
   std::int64_t max_sheets = 1;
   std::int64_t padding = 0;
   std::optional<double> max_detail = {};
+  std::optional<double> min_detail = {};
 };
 
 struct Layout {
@@ -141,6 +142,7 @@ inline Layout pack(const std::vector<Piece> &pieces, const Settings &settings) {
   raw_settings.max_sheets = settings.max_sheets;
   raw_settings.padding = settings.padding;
   if (settings.max_detail) raw_settings.max_detail = {true, *settings.max_detail};
+  if (settings.min_detail) raw_settings.min_detail = {true, *settings.min_detail};
 
   internal::Heap heap;
   sheet_packer_LayoutOrProblem result;

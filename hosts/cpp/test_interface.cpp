@@ -71,6 +71,22 @@ static void test_refusals() {
   assert(room.kind == sheet_packer_Problem_no_room && room.piece == 1);
 }
 
+static void test_least_detail() {
+  std::vector<Piece> squares(4, block(1, 1));
+  assert(pack(squares, {1024, 1, 0, {}, 262144}).placements[3].scale == 512);
+
+  Refusal crowded = refusal_of(squares, {1024, 1, 0, {}, 262145});
+  assert(crowded.kind == sheet_packer_Problem_too_crowded && crowded.piece == 1);
+
+  Refusal large = refusal_of({block(10, 10), block(1000, 1)}, {1000, 1, 0, {}, 1.1});
+  assert(large.kind == sheet_packer_Problem_too_large && large.piece == 1);
+
+  for (double least : {101.0, 0.0, double(NAN)}) {
+    Refusal settings = refusal_of(squares, {1000, 1, 0, 100, least});
+    assert(settings.kind == sheet_packer_Problem_bad_min_detail && !settings.piece);
+  }
+}
+
 static void test_a_stopped_call_throws() {
   Piece twin = block(1, 1);
   twin.twin = Twin{0, static_cast<Mirror>(99)};
@@ -105,6 +121,7 @@ int main() {
   test_sizes_and_settings();
   test_twins_rotations_and_holes();
   test_refusals();
+  test_least_detail();
   test_a_stopped_call_throws();
   test_threads_get_the_same_layout();
   std::puts("test_interface: passed");
