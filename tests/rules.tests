@@ -133,3 +133,14 @@ fn distance_to_edge(point: Point, a: Point, b: Point) -> F64 {
   part = along.clamp(0.0, 1.0)
   distance(point, Point { x: a.x + (b.x - a.x) * part, y: a.y + (b.y - a.y) * part })
 }
+
+// Measures every corner of each piece to every edge of the other.
+pub fn plain_mismatch(first: [Ring], second: [Ring]) -> F64 {
+  distances = [(first, second), (second, first)].flat_map(((rings, other)) => {
+    borders = edges(other)
+    rings.flatten()
+      .filter_map(corner => borders.map(((a, b)) => distance_to_edge(corner, a, b)).min())
+  })
+
+  distances.max() else panic("a piece has corners")
+}

@@ -1,0 +1,121 @@
+// Measures how far the borders of two shapes are from each other.
+//
+// Trying each corner against each edge would take too long, so edges that lie together are bundled,
+// and a bundle that's too far from a corner is passed over whole.
+
+import ./geometry { Bounds, Point, Shape }
+
+data Edge { from: Point, to: Point }
+
+// The edges of a shape's outline and holes. Each corner is where one of them starts.
+pub type Border { edges: List<Edge>, all: Bundle }
+
+// Some edges, none of which strays more than `radius` from `spine`. That hugs a curve or a run of
+// slanted spikes, where an upright box would be mostly empty.
+data Bundle { spine: Edge, radius: F64, contents: Contents }
+
+// A few edges are listed by their indexes, and more are split in two.
+type Contents = few(List<Size>) | halves(Box<Bundle>, Box<Bundle>)
+
+const max_unsplit_edges = 8
+
+// The shape has to have a corner.
+pub fn Border.of(shape: Shape) -> Border {
+  var edges = edges_of(shape.outline)
+  for hole in shape.holes { edges.append(edges_of(hole)) }
+
+  var indexes = List<Size>.filled_by(edges.size, index => index)
+  all = Bundle.of(edges, edit indexes)
+  Border { edges, all }
+}
+
+// Returns the farthest that a corner of either border lies from the other border.
+pub fn mismatch_between(a: Border, b: Border) -> F64 {
+  farthest_corner(b, a, farthest_corner(a, b, 0.0))
+}
+
+// Returns the farthest that a corner of `border` lies from `other`, or `known` if that's more.
+fn farthest_corner(border: Border, other: Border, known: F64) -> F64 {
+  var farthest = known
+  for edge in border.edges {
+    distance = other.all.search(other.edges, edge.from, F64.infinity(), farthest)
+    farthest = max(farthest, distance)
+  }
+
+  farthest
+}
+
+// Returns the distance from a point to the bundle's nearest edge, or `known` if that's less. It may
+// stop at any edge that's `near_enough`.
+fn Bundle.search(self, edges: [Edge], point: Point, known: F64, near_enough: F64) -> F64 {
+  var nearest = known
+  match @contents {
+    :few(indexes) => for index in indexes {
+      distance = edges[index].distance_to(point)
+      if distance < nearest { nearest = distance }
+    }
+    :halves(first, second) => {
+      gaps = [first.gap_to(point), second.gap_to(point)]
+      for side in if gaps[0] <= gaps[1] { [0, 1] } else { [1, 0] } {
+        if nearest <= near_enough or nearest <= gaps[side] { break }
+        half = if side == 0 { first } else { second }
+        nearest = half.search(edges, point, nearest, near_enough)
+      }
+    }
+  }
+
+  nearest
+}
+
+// None of the bundle's edges is nearer to the point than this.
+fn Bundle.gap_to(self, point: Point) -> F64 { @spine.distance_to(point) - @radius }
+
+// Bundles the edges that have these indexes, and leaves those in another order.
+fn Bundle.of(edges: [Edge], edit indexes: [Size]) -> Bundle {
+  var ends = List<Point>(), middles = Bounds.empty()
+  for index in indexes {
+    ends.extend([edges[index].from, edges[index].to])
+    middles.include([edges[index].middle()])
+  }
+
+  start = farthest_from(ends[0], ends)
+  spine = Edge { from: start, to: farthest_from(start, ends) }
+  var radius = 0.0
+  for end in ends { radius = max(radius, spine.distance_to(end)) }
+  if indexes.size <= max_unsplit_edges { return Bundle { spine, radius, contents: :few(indexes) } }
+
+  is_wide = middles.width() > middles.height()
+  indexes.sort_by(index => if is_wide { edges[index].middle().x } else { edges[index].middle().y })
+  half = indexes.size / 2
+  first = Bundle.of(edges, edit indexes[..half])
+  second = Bundle.of(edges, edit indexes[half..])
+  Bundle { spine, radius, contents: :halves(Box.of(first), Box.of(second)) }
+}
+
+fn farthest_from(start: Point, points: [Point]) -> Point {
+  points.max_by(point => distance_between(start, point)) else panic("a bundle has an edge")
+}
+
+fn edges_of(ring: [Point]) -> List<Edge> {
+  List.filled_by(ring.size, i => Edge { from: ring[i], to: ring[(i + 1) % ring.size] })
+}
+
+fn Edge.middle(self) -> Point {
+  Point { x: (@from.x + @to.x) / 2.0, y: (@from.y + @to.y) / 2.0 }
+}
+
+// Returns the distance to the edge's nearest point. An edge with no length is never divided by.
+fn Edge.distance_to(self, point: Point) -> F64 {
+  (across, up) = (@to.x - @from.x, @to.y - @from.y)
+  (x, y) = (point.x - @from.x, point.y - @from.y)
+  (along, squared_length) = (x * across + y * up, across * across + up * up)
+  if along <= 0.0 { return distance_between(@from, point) }
+  if along >= squared_length { return distance_between(@to, point) }
+  (x * up - y * across).abs() / squared_length.sqrt()
+}
+
+// The points are on a sheet, so the squares can't overflow, and `hypot` would only be slower.
+fn distance_between(a: Point, b: Point) -> F64 {
+  (x, y) = (a.x - b.x, a.y - b.y)
+  (x * x + y * y).sqrt()
+}
