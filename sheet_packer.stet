@@ -36,6 +36,7 @@ export fn pack(pieces: [Piece], settings: Settings) -> Layout fails Problem {
     layout = lay_out_at_least_detail(pieces, flat_areas, stacks, settings, least)
   }
 
+  layout.measure_twins(pieces)
   layout
 }
 

@@ -280,3 +280,38 @@ test "twins that are too large are named by their original, from wherever the fi
   expect pack([small, small, twin_of(1, long)], settings) fails :too_large(1)
   expect pack([twin_of(2, long), long, long], settings) fails :too_large(2)
 }
+
+fn mismatches(pieces: [Piece]) -> List<F64> {
+  pack(pieces, Settings { sheet_size: 1024 }).placements.map(placement => placement.mismatch)
+}
+
+test "a twin that's marked with the wrong flip says how far off it is" {
+  original = Piece {
+    outline: ring([(0, 0), (4, 0), (0, 3)]),
+    surface_area: 6.0,
+    sizing: :locked_scale(100.0),
+  }
+
+  twin = Piece { ..original, outline: ring([(0, 0), (-4, 0), (0, 3)]) }
+  expect mismatches([original, twin_of(0, twin, :left_right)]) == [0.0, 0.0]
+  expect mismatches([original, twin_of(0, twin, :unflipped)]) == [0.0, 240.0]
+}
+
+test "a mismatch counts a missing hole and another size, but not an extra corner" {
+  solid = Piece { ..block(10, 10), sizing: :locked_scale(10.0) }
+  original = Piece { ..solid, holes: [rectangle(4, 4, 2, 2)], surface_area: 96.0 }
+  found = mismatches([
+    original,
+    twin_of(0, Piece { ..original, outline: ring([(0, 0), (5, 0), (10, 0), (10, 10), (0, 10)]) }),
+    twin_of(0, solid),
+    twin_of(0, Piece { ..original, sizing: :locked_scale(10.6) }),
+  ])
+
+  expect every i, wanted in [0.0, 0.0, 40.0, 4.242641] { found[i].is_near(wanted, 1e-6) }
+}
+
+test "a twin isn't turned to match, and is measured in the layout at the least detail" {
+  pieces = [block(1000, 1), twin_of(0, block(1, 1000)), block(10, 10)]
+  layout = packed(pieces, Settings { sheet_size: 1000, min_detail: 1.0 })
+  expect layout.placements.map(placement => placement.mismatch) == [0.0, 499.5, 0.0]
+}

@@ -1,6 +1,7 @@
 // Lays the pieces out at one base detail.
 
 import ./atlas { Atlas, Placed }
+import ./border { Border, mismatch_between }
 import ./geometry { Point, Transform }
 import ./job { Piece, Settings, are_flat_areas_of, is_valid_job, is_valid_piece, original_of }
 import ./mask { Mask }
@@ -8,7 +9,7 @@ import ./promises {
   have_own_rooms, is_at, keeps_promises, lies_in, moves_as_reported, one_base_is_fair,
 }
 import ./sizing { detail_of, is_allowed_base, length_of, pixel_area_of, scale_of }
-import ./stack { Stack, are_stacks_of, centered, holds_piece, suits_stack }
+import ./stack { Stack, are_stacks_of, centered, holds_piece, suits_stack, transformed }
 
 // Where a piece went, and how large it is.
 pub data Placement {
@@ -22,6 +23,9 @@ pub data Placement {
   detail: F64,
   // Takes a point of the flattened piece to its place on the sheet, in pixels.
   transform: Transform,
+  // For a twin, the farthest that a corner of it or of its original lies from the other one's
+  // border, in pixels. It's 0 for any other piece.
+  mismatch: F64,
 }
 
 pub data Layout {
@@ -246,5 +250,24 @@ fn placement_at(position: Position, piece: Piece, flat_area: F64, base: F64) -> 
       ..centered(piece, flat_area, base, position.rotation),
       target: position.center,
     },
+    mismatch: 0.0,
   }
+}
+
+// Fills in each twin's mismatch. That's too slow to repeat at each size, so `lay_out` leaves it
+// at 0.
+pub fn Layout.measure_twins(edit self, pieces: [Piece]) {
+  var originals = Map<Int, Border>()
+  for i, piece in pieces {
+    twin = piece.twin else continue
+    original = originals.get_or_insert_by(twin.original, () => {
+      placed_border(pieces[twin.original], @placements[twin.original])
+    })
+
+    @placements[i].mismatch = mismatch_between(placed_border(piece, @placements[i]), original)
+  }
+}
+
+fn placed_border(piece: Piece, placement: Placement) -> Border {
+  Border.of(transformed(piece, placement.transform))
 }

@@ -103,7 +103,7 @@ spec fn is_transformed(shape: Shape, piece: Piece, transform: Transform) -> Bool
     }
 }
 
-fn transformed(piece: Piece, transform: Transform) -> Shape {
+pub fn transformed(piece: Piece, transform: Transform) -> Shape {
   claim is_transformed(result, piece, transform)
 
   Shape {

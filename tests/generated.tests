@@ -6,7 +6,9 @@ import /src/job { Piece, Settings, Sizing, Twin }
 import /src/layout { Layout }
 import ./coverage { covered_pixels, edges }
 import ./forms { Coordinate, Form, Hole, hole_at, shape_of }
-import ./rules { distance, expect_pixels_apart, expect_rules, placed_rings, rounding }
+import ./rules {
+  distance, expect_pixels_apart, expect_rules, placed_rings, plain_mismatch, rounding,
+}
 import ./shapes { rectangle }
 
 type Radius = Int where 2 <= it <= 9
@@ -357,6 +359,7 @@ test "true twins meet at every corner of their outlines and holes" (
 
   layout = packed_if_room(pieces, Settings { sheet_size, max_sheets, padding }) else return
   for (twin, original, likeness) in twins {
+    expect layout.placements[twin].mismatch <= rounding
     twin_rings = placed_rings(pieces[twin], layout.placements[twin])
     for i, ring in placed_rings(pieces[original], layout.placements[original]) {
       met = if likeness.runs_backward { twin_rings[i].reversed() } else { twin_rings[i] }
@@ -380,6 +383,25 @@ test "specks keep off both twins, however little those match" (
   }
 
   _ = expect_specks_keep_clear([original, twin], each(0, 1))
+}
+
+test "twins report how far off they are, however little they match" (
+  first: Design,
+  second: Design,
+  mirror: Mirror,
+) {
+  set_time_limit(120s)
+  original = Piece { ..first.piece(), sizing: :locked_scale(each(30.0, 1e-30)) }
+  twin = Piece {
+    ..second.piece(),
+    sizing: :locked_scale(each(F64(second.level) * 10.0, 1e-30)),
+    rotations: original.rotations,
+    twin: Twin { original: 1, mirror },
+  }
+
+  placements = pack([twin, original], Settings { sheet_size: 1024 }).placements
+  plain = plain_mismatch(placed_rings(twin, placements[0]), placed_rings(original, placements[1]))
+  expect placements[0].mismatch.is_near(plain, rounding) and placements[1].mismatch == 0.0
 }
 
 // Where a piece happened to be flattened, which rounds its corners.

@@ -20,6 +20,15 @@ pub fn expect_rules(pieces: [Piece], settings: Settings, layout: Layout) {
     expect 0 <= placements[i].sheet < layout.sheets_used
     edge = F64(settings.sheet_size) + rounding
     expect placed[i].flatten().all(p => -rounding <= p.x <= edge and -rounding <= p.y <= edge)
+    if piece.twin is some(twin) {
+      expect placements[i].mismatch.is_near(
+        plain_mismatch(placed[i], placed[twin.original]),
+        rounding,
+      )
+    } else {
+      expect placements[i].mismatch == 0.0
+    }
+
     if piece.sizing is :importance(importance) and settings.max_detail is some(max_detail) {
       expect placements[i].detail <= max_detail * importance
     }
