@@ -31,40 +31,47 @@ pub fn Border.of(shape: Shape) -> Border {
 
 // Returns the farthest that a corner of either border lies from the other border.
 pub fn mismatch_between(a: Border, b: Border) -> F64 {
-  farthest_corner(b, a, farthest_corner(a, b, 0.0))
+  // The larger usually has the farthest corner, and knowing that cuts the other's searches short.
+  if a.all.radius >= b.all.radius {
+    farthest_corner(b, a, farthest_corner(a, b, 0.0))
+  } else {
+    farthest_corner(a, b, farthest_corner(b, a, 0.0))
+  }
 }
 
 // Returns the farthest that a corner of `border` lies from `other`, or `known` if that's more.
 fn farthest_corner(border: Border, other: Border, known: F64) -> F64 {
-  var farthest = known
+  var farthest = known, nearest = 0
   for edge in border.edges {
-    distance = other.all.search(other.edges, edge.from, F64.infinity(), farthest)
-    farthest = max(farthest, distance)
+    // The edge that was nearest to the last corner is often near enough to this one.
+    var found = Found { index: nearest, distance: other.edges[nearest].distance_to(edge.from) }
+    other.all.search(other.edges, edge.from, farthest, edit found)
+    (farthest, nearest) = (max(farthest, found.distance), found.index)
   }
 
   farthest
 }
 
-// Returns the distance from a point to the bundle's nearest edge, or `known` if that's less. It may
-// stop at any edge that's `near_enough`.
-fn Bundle.search(self, edges: [Edge], point: Point, known: F64, near_enough: F64) -> F64 {
-  var nearest = known
+// An edge, and how far it is from a point.
+data Found { index: Size, distance: F64 }
+
+// Looks for the bundle's nearest edge to a point, if that's nearer than the one that's been found.
+// It may stop at any that's `near_enough`.
+fn Bundle.search(self, edges: [Edge], point: Point, near_enough: F64, edit found: Found) {
   match @contents {
     :few(indexes) => for index in indexes {
       distance = edges[index].distance_to(point)
-      if distance < nearest { nearest = distance }
+      if distance < found.distance { found = Found { index, distance } }
     }
     :halves(first, second) => {
       gaps = [first.gap_to(point), second.gap_to(point)]
       for side in if gaps[0] <= gaps[1] { [0, 1] } else { [1, 0] } {
-        if nearest <= near_enough or nearest <= gaps[side] { break }
+        if found.distance <= near_enough or found.distance <= gaps[side] { return }
         half = if side == 0 { first } else { second }
-        nearest = half.search(edges, point, nearest, near_enough)
+        half.search(edges, point, near_enough, edit found)
       }
     }
   }
-
-  nearest
 }
 
 // None of the bundle's edges is nearer to the point than this.

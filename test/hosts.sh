@@ -13,6 +13,9 @@ build() {
 build test_interface
 dist/test_interface
 
+build test_long_twins
+dist/test_long_twins
+
 build export_knight
 dist/export_knight dist/knight.svg > dist/knight.txt
 cat dist/knight.txt
