@@ -59,10 +59,16 @@ dist/example
   so leave a pixel spare in an exact fit. A tile of 7.55 that's locked at 500 / 7.55 takes 501 pixels.
 - **Rotations** are any angles, in degrees from the x axis toward the y axis. None means unturned.
 - **A twin** is flipped as you say, centered on its original, and turned with it.
+- **`placement.mismatch`** says how far off a twin is, in pixels: the farthest that a corner of it or
+  of its original lies from the other one's border, holes included. It's 0 for any other piece.
+  Check it before you paint, since twins aren't turned to match, and are stacked however far off
+  they are. It only sees outlines, so a symmetric shape that's flipped the wrong way reports 0. So do
+  twins with the same corners, joined in another order.
 - **`piece.holes`** are rings inside the outline, where smaller pieces may go.
 
-hosts/cpp/export_knight.cpp is a fuller caller. `test/hosts.sh` builds and runs it with the C++
-tests, and leaves a picture of its sheets in dist/knight.svg. NOTES.md has the finer rules.
+hosts/cpp/export_knight.cpp is a fuller caller, which warns of any twin that's more than a pixel off.
+`test/hosts.sh` builds and runs it with the C++ tests, and leaves a picture of its sheets in
+dist/knight.svg. NOTES.md has the finer rules.
 
 ## Speed
 These are generated models of blobs, strips and triangles, with up to four rotations, on one core.

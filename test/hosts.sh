@@ -5,8 +5,9 @@ set -eu
 stet build --lib c sheet_packer.stet -o dist/c
 (cd dist/c && cc -O2 -c sheet_packer_rt.c sheet_packer_try.c)
 
+# The source is in hosts/cpp, unless another folder is given.
 build() {
-  c++ -std=c++17 -O2 -Wall -Wextra -Werror -Idist/c "hosts/cpp/$1.cpp" \
+  c++ -std=c++17 -O2 -Wall -Wextra -Werror -Idist/c -Ihosts/cpp "${2:-hosts/cpp}/$1.cpp" \
     dist/c/*.o dist/c/libsheet_packer.a -pthread -o "dist/$1"
 }
 
@@ -17,10 +18,20 @@ build test_long_twins
 dist/test_long_twins
 
 build export_knight
-dist/export_knight dist/knight.svg > dist/knight.txt
+dist/export_knight dist/knight.svg > dist/knight.txt 2> dist/warnings.txt
 cat dist/knight.txt
 test "$(grep -c '<path' dist/knight.svg)" = 23
 grep -q '^crest .* 10\.67$' dist/knight.txt  # It's locked, so its detail doesn't depend on the packing.
+test ! -s dist/warnings.txt
+
+# With the wrong flip, it warns of each twin but the palm, which is symmetric.
+sed 's/Mirror::left_right/Mirror::unflipped/' hosts/cpp/export_knight.cpp > dist/wrong_flip.cpp
+build wrong_flip dist
+dist/wrong_flip dist/wrong_flip.svg > /dev/null 2> dist/warnings.txt
+test "$(sed 's/[0-9][0-9.]*/N/' dist/warnings.txt)" = "\
+warning: right arm is N pixels off left arm
+warning: right leg is N pixels off left leg
+warning: right boot is N pixels off left boot"
 
 # The numbers are the pieces, the sheet size, the sheets, the padding and the least percent filled.
 build test_large

@@ -62,6 +62,16 @@ static Model knight() {
   return model;
 }
 
+// A twin that's off its original would show paint that was meant for another spot.
+static void warn_of_mismatches(const Model &model, const Layout &layout) {
+  for (std::size_t i = 0; i < model.pieces.size(); i++) {
+    double mismatch = layout.placements[i].mismatch;
+    if (mismatch <= 1) continue;
+    std::fprintf(stderr, "warning: %s is %.2f pixels off %s\n", model.names[i].c_str(), mismatch,
+                 model.names[model.pieces[i].twin->original].c_str());
+  }
+}
+
 static void draw_ring(std::ostream &svg, const Ring &ring, const Placement &placement) {
   svg << 'M';
   for (Point point : ring) {
@@ -122,6 +132,8 @@ int main(int argc, char **argv) {
                 static_cast<int>(placement.sheet), placement.rotation, placement.transform.target.x,
                 placement.transform.target.y, std::sqrt(placement.detail));
   }
+
+  warn_of_mismatches(model, layout);
 
   std::ofstream svg(argv[1]);
   draw(svg, model, layout, settings.sheet_size);
