@@ -3,7 +3,9 @@
 import ./src/geometry { Point }
 import ./src/job { Piece, Problem, Settings, are_flat_areas_of, check_job, is_valid_job }
 import ./src/layout { Layout, Placement, lay_out }
-import ./src/promises { have_own_rooms, keeps_promises, keeps_to_minimum }
+import ./src/promises {
+  have_own_rooms, keeps_promises, keeps_to_minimum, mismatches_break_no_promise, reports_mismatch,
+}
 import ./src/sizing { DetailRange, detail_range, first_guess, is_allowed_base, is_allowed_range }
 import ./src/stack { Stack, are_stacks_of, stacks_of }
 
@@ -11,6 +13,10 @@ import ./src/stack { Stack, are_stacks_of, stacks_of }
 export fn pack(pieces: [Piece], settings: Settings) -> Layout fails Problem {
   claim if succeeds { keeps_promises(pieces, settings, result) }
   claim if succeeds { keeps_to_minimum(pieces, settings, result) }
+  claim if succeeds {
+    every i in 0..pieces.size { reports_mismatch(pieces, result.placements, i) }
+  }
+
   claim if is_valid_job(pieces, settings) {
     succeeds
       or fails :no_shared_rotation(_)
@@ -36,7 +42,9 @@ export fn pack(pieces: [Piece], settings: Settings) -> Layout fails Problem {
     layout = lay_out_at_least_detail(pieces, flat_areas, stacks, settings, least)
   }
 
+  spec unmeasured = layout
   layout.measure_twins(pieces)
+  proof mismatches_break_no_promise(pieces, settings, unmeasured, layout)
   layout
 }
 

@@ -19,10 +19,60 @@ type Contents = few(List<Size>) | halves(Box<Bundle>, Box<Bundle>)
 
 const max_unsplit_edges = 8
 
+// Whether no corner of a shape is more than `reach` from the border of another.
+pub spec fn stays_near(shape: Shape, other: Shape, reach: F64) -> Bool {
+  opaque
+  every corner: Point {
+    if has_corner(shape, corner) {
+      any edge: Edge {
+        has_edge(other, edge) and not edge.distance_to(corner) > reach
+      }
+    }
+  }
+}
+
+spec fn has_corner(shape: Shape, point: Point) -> Bool {
+  (any corner in shape.outline { identical(corner, point) }) or any hole in shape.holes {
+    any corner in hole { identical(corner, point) }
+  }
+}
+
+spec fn has_edge(shape: Shape, edge: Edge) -> Bool {
+  is_edge_of(shape.outline, edge) or any hole in shape.holes { is_edge_of(hole, edge) }
+}
+
+spec fn is_edge_of(ring: [Point], edge: Edge) -> Bool {
+  any i in 0..ring.size {
+    identical(edge.from, ring[i]) and identical(edge.to, ring[(i + 1) % ring.size])
+  }
+}
+
+// Whether a border has all of a shape's corners, and no edges but the shape's.
+pub spec fn Border.is_of(self, shape: Shape) -> Bool {
+  opaque
+  (every edge in @edges { has_edge(shape, edge) }) and every corner: Point {
+    if has_corner(shape, corner) { has_start(@edges, corner) }
+  }
+}
+
+spec fn has_start(edges: [Edge], corner: Point) -> Bool {
+  any edge in edges { identical(edge.from, corner) }
+}
+
 // The shape has to have a corner.
 pub fn Border.of(shape: Shape) -> Border {
+  claim result.is_of(shape)
+
   var edges = edges_of(shape.outline)
-  for hole in shape.holes { edges.append(edges_of(hole)) }
+  for at, hole in shape.holes {
+    invariant every edge in edges { has_edge(shape, edge) }
+    invariant every corner in shape.outline { has_start(edges, corner) }
+    invariant every done in 0..at {
+      every corner in shape.holes[done] { has_start(edges, corner) }
+    }
+
+    edges.append(edges_of(hole))
+  }
 
   var indexes = List<Size>.filled_by(edges.size, index => index)
   all = Bundle.of(edges, edit indexes)
@@ -31,6 +81,12 @@ pub fn Border.of(shape: Shape) -> Border {
 
 // Returns the farthest that a corner of either border lies from the other border.
 pub fn mismatch_between(a: Border, b: Border) -> F64 {
+  claim every first: Shape, second: Shape {
+    if a.is_of(first) and b.is_of(second) {
+      stays_near(first, second, result) and stays_near(second, first, result)
+    }
+  }
+
   // The larger usually has the farthest corner, and knowing that cuts the other's searches short.
   if a.all.radius >= b.all.radius {
     farthest_corner(b, a, farthest_corner(a, b, 0.0))
@@ -41,8 +97,16 @@ pub fn mismatch_between(a: Border, b: Border) -> F64 {
 
 // Returns the farthest that a corner of `border` lies from `other`, or `known` if that's more.
 fn farthest_corner(border: Border, other: Border, known: F64) -> F64 {
+  claim result.is_nan() or result >= known
+  claim every edge in border.edges { has_edge_near(other.edges, edge.from, result) }
+
   var farthest = known, nearest = 0
-  for edge in border.edges {
+  for at, edge in border.edges {
+    invariant farthest.is_nan() or farthest >= known
+    invariant every done in 0..at {
+      has_edge_near(other.edges, border.edges[done].from, farthest)
+    }
+
     // The edge that was nearest to the last corner is often near enough to this one.
     var found = Found { index: nearest, distance: other.edges[nearest].distance_to(edge.from) }
     other.all.search(other.edges, edge.from, farthest, edit found)
@@ -52,12 +116,22 @@ fn farthest_corner(border: Border, other: Border, known: F64) -> F64 {
   farthest
 }
 
+spec fn has_edge_near(edges: [Edge], point: Point, reach: F64) -> Bool {
+  any edge in edges { not edge.distance_to(point) > reach }
+}
+
 // An edge, and how far it is from a point.
 data Found { index: Size, distance: F64 }
+
+spec fn Found.is_true(self, edges: [Edge], point: Point) -> Bool {
+  @index < edges.size and identical(@distance, edges[@index].distance_to(point))
+}
 
 // Looks for the bundle's nearest edge to a point, if that's nearer than the one that's been found.
 // It may stop at any that's `near_enough`.
 fn Bundle.search(self, edges: [Edge], point: Point, near_enough: F64, edit found: Found) {
+  claim if (old found).is_true(edges, point) { found.is_true(edges, point) }
+
   match @contents {
     :few(indexes) => for index in indexes {
       distance = edges[index].distance_to(point)
@@ -104,6 +178,9 @@ fn farthest_from(start: Point, points: [Point]) -> Point {
 }
 
 fn edges_of(ring: [Point]) -> List<Edge> {
+  claim every edge in result { is_edge_of(ring, edge) }
+  claim every corner in ring { has_start(result, corner) }
+
   List.filled_by(ring.size, i => Edge { from: ring[i], to: ring[(i + 1) % ring.size] })
 }
 

@@ -2,14 +2,17 @@
 
 import ./atlas { Atlas, Placed }
 import ./border { Border, mismatch_between }
-import ./geometry { Point, Transform }
+import ./geometry { Point, Shape, Transform }
 import ./job { Piece, Settings, are_flat_areas_of, is_valid_job, is_valid_piece, original_of }
 import ./mask { Mask }
 import ./promises {
-  have_own_rooms, is_at, keeps_promises, lies_in, moves_as_reported, one_base_is_fair,
+  are_placed_alike, follow_importance, have_own_rooms, is_at, keeps_promises, lies_in,
+  moves_as_reported, one_base_is_fair, reports_mismatch,
 }
 import ./sizing { detail_of, is_allowed_base, length_of, pixel_area_of, scale_of }
-import ./stack { Stack, are_stacks_of, centered, holds_piece, suits_stack, transformed }
+import ./stack {
+  Stack, are_stacks_of, centered, holds_piece, is_transformed, suits_stack, transformed,
+}
 
 // Where a piece went, and how large it is.
 pub data Placement {
@@ -79,6 +82,7 @@ pub fn lay_out(
   proved require is_valid_job(pieces, settings), are_stacks_of(stacks, pieces)
   proved require are_flat_areas_of(flat_areas, pieces), is_allowed_base(pieces, settings, base)
   claim if result is :done(layout) { keeps_promises(pieces, settings, layout) }
+  claim if result is :done(layout) { follow_importance(pieces, layout.placements, base) }
 
   // A strap or a frame has little area, but wouldn't fit in the gaps that are left at the end.
   by_length = stacks.sorted_by(stack => packing_order(stack, pieces, flat_areas, base, length_of))
@@ -101,6 +105,7 @@ fn lay_out_with_retries(
   proved require is_valid_job(pieces, settings), are_stacks_of(stacks, pieces)
   proved require are_flat_areas_of(flat_areas, pieces), is_allowed_base(pieces, settings, base)
   claim if result is :done(layout) { keeps_promises(pieces, settings, layout) }
+  claim if result is :done(layout) { follow_importance(pieces, layout.placements, base) }
 
   var order = copy stacks
   first_attempt = lay_out_in_order(pieces, flat_areas, order, settings, base)
@@ -133,6 +138,7 @@ fn lay_out_in_order(
   proved require is_valid_job(pieces, settings), are_stacks_of(stacks, pieces)
   proved require are_flat_areas_of(flat_areas, pieces), is_allowed_base(pieces, settings, base)
   claim if result is :done(layout) { keeps_promises(pieces, settings, layout) }
+  claim if result is :done(layout) { follow_importance(pieces, layout.placements, base) }
 
   var atlas = Atlas.new(settings.sheet_size, settings.max_sheets, settings.padding)
   var positions = List<Position?>.filled(pieces.size, none)
@@ -257,17 +263,42 @@ fn placement_at(position: Position, piece: Piece, flat_area: F64, base: F64) -> 
 // Fills in each twin's mismatch. That's too slow to repeat at each size, so `lay_out` leaves it
 // at 0.
 pub fn Layout.measure_twins(edit self, pieces: [Piece]) {
+  proved require @placements.size == pieces.size
+  claim every i in 0..pieces.size { reports_mismatch(pieces, @placements, i) }
+  claim are_placed_alike(@placements, old @placements) and @sheets_used == old @sheets_used
+
   var originals = Map<Int, Border>()
   for i, piece in pieces {
-    twin = piece.twin else continue
+    invariant are_placed_alike(@placements, old @placements)
+    invariant every index, border in originals {
+      0 <= index < pieces.size
+        and is_placed_border(border, pieces[index], @placements[index].transform)
+    }
+
+    invariant every done in 0..i { reports_mismatch(pieces, @placements, done) }
+
+    twin = piece.twin else {
+      @placements[i].mismatch = 0.0
+      continue
+    }
+
     original = originals.get_or_insert_by(twin.original, () => {
-      placed_border(pieces[twin.original], @placements[twin.original])
+      placed_border(pieces[twin.original], @placements[twin.original].transform)
     })
 
-    @placements[i].mismatch = mismatch_between(placed_border(piece, @placements[i]), original)
+    @placements[i].mismatch =
+      mismatch_between(placed_border(piece, @placements[i].transform), original)
   }
 }
 
-fn placed_border(piece: Piece, placement: Placement) -> Border {
-  Border.of(transformed(piece, placement.transform))
+spec fn is_placed_border(border: Border, piece: Piece, transform: Transform) -> Bool {
+  any shape: Shape {
+    is_transformed(shape, piece, transform) and border.is_of(shape)
+  }
+}
+
+fn placed_border(piece: Piece, transform: Transform) -> Border {
+  claim is_placed_border(result, piece, transform)
+
+  Border.of(transformed(piece, transform))
 }

@@ -1,11 +1,12 @@
 // The rules in NOTES.md, as they apply to a layout, for claims to use.
 
 import ./atlas { Placed, is_on_sheet, keep_apart }
-import ./geometry { Bounds, Point, Transform, has_axes, is_center_of }
+import ./border { stays_near }
+import ./geometry { Bounds, Point, Shape, Transform, has_axes, is_center_of }
 import ./job { Piece, Settings, is_box_of, is_valid_job }
 import ./layout { Layout, Placement }
 import ./sizing { is_allowed_base }
-import ./stack { holds_piece }
+import ./stack { holds_piece, is_transformed }
 
 pub spec fn keeps_promises(pieces: [Piece], settings: Settings, layout: Layout) -> Bool {
   placements = layout.placements
@@ -102,7 +103,7 @@ spec fn have_even_detail(a: Piece, a_placed: Placement, b: Piece, b_placed: Plac
 }
 
 // Whether the detail of each piece that isn't locked is `base` times its importance.
-spec fn follow_importance(pieces: [Piece], placements: [Placement], base: F64) -> Bool {
+pub spec fn follow_importance(pieces: [Piece], placements: [Placement], base: F64) -> Bool {
   placements.size == pieces.size and every i, piece in pieces {
     if piece.sizing is :importance(importance) {
       identical(placements[i].detail, base * importance)
@@ -150,4 +151,58 @@ spec fn are_stacked(a: Placement, b: Placement) -> Bool {
   a.sheet == b.sheet
     and identical(a.rotation, b.rotation)
     and identical(a.transform.target, b.transform.target)
+}
+
+// **Mismatch.** No twin is farther off its original than it reports, and other pieces report 0.
+pub spec fn reports_mismatch(pieces: [Piece], placements: [Placement], index: Int) -> Bool {
+  if not (0 <= index < pieces.size and placements.size == pieces.size) { return false }
+  (piece, placement) = (pieces[index], placements[index])
+  twin = piece.twin else return placement.mismatch == 0.0
+  if not 0 <= twin.original < pieces.size { return false }
+  (original, original_moved) = (pieces[twin.original], placements[twin.original].transform)
+  are_within(piece, placement.transform, original, original_moved, placement.mismatch)
+}
+
+// Whether each corner of two pieces, once they're moved, is within `reach` of the other's border.
+spec fn are_within(a: Piece, a_moved: Transform, b: Piece, b_moved: Transform, reach: F64) -> Bool {
+  opaque
+  any first: Shape, second: Shape {
+    is_transformed(first, a, a_moved)
+      and is_transformed(second, b, b_moved)
+      and stays_near(first, second, reach)
+      and stays_near(second, first, reach)
+  }
+}
+
+// Whether two lists of placements differ in nothing but their mismatches.
+pub spec fn are_placed_alike(a: [Placement], b: [Placement]) -> Bool {
+  a.size == b.size and every i, placement in a {
+    identical(placement, Placement { ..b[i], mismatch: placement.mismatch })
+  }
+}
+
+pub proof fn mismatches_break_no_promise(
+  pieces: [Piece],
+  settings: Settings,
+  before: Layout,
+  after: Layout,
+) {
+  require keeps_promises(pieces, settings, before), after.sheets_used == before.sheets_used
+  require are_placed_alike(after.placements, before.placements)
+  claim keeps_promises(pieces, settings, after)
+
+  prove every rooms: List<Placed> {
+    if have_own_rooms(pieces, settings, before.placements, rooms) {
+      have_own_rooms(pieces, settings, after.placements, rooms)
+    }
+  }
+
+  prove every base: F64 {
+    if follow_importance(pieces, before.placements, base) {
+      follow_importance(pieces, after.placements, base)
+    }
+  }
+
+  prove has_fair_detail(pieces, settings, after.placements)
+  prove every i, piece in pieces { moves_as_reported(piece, after.placements[i]) }
 }

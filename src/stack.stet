@@ -94,7 +94,7 @@ pub spec fn holds_piece(mask: Mask, piece: Piece, transform: Transform, shift: P
   }
 }
 
-spec fn is_transformed(shape: Shape, piece: Piece, transform: Transform) -> Bool {
+pub spec fn is_transformed(shape: Shape, piece: Piece, transform: Transform) -> Bool {
   opaque
   identical(shape.outline, piece.outline.map(point => transform.apply(point)))
     and shape.holes.size == piece.holes.size
