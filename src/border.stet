@@ -64,15 +64,7 @@ pub fn Border.of(shape: Shape) -> Border {
   claim result.is_of(shape)
 
   var edges = edges_of(shape.outline)
-  for at, hole in shape.holes {
-    invariant every edge in edges { has_edge(shape, edge) }
-    invariant every corner in shape.outline { has_start(edges, corner) }
-    invariant every done in 0..at {
-      every corner in shape.holes[done] { has_start(edges, corner) }
-    }
-
-    edges.append(edges_of(hole))
-  }
+  for hole in shape.holes { edges.append(edges_of(hole)) }
 
   var indexes = List<Size>.filled_by(edges.size, index => index)
   all = Bundle.of(edges, edit indexes)
@@ -101,12 +93,7 @@ fn farthest_corner(border: Border, other: Border, known: F64) -> F64 {
   claim every edge in border.edges { has_edge_near(other.edges, edge.from, result) }
 
   var farthest = known, nearest = 0
-  for at, edge in border.edges {
-    invariant farthest.is_nan() or farthest >= known
-    invariant every done in 0..at {
-      has_edge_near(other.edges, border.edges[done].from, farthest)
-    }
-
+  for edge in border.edges {
     // The edge that was nearest to the last corner is often near enough to this one.
     var found = Found { index: nearest, distance: other.edges[nearest].distance_to(edge.from) }
     other.all.search(other.edges, edge.from, farthest, edit found)

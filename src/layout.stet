@@ -269,13 +269,10 @@ pub fn Layout.measure_twins(edit self, pieces: [Piece]) {
 
   var originals = Map<Int, Border>()
   for i, piece in pieces {
-    invariant are_placed_alike(@placements, old @placements)
     invariant every index, border in originals {
       0 <= index < pieces.size
         and is_placed_border(border, pieces[index], @placements[index].transform)
     }
-
-    invariant every done in 0..i { reports_mismatch(pieces, @placements, done) }
 
     twin = piece.twin else {
       @placements[i].mismatch = 0.0

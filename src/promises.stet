@@ -191,12 +191,6 @@ pub proof fn mismatches_break_no_promise(
   require are_placed_alike(after.placements, before.placements)
   claim keeps_promises(pieces, settings, after)
 
-  prove every rooms: List<Placed> {
-    if have_own_rooms(pieces, settings, before.placements, rooms) {
-      have_own_rooms(pieces, settings, after.placements, rooms)
-    }
-  }
-
   prove every base: F64 {
     if follow_importance(pieces, before.placements, base) {
       follow_importance(pieces, after.placements, base)
@@ -204,5 +198,4 @@ pub proof fn mismatches_break_no_promise(
   }
 
   prove has_fair_detail(pieces, settings, after.placements)
-  prove every i, piece in pieces { moves_as_reported(piece, after.placements[i]) }
 }
