@@ -83,6 +83,8 @@ These are generated models of blobs, strips and triangles, with up to four rotat
 The time also grows with the number of rotations, and with the padding. Thousands of pixels of
 padding on the largest sheet take minutes. Measuring a piece takes time for each of its corners and
 each edge that's level with it, so a jagged outline of a million corners takes half a minute.
+Measuring a twin's mismatch takes about a tenth of a second for 50,000 corners, and 3 s for a
+million. A least detail costs one more try at packing, and only if the job falls short of it.
 
 ## What's proved
 For every layout that `pack` returns (src/promises.stet has the exact words):
@@ -95,16 +97,18 @@ For every layout that `pack` returns (src/promises.stet has the exact words):
 - **Locks.** A locked piece's `scale` is the one that was locked.
 - **Detail.** Any other piece's `detail` is its importance times one number, which is the same for
   the whole layout. So equal importance gets equal detail, and less importance never gets more. It's
-  never above `max_detail` times the importance. Each `scale` and `detail` agree, given the piece's
-  flat area.
+  never above `max_detail` times the importance, nor below `min_detail` times it. Each `scale` and
+  `detail` agree, given the piece's flat area.
 - **Rotations.** Each `rotation` is one that the piece permits.
 - **Transforms.** The axes are those of the reported `scale` and `rotation`, after the flip that you
   asked for. The pivot is the center of the piece's bounding box. `to_sheet` applies just those.
 - **Twins.** A twin has its original's sheet and rotation, and their centers go to the same point.
+- **Mismatch.** No corner of a twin or of its original, as placed, is farther from the other one's
+  border than the twin's `mismatch`. Any other piece's is 0.
 
 A job outside the limits in NOTES.md is always refused. If one inside them is refused, the reason
-that's given is lack of room, or of a rotation that its twins share. That the reason is true is only
-tested.
+that's given is lack of room, or of a rotation that its twins share, or, only if you set a least
+detail, that it's too large or too crowded. That the reason is true is only tested.
 
 The formulas are proved as floats work them out, with their rounding. The proofs cover calls that
 return.
@@ -121,6 +125,11 @@ return.
   really gets is tested too, by measuring it in a plain way. So is refusing a piece whose area is
   only rounding.
 - That true twins meet corner for corner, holes included.
+- That a mismatch is no larger than it should be and is never NaN, and the formula for the distance
+  from a corner to an edge, which the proof takes as given (src/border.stet). It's compared with
+  measuring every corner to every edge, to a billionth of a pixel.
+- That a least detail changes nothing for a job that has enough or is refused without it, and that
+  any other job is tried at exactly that detail.
 - That a piece that's alone grows to span its sheet, that thin straps don't shrink the rest, and
   that a detail is never 0 or NaN. The detail isn't always the most that could fit.
 - That a job gets a layout if it has room to spare and its twins share a rotation. Also how well the
