@@ -1,9 +1,15 @@
 # Notes
 
 ## Open questions
-- **Should a mismatch be measured along the edges too?** It's measured from the corners, as the owner
-  defined it. So twins that have the same corners, joined in another order, report 0 though their
-  borders differ. Rule 9 holds only by that measure.
+- **Should a placement with a scale below 1e-30 be pinnable?** Rule 11 says that any layout can be
+  pinned, but such a scale is outside the usual limits, so today it's a bad pin. It takes numbers
+  near those limits to get one, such as importances of 1e-30 and 1e30 in one job.
+- **Should pieces that are left without a pin be sure of room?** When a layout is pinned in part, its
+  pins are kept, but the rest are packed afresh. If they're locked or have a least detail, and the
+  sheets are tight, they may be refused though they fitted before. Pinning them too always works.
+- **Where does a twin that's listed before its original count?** For `off_sheet` and `clash` it counts
+  at its original's place, so that a clash always names the later original first. For `too_large` it
+  still counts at its own.
 
 ## Rules that must always hold
 1. **No overlap.** Two pieces never share a pixel, unless I marked them as twins.
@@ -17,18 +23,25 @@
 8. **Least detail.** If I set one, no piece that isn't locked ever comes back with less than that
    times its importance.
 9. **Mismatch.** A twin that's off its original always tells me by how much.
+10. **Pins stay.** A pinned piece never moves, turns or changes size. If it can't stay, I'm told why.
+11. **Any layout can be pinned,** in whole or in part, if twins stay with their originals. Rounding
+    never turns its pins away, if those pieces and the settings are the same.
+12. **Pins excuse nothing:** no overlap, too little padding or forbidden angle. For pinned pieces and
+    their twins alone, a billionth of a pixel may be put down to rounding.
 
 ## Other rules
-- A piece has an importance or a lock, never both. Importance is by area, so twice as much gets 1.41
-  times the pixels along a side.
+- A piece has just one of an importance, a lock and a pin. Importance is by area, so twice as much
+  gets 1.41 times the pixels along a side.
 - A piece takes every pixel that it covers at all, and always at least one. Padding is whole rows
   or columns between those pixels, so across a diagonal the gap is up to 1.41 times as wide.
 - Padding lies between pieces, and not at a sheet's edge.
-- A locked piece may not overhang, even by rounding.
+- A locked piece may not overhang, even by rounding, unless it or its original is pinned.
 - Without a maximum detail, pieces grow as well as shrink. A locked piece does neither, and the
   maximum and the least detail don't apply to it.
 - All sheets share one detail, and a piece is never cut. So one very long piece shrinks the rest.
-- A sheet is only begun for a piece that fits on none of the earlier ones.
+- Sheets that have a pin are filled first. Another is only begun for a piece that fits on none of
+  those in use, and it's the lowest that's empty. The sheets used run up to the last that has a
+  piece, even if an earlier one is empty.
 - The same job always gets the same layout. It's a good one, and seldom the best, so locked pieces
   may be refused though some arrangement of them would fit.
 - A job is refused for lack of room (`no_room`) only when it still doesn't fit with every piece that
@@ -38,7 +51,8 @@
 - If it doesn't fit, it's `too_large` when some piece, with its twins, fits no empty sheet at any
   angle that they permit. That names the first such piece in the list, where a twin counts at its own
   place. Otherwise it's `too_crowded`, which names a piece that found no room, and that may be locked.
-- Each of those three refusals names the original, even if it's a twin of it that's too large.
+- Each of those three refusals names the original, even if it's a twin of it that's too large. None
+  of them names a pinned piece.
 - A piece may have several twins, but a twin can't be an original. They have to permit a common
   angle, where angles that differ by whole turns are the same. It's reported as the original lists it.
   Angles that rounding parts, such as 0.1 and -359.9, are different angles.
@@ -47,13 +61,29 @@
   boxes, and room is kept for both.
 - A twin's mismatch is the farthest that any corner of it or of its original, as placed, lies from
   the other one's border. Holes count, as corners and as borders. It's in pixels of the sheet, and
-  right to a millionth of one. A piece that isn't marked as a twin reports 0.
+  right to a millionth of one. A piece that isn't marked as a twin reports 0. It's only measured
+  from the corners, so twins with the same corners, joined in another order, report 0.
+- A pinned piece comes back with exactly its pin's numbers. For every other rule it counts as locked
+  at that scale.
+- A twin without a pin follows its pinned original, flipped and centered on it, and has to be locked.
+  A twin may be pinned if its original is, on the same sheet at the same angle, with their centers
+  within a millionth of a pixel.
+- Pins are checked after the rest of a job, shared rotations included, and before any packing. The
+  reasons go in the order `bad_pin`, `forbidden_angle`, `parted_twins`, `off_sheet` and `clash`, and
+  the first that applies to any piece names the first piece that it applies to.
+- `forbidden_angle` names the piece that has the pin, even if it's a twin of it that forbids the
+  angle. `parted_twins` names the twin. `off_sheet` names the original. `clash` names the original,
+  and then the earliest original that it clashes with, twins included.
+- Each of two pieces gets just under half of the billionth of a pixel, so a pinned piece or its twin
+  doesn't take a pixel that it reaches less far into. A speck or a hairline that's that near to the
+  line between two pixels may count as being in either, and only clashes with a piece if both would.
+- A layout reports the detail that it gave an importance of 1, or none if no piece has an importance.
 - A piece's flat area is what's inside its outline and outside its holes, wherever those lie. An
   outline may cross itself. Then nothing is put on any part that it goes around, and a part counts
   each time that it's gone around, whichever way. Each hole over it takes one of those times off.
 - A piece with no flat area or no surface area is refused. So is one whose flat area could be mere
   rounding: no more than the length of its border times 1e-15 of its largest coordinate.
-- A sheet is 1 to 65,536 pixels wide, and the padding is 0 to 65,536. Coordinates are within 1e30 of
-  0. Surface areas, importances, locked scales and the least and maximum detail are from 1e-30 to
-  1e30, and a flat area is at least 1e-30. The least detail may equal the maximum, but not exceed it.
-  Bad settings are reported before anything that's wrong with a piece.
+- A sheet is 1 to 65,536 pixels wide, and the padding is 0 to 65,536. Coordinates, a pin's too, are
+  within 1e30 of 0. Surface areas, importances, locked and pinned scales and the least and maximum
+  detail are from 1e-30 to 1e30, and a flat area is at least 1e-30. The least detail may equal the
+  maximum, but not exceed it. Bad settings are reported before anything that's wrong with a piece.
