@@ -29,7 +29,7 @@ export fn pack(pieces: [Piece], settings: Settings) -> Layout fails Problem {
   check_job(pieces, settings)
   if pieces.is_empty() {
     prove have_own_rooms(pieces, settings, [], [])
-    return Layout { placements: [], sheets_used: 0 }
+    return Layout { placements: [], sheets_used: 0, detail: none }
   }
 
   flat_areas = pieces.map(piece => piece.flat_area())

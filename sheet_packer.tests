@@ -15,7 +15,8 @@ fn block(width: Int, height: Int) -> Piece {
 }
 
 test "no pieces need no sheets" {
-  expect packed([], Settings { sheet_size: 64 }) == Layout { placements: [], sheets_used: 0 }
+  expect packed([], Settings { sheet_size: 64 })
+    == Layout { placements: [], sheets_used: 0, detail: none }
 }
 
 test "pieces grow to fill the sheet" {
@@ -314,4 +315,11 @@ test "a twin isn't turned to match, and is measured in the layout at the least d
   pieces = [block(1000, 1), twin_of(0, block(1, 1000)), block(10, 10)]
   layout = packed(pieces, Settings { sheet_size: 1000, min_detail: 1.0 })
   expect layout.placements.map(placement => placement.mismatch) == [0.0, 499.5, 0.0]
+}
+
+test "a layout reports the detail of an importance of 1, if any piece has an importance" {
+  settings = Settings { sheet_size: 1024 }
+  layout = packed(List.filled(4, Piece { ..block(1, 1), sizing: :importance(4.0) }), settings)
+  expect layout.placements.all(placement => placement.scale == 512.0) and layout.detail == 65_536.0
+  expect packed([locked(8, 8)], settings).detail is none
 }

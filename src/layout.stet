@@ -35,6 +35,8 @@ pub data Layout {
   // One for each piece, in the order that they were given.
   placements: List<Placement>,
   sheets_used: Int,
+  // The detail that an importance of 1 was given, or none if no piece has an importance.
+  detail: F64?,
 }
 
 pub type Attempt = done(Layout) | stuck_at(Size)
@@ -182,7 +184,8 @@ fn lay_out_in_order(
   prove every i, piece in pieces { lies_in(piece, placements[i], rooms[i]) }
   prove have_own_rooms(pieces, settings, placements, rooms)
   proof one_base_is_fair(pieces, settings, placements, base)
-  :done(Layout { placements, sheets_used: atlas.sheets_used() })
+  detail = if pieces.all(piece => piece.is_locked()) { none } else { some(base) }
+  :done(Layout { placements, sheets_used: atlas.sheets_used(), detail })
 }
 
 // Locked pieces go first, since they can't give way. Then the largest do, by some measure, so that
@@ -266,6 +269,7 @@ pub fn Layout.measure_twins(edit self, pieces: [Piece]) {
   proved require @placements.size == pieces.size
   claim every i in 0..pieces.size { reports_mismatch(pieces, @placements, i) }
   claim are_placed_alike(@placements, old @placements) and @sheets_used == old @sheets_used
+  claim identical(@detail, old @detail)
 
   var originals = Map<Int, Border>()
   for i, piece in pieces {

@@ -14,6 +14,7 @@ pub spec fn keeps_promises(pieces: [Piece], settings: Settings, layout: Layout) 
     and layout.sheets_used <= max(settings.max_sheets, 0)
     and (any rooms: List<Placed> { have_own_rooms(pieces, settings, placements, rooms) })
     and has_fair_detail(pieces, settings, placements)
+    and reports_detail(pieces, layout)
     and every i, piece in pieces {
       0 <= placements[i].sheet < layout.sheets_used
         and has_its_size(piece, placements[i])
@@ -111,6 +112,14 @@ pub spec fn follow_importance(pieces: [Piece], placements: [Placement], base: F6
   }
 }
 
+// The layout's detail is that of an importance of 1, and it has one just if a piece has an
+// importance.
+spec fn reports_detail(pieces: [Piece], layout: Layout) -> Bool {
+  has_importance = any piece in pieces { piece.sizing is :importance(_) }
+  base = layout.detail else return not has_importance
+  has_importance and follow_importance(pieces, layout.placements, base)
+}
+
 spec fn keeps_to_maximum(piece: Piece, placement: Placement, settings: Settings) -> Bool {
   if piece.sizing is :importance(importance) and settings.max_detail is some(max_detail) {
     not placement.detail > max_detail * importance
@@ -188,7 +197,8 @@ pub proof fn mismatches_break_no_promise(
   after: Layout,
 ) {
   require keeps_promises(pieces, settings, before), after.sheets_used == before.sheets_used
-  require are_placed_alike(after.placements, before.placements)
+  require are_placed_alike(after.placements, before.placements),
+    identical(after.detail, before.detail)
   claim keeps_promises(pieces, settings, after)
 
   prove every base: F64 {

@@ -13,6 +13,7 @@ pub const rounding = 1e-9
 pub fn expect_rules(pieces: [Piece], settings: Settings, layout: Layout) {
   placements = layout.placements
   expect placements.size == pieces.size and layout.sheets_used <= settings.max_sheets
+  expect (layout.detail is not none) == pieces.any(piece => piece.sizing is :importance(_))
 
   placed = List.filled_by(pieces.size, i => placed_rings(pieces[i], placements[i]))
   for i, piece in pieces {
@@ -27,6 +28,10 @@ pub fn expect_rules(pieces: [Piece], settings: Settings, layout: Layout) {
       )
     } else {
       expect placements[i].mismatch == 0.0
+    }
+
+    if piece.sizing is :importance(importance) and layout.detail is some(base) {
+      expect placements[i].detail == base * importance
     }
 
     if piece.sizing is :importance(importance) and settings.max_detail is some(max_detail) {

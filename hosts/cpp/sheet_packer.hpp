@@ -56,6 +56,7 @@ struct Settings {
 struct Layout {
   std::vector<Placement> placements;
   std::int64_t sheets_used;
+  std::optional<double> detail;
 };
 
 // The job had a mistake in it, or there wasn't room for it.
@@ -153,7 +154,10 @@ inline Layout pack(const std::vector<Piece> &pieces, const Settings &settings) {
   }
 
   const sheet_packer_PlacementList &placements = result.ok.placements;
-  return {{placements.data, placements.data + placements.size}, result.ok.sheets_used};
+  const sheet_packer_F64OrNone &detail = result.ok.detail;
+  return {{placements.data, placements.data + placements.size},
+          result.ok.sheets_used,
+          detail.is_some ? std::optional(detail.value) : std::nullopt};
 }
 
 // Returns where a point of a flattened piece lies on its sheet, in pixels.

@@ -41,7 +41,8 @@ static void test_sizes_and_settings() {
   assert(layout.placements[2].sheet == 0 && layout.placements[2].scale == 1);
   assert(is_at(to_sheet(layout.placements[1], {1, 1}), 20, 20));
   assert(is_at(to_sheet(layout.placements[0], {0, 0}), 23, 0));
-  assert(pack({}, {64}).placements.empty());
+  assert(layout.detail == 100);
+  assert(pack({}, {64}).placements.empty() && !pack({}, {64}).detail);
 }
 
 static void test_twins_rotations_and_holes() {
