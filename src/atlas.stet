@@ -1,17 +1,20 @@
 // Puts masks on a limited number of sheets, one after another.
 
-import ./mask { Mask }
+import ./mask { Mask, Span }
 import ./sheet { Offset, Sheet, covers, is_near }
 
 // Which of the masks that were offered was placed, and where.
-pub data Spot { choice: Size, sheet: Size, offset: Offset }
+pub data Spot { choice: Size, sheet: Int, offset: Offset }
 
 pub type Atlas {
   pub readonly size: Size,
   pub readonly max_sheets: Int,
   pub readonly padding: Size,
-  // Only those that are in use, since a caller may allow far more than it needs.
-  sheets: List<Sheet> = [],
+  // They run up to the last that has a mask, even if an earlier one is empty.
+  pub readonly sheets_used: Int = 0,
+  // Only those that have a mask, by number and in the order that they were begun. A caller may
+  // allow far more than it needs, and pin a piece on the last.
+  sheets: Map<Int, Sheet> = Map(),
   // Where the last piece of each kind went. The next seldom fits below that, so its search starts
   // there. Otherwise every piece would be tried against all that came before it.
   starts: Map<Kind, Start> = Map(),
@@ -22,15 +25,16 @@ pub type Atlas {
     every i in 0..j { keep_apart(@placed[i], @placed[j], @padding) }
   }
   // **Nothing is lost.** Each mask is wholly on a sheet that's allowed.
-  claim @sheets.size <= max(@max_sheets, 0)
-  claim every each in @placed { each.sheet < @sheets.size and is_on_sheet(each, @size) }
+  claim @sheets_used <= max(@max_sheets, 0)
+  claim every number, _ in @sheets { 0 <= number < @sheets_used }
+  claim every each in @placed { 0 <= each.sheet < @sheets_used and is_on_sheet(each, @size) }
   // Those stay true because only free pixels are given out.
-  claim every sheet in @sheets { is_within(sheet, @size) }
+  claim every _, sheet in @sheets { is_within(sheet, @size) }
   claim every each in @placed {
-    each.sheet < @sheets.size and is_fenced(each, @sheets[each.sheet], @padding)
+    @sheets.has(each.sheet) and is_fenced(each, @sheets[each.sheet], @padding)
   }
 
-pub spec data Placed { mask: Mask, sheet: Size, offset: Offset }
+pub spec data Placed { mask: Mask, sheet: Int, offset: Offset }
 
 // Between any pixel of one and any of the other, there are `padding` whole columns or rows.
 pub spec fn keep_apart(a: Placed, b: Placed, padding: Int) -> Bool {
@@ -65,20 +69,20 @@ spec fn has_room(sheet: Sheet, choices: [Mask], spot: Spot) -> Bool {
 
 // Pieces of about the same size and shape.
 data Kind { width: Int, height: Int, area: Int, choices: Int }
-data Start { sheet: Size, y: Size }
+
+// `position` is a sheet's place in the order that they were begun.
+data Start { position: Size, y: Size }
 
 pub fn Atlas.new(size: Size, max_sheets: Int, padding: Size) -> Atlas {
   Atlas { size, max_sheets, padding }
 }
-
-pub fn Atlas.sheets_used(self) -> Int { @sheets.size }
 
 // Places one of `choices`, which are the ways that a piece may be turned, low on an early sheet.
 // Returns none only if no sheet has room for any of them.
 pub fn Atlas.add(edit self, choices: [Mask]) -> Spot? {
   claim if result is some(spot) {
     spot.choice < choices.size
-      and spot.sheet < @sheets.size
+      and 0 <= spot.sheet < @sheets_used
       and @placed
         == old @placed
           + [Placed { mask: choices[spot.choice], sheet: spot.sheet, offset: spot.offset }]
@@ -86,42 +90,90 @@ pub fn Atlas.add(edit self, choices: [Mask]) -> Spot? {
     @placed == old @placed
   }
 
-  claim @sheets.size >= old @sheets.size
+  claim @sheets_used >= old @sheets_used
   claim @size == old @size and @max_sheets == old @max_sheets and @padding == old @padding
 
   kind = kind_of(try choices.first(), choices.size)
-  var found = @find_quickly(choices, @starts.get(kind) else Start { sheet: 0, y: 0 })
+  var found = @find_quickly(choices, @starts.get(kind) else Start { position: 0, y: 0 })
   if found is none { found = @find_anywhere(choices) }
-  if found is none and @sheets.size < @max_sheets {
+  if found is none and @first_empty_sheet() is some(number) {
     fresh = Sheet.new(@size)
-    found = lowest_spot(fresh, @sheets.size, choices, 0)
-    if found is not none { @sheets.push(fresh) }
+    found = lowest_spot(fresh, number, choices, 0)
+    if found is not none { @begin(number, fresh) }
   }
 
   spot = try found
-  @sheets[spot.sheet].occupy(choices[spot.choice], spot.offset, @padding)
-  @starts[kind] = Start { sheet: spot.sheet, y: spot.offset.y }
-  @placed = proof_only(
-    @placed + [Placed { mask: choices[spot.choice], sheet: spot.sheet, offset: spot.offset }]
-  )
+  @put(choices[spot.choice], spot.sheet, spot.offset)
+  position = @sheets.position(spot.sheet) else panic("the sheet has been begun")
+  @starts[kind] = Start { position, y: spot.offset.y }
   spot
+}
+
+// Places a mask just where it's wanted. Returns false if another mask or its padding is in the way.
+pub fn Atlas.add_at(edit self, mask: Mask, sheet: Int, offset: Offset) -> Bool {
+  require 0 <= sheet < @max_sheets
+  claim if result {
+    sheet < @sheets_used and @placed == old @placed + [Placed { mask, sheet, offset }]
+  }
+
+  claim @sheets_used >= old @sheets_used
+  claim @size == old @size and @max_sheets == old @max_sheets and @padding == old @padding
+
+  if not @sheets.has(sheet) { @begin(sheet, Sheet.new(@size)) }
+  if not @sheets[sheet].has_room_at(mask, offset) { return false }
+  @put(mask, sheet, offset)
+  true
+}
+
+// Keeps later masks off one of some pixels, and its padding. That's the first that's still free, if
+// any is. The sheet has to have been begun.
+pub fn Atlas.reserve_one_of(edit self, pixels: [Offset], sheet: Int) {
+  claim @placed == old @placed and @sheets_used == old @sheets_used
+  claim @size == old @size and @max_sheets == old @max_sheets and @padding == old @padding
+
+  dot = Mask { width: 1, rows: [[Span { left: 0, right: 1 }]] }
+  pixel = pixels.first_where(each => @sheets[sheet].has_room_at(dot, each)) else pixels[0]
+  @sheets[sheet].occupy(dot, pixel, @padding)
+}
+
+fn Atlas.first_empty_sheet(self) -> Int? {
+  for number in 0..@max_sheets {
+    if not @sheets.has(number) { return number }
+  }
+
+  none
+}
+
+fn Atlas.begin(edit self, number: Int, take fresh: Sheet) {
+  proved require 0 <= number < @max_sheets, not @sheets.has(number), is_within(fresh, @size)
+
+  @sheets[number] = fresh
+  @sheets_used = max(@sheets_used, number + 1)
+}
+
+fn Atlas.put(edit self, mask: Mask, sheet: Int, offset: Offset) {
+  proved require @sheets.has(sheet), @sheets[sheet].fits(mask, offset)
+
+  @sheets[sheet].occupy(mask, offset, @padding)
+  @placed = proof_only(@placed + [Placed { mask, sheet, offset }])
 }
 
 fn Atlas.find_quickly(self, choices: [Mask], start: Start) -> Spot? {
   claim if result is some(spot) {
-    spot.sheet < @sheets.size and has_room(@sheets[spot.sheet], choices, spot)
+    @sheets.has(spot.sheet) and has_room(@sheets[spot.sheet], choices, spot)
   }
 
-  for number in start.sheet..@sheets.size {
-    lowest = if number == start.sheet { start.y } else { 0 }
-    if lowest_spot(@sheets[number], number, choices, lowest) is some(spot) { return spot }
+  for at in start.position..@sheets.size {
+    lowest = if at == start.position { start.y } else { 0 }
+    found = lowest_spot(@sheets.value_at(at), @sheets.key_at(at), choices, lowest)
+    if found is not none { return found }
   }
 
   none
 }
 
 // Looks for the choice whose top is lowest, which leaves the most of the sheet in one piece.
-fn lowest_spot(sheet: Sheet, number: Size, choices: [Mask], lowest: Size) -> Spot? {
+fn lowest_spot(sheet: Sheet, number: Int, choices: [Mask], lowest: Size) -> Spot? {
   claim if result is some(spot) { spot.sheet == number and has_room(sheet, choices, spot) }
 
   var best: Spot? = none, best_top = Int.max_value()
@@ -135,7 +187,7 @@ fn lowest_spot(sheet: Sheet, number: Size, choices: [Mask], lowest: Size) -> Spo
 
 fn Atlas.find_anywhere(self, choices: [Mask]) -> Spot? {
   claim if result is some(spot) {
-    spot.sheet < @sheets.size and has_room(@sheets[spot.sheet], choices, spot)
+    @sheets.has(spot.sheet) and has_room(@sheets[spot.sheet], choices, spot)
   }
 
   for number, sheet in @sheets {

@@ -28,6 +28,29 @@ test "a tight fit that the quick search skips is still found" {
     == Spot { choice: 0, sheet: 0, offset: Offset { x: 32, y: 3 } }
 }
 
+test "a mask goes where it's wanted only if it keeps the padding" {
+  var atlas = Atlas.new(10, 1, 2)
+  expect atlas.add_at(solid_mask(3, 3), 0, Offset { x: 0, y: 4 })
+  expect not atlas.add_at(solid_mask(3, 3), 0, Offset { x: 4, y: 0 })
+  expect atlas.add_at(solid_mask(3, 3), 0, Offset { x: 5, y: 0 })
+}
+
+test "a far sheet costs nothing, and is filled before the lowest empty one is begun" {
+  last = Int.max_value() - 1
+  var atlas = Atlas.new(10, last + 1, 0)
+  expect atlas.add_at(solid_mask(10, 5), last, Offset { x: 0, y: 0 })
+  expect atlas.add_at(solid_mask(10, 10), 1, Offset { x: 0, y: 0 })
+  expect [5, 10, 10].map(side => atlas.add([solid_mask(side, side)])?.sheet) == [last, 0, 2]
+  expect atlas.sheets_used == last + 1
+}
+
+test "of several pixels, the first that's free is reserved" {
+  var atlas = Atlas.new(2, 1, 0)
+  expect atlas.add_at(solid_mask(1, 2), 0, Offset { x: 1, y: 0 })
+  atlas.reserve_one_of([Offset { x: 1, y: 0 }, Offset { x: 0, y: 0 }, Offset { x: 0, y: 1 }], 0)
+  expect atlas.add([solid_mask(1, 1)])?.offset == Offset { x: 0, y: 1 }
+}
+
 type Stretch = Int where 1 <= it <= 4
 type Padding = Int where 0 <= it <= 3
 

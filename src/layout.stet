@@ -42,7 +42,7 @@ pub data Layout {
 pub type Attempt = done(Layout) | stuck_at(Size)
 
 // Where a stack's center went, and how it was turned.
-data Position { sheet: Size, rotation: F64, center: Point }
+data Position { sheet: Int, rotation: F64, center: Point }
 
 // Whether a position puts a piece and all of its twins where they were drawn in a room.
 spec fn Position.is_in(self, room: Placed, pieces: [Piece], original: Int, base: F64) -> Bool {
@@ -165,7 +165,7 @@ fn lay_out_in_order(
 
     invariant every original, each in positions {
       if each is some(position) {
-        position.sheet < atlas.sheets_used() and suits_stack(pieces, original, position.rotation)
+        0 <= position.sheet < atlas.sheets_used and suits_stack(pieces, original, position.rotation)
       }
     }
 
@@ -185,7 +185,7 @@ fn lay_out_in_order(
   prove have_own_rooms(pieces, settings, placements, rooms)
   proof one_base_is_fair(pieces, settings, placements, base)
   detail = if pieces.all(piece => piece.is_locked()) { none } else { some(base) }
-  :done(Layout { placements, sheets_used: atlas.sheets_used(), detail })
+  :done(Layout { placements, sheets_used: atlas.sheets_used, detail })
 }
 
 // Locked pieces go first, since they can't give way. Then the largest do, by some measure, so that
@@ -210,9 +210,9 @@ fn add_stack(
   base: F64,
 ) -> Position? {
   proved require are_flat_areas_of(flat_areas, pieces)
-  claim atlas.max_sheets == old atlas.max_sheets and atlas.sheets_used() >= old atlas.sheets_used()
+  claim atlas.max_sheets == old atlas.max_sheets and atlas.sheets_used >= old atlas.sheets_used
   claim if result is some(position) {
-    position.sheet < atlas.sheets_used()
+    0 <= position.sheet < atlas.sheets_used
       and any angle in stack.rotations { identical(angle, position.rotation) }
   }
 

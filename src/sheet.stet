@@ -47,6 +47,14 @@ pub fn Sheet.new(size: Size) -> Sheet {
   Sheet { rows: List.filled(size, Row.new(size)) }
 }
 
+// Whether all of a mask's pixels are free, at an offset that keeps its rows on the sheet.
+pub fn Sheet.has_room_at(self, mask: Mask, offset: Offset) -> Bool {
+  require 0 <= offset.y <= @rows.size - mask.rows.size
+  claim if result { @fits(mask, offset) }
+
+  @slide_rows(mask, offset.x, offset.y, 1) == offset.x
+}
+
 // Returns the lowest offset at which all of a mask's pixels are free, and of those the leftmost.
 pub fn Sheet.find_room(self, mask: Mask) -> Offset? {
   claim if result is some(offset) { @fits(mask, offset) }
