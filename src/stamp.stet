@@ -56,6 +56,45 @@ pub fn Stamp.mask(self) -> Mask {
 
 pub fn Stamp.offset(self) -> Offset { Offset { x: 0, y: @rows.left } }
 
+// Whether two stamps overlap or lack the padding, whichever pixels their ties take.
+pub fn Stamp.clashes_with(self, other: Stamp, padding: Int) -> Bool {
+  if not (are_near(@columns, other.columns, padding) and are_near(@rows, other.rows, padding)) {
+    return false
+  }
+
+  for y in max(@rows.left, other.rows.left - padding)..min(
+    @rows.right,
+    other.rows.right + padding,
+  ) {
+    spans = @bands[2 * (y - @rows.left) + 1]
+    if spans.any(span => not is_line(span) and other.fences(span, y, padding)) { return true }
+  }
+
+  @fences_a_tie_of(other, padding) or other.fences_a_tie_of(self, padding)
+}
+
+fn Stamp.fences_a_tie_of(self, other: Stamp, padding: Int) -> Bool {
+  other.ties.any(tie => {
+    tie.all(pixel => @fences(Span { left: pixel.x, right: pixel.x + 1 }, pixel.y, padding))
+  })
+}
+
+// Whether some pixel of a span in row y is sure to be under the stamp, or in its padding.
+fn Stamp.fences(self, span: Span, y: Int, padding: Int) -> Bool {
+  own = 2 * (y - @rows.left) + 1
+  for at in max(own - 2 * padding, 0)..min(own + 2 * padding + 1, @bands.size) {
+    spans = @bands[at]
+    next = spans.get(spans.partition_point(each => each.right + padding <= span.left)) else continue
+    if are_near(next, span, padding) { return true }
+  }
+
+  false
+}
+
+fn are_near(a: Span, b: Span, padding: Int) -> Bool {
+  a.left < b.right + padding and b.left < a.right + padding
+}
+
 fn is_line(span: Span) -> Bool { span.left == span.right }
 
 // Returns the pixels along one axis that `low` to `high` reaches into, or else the line that it's

@@ -1,6 +1,6 @@
 import ./geometry { Ring }
 import /tests/coverage { covered_pixels }
-import /tests/pixels { Pixel, pixels_of }
+import /tests/pixels { Pixel, are_apart, pixels_of }
 import /tests/shapes { rectangle, ring }
 
 // The outline comes first, and then the holes.
@@ -79,4 +79,45 @@ test "a stamp needs no more than a shape's mask, however it's rounded" (drawn: R
   stamp = stamp_of(rings.map(points => moved(points, x, y)))
   expect stamp.pixels().all(pixel => masked.has(pixel))
   expect stamp.choices().all(tie => tie.any(pixel => masked.has(pixel)))
+}
+
+test "a speck clashes with a piece only if it would in any pixel that it may be in" {
+  square = stamp_of([rectangle(4, 0, 4, 8)])
+  clashes = [(5.0, 0), (4.0, 0), (4.0, 1), (2.0, 2), (2.5, 2)].map(((x, padding)) => {
+    speck(x + hair(), 4.0).clashes_with(square, padding)
+  })
+
+  expect clashes == [true, false, true, false, true]
+}
+
+test "two specks may be at one corner, unless there's padding or just one pixel there" {
+  expect not speck(3.0, 3.0).clashes_with(speck(3.0, 3.0), 0)
+  expect speck(3.0, 3.0).clashes_with(speck(3.0, 3.0), 1)
+  expect speck(0.0, 0.0).clashes_with(speck(0.0, 0.0), 0)
+}
+
+type Padding = Int where 0 <= it <= 3
+
+// A stamp takes one pixel of each of these lists.
+fn Stamp.parts(self) -> List<List<Pixel>> { @pixels().map(pixel => [pixel]) + @choices() }
+
+// Whether one stamp has a part with no pixel that could be clear of all of the other's parts.
+fn is_shut_out(stamp: Stamp, other: Stamp, padding: Int) -> Bool {
+  parts = other.parts()
+  stamp.parts().any(part => part.all(pixel => {
+    parts.any(theirs => theirs.all(each => not are_apart([pixel], [each], padding)))
+  }))
+}
+
+test "stamps clash just when the plain model says so" (
+  first: Corners,
+  second: Corners,
+  padding: Padding,
+) {
+  // They may be squeezed to opposite sides, and the first may be flattened onto a line.
+  (width, height) = (each(1.0, 0.5), each(1.0, 0.0))
+  a = stamp_of([ring_of(first).map(p => Point { x: p.x * width, y: 4.0 + (p.y - 4.0) * height })])
+  b = stamp_of([ring_of(second).map(p => Point { x: 8.0 - p.x * width, y: p.y })])
+  clash = is_shut_out(a, b, padding) or is_shut_out(b, a, padding)
+  expect a.clashes_with(b, padding) == clash and b.clashes_with(a, padding) == clash
 }
