@@ -3,6 +3,7 @@
 import ./src/geometry { Point }
 import ./src/job { Piece, Problem, Settings, are_flat_areas_of, check_job, is_valid_job }
 import ./src/layout { Layout, Placement, lay_out }
+import ./src/pins { check_pins }
 import ./src/promises {
   have_own_rooms, keeps_promises, keeps_to_minimum, mismatches_break_no_promise, reports_mismatch,
 }
@@ -22,6 +23,8 @@ export fn pack(pieces: [Piece], settings: Settings) -> Layout fails Problem {
       or fails :no_shared_rotation(_)
       or fails :no_room(_)
       or (settings.min_detail is not none and (fails :too_large(_) or fails :too_crowded(_)))
+      or (pieces.any(piece => piece.sizing is :pinned(_))
+        and fails :bad_pin(_) | :forbidden_angle(_) | :parted_twins(_))
   } else {
     fails
   }
@@ -35,6 +38,7 @@ export fn pack(pieces: [Piece], settings: Settings) -> Layout fails Problem {
   flat_areas = pieces.map(piece => piece.flat_area())
   range = detail_range(pieces, flat_areas, settings)
   stacks = stacks_of(pieces)
+  check_pins(pieces)
 
   // The search ignores the least detail, so that setting one can't change a layout that has enough.
   var layout = shrink_to_fit(pieces, flat_areas, stacks, settings, range)
@@ -70,6 +74,7 @@ export fn piece_at_fault(problem: Problem) -> Int? {
       piece
     :bad_rotation(piece) | :bad_original(piece) | :sized_unlike_original(piece) => piece
     :no_shared_rotation(piece) | :no_room(piece) | :too_large(piece) | :too_crowded(piece) => piece
+    :bad_pin(piece) | :forbidden_angle(piece) | :parted_twins(piece) => piece
   }
 }
 

@@ -34,6 +34,21 @@ pub type Sizing =
   | importance(F64)
   // It gets just this many pixels for each unit of length in its outline.
   | locked_scale(F64)
+  // It stays just where it's put, and otherwise counts as locked at the pin's scale.
+  | pinned(Pin)
+
+// A fixed place for a piece. Keep the numbers in full precision.
+pub data Pin {
+  sheet: Int,
+  // In degrees. A twin is flipped before it's turned.
+  rotation: F64,
+  // The pixels for each unit of length in its outline.
+  scale: F64,
+  // Any point, in the outline's units.
+  pivot: Point,
+  // Where on the sheet that point lies, in pixels.
+  target: Point,
+}
 
 // The sheets that may be used.
 pub data Settings {
@@ -71,6 +86,11 @@ pub type Problem =
   | too_large(Int)
   // At the least detail each piece would fit alone, but no room was found for this one.
   | too_crowded(Int)
+  | bad_pin(Int)
+  // This piece, or one of its twins, doesn't permit its pin's rotation.
+  | forbidden_angle(Int)
+  // This twin's pin doesn't put it on a pinned original.
+  | parted_twins(Int)
 
 Problem is Shown {
   fn text(self) -> Text {
@@ -93,6 +113,13 @@ Problem is Shown {
       :bad_min_detail => "the least detail has to be {range}, and no more than the maximum"
       :too_large(piece) => "piece {piece} is too large for a sheet at the least detail"
       :too_crowded(piece) => "the sheets are too crowded for piece {piece} at the least detail"
+      :bad_pin(piece) =>
+        "piece {piece} needs a pin with a sheet from 0 up, a finite rotation, a scale {range} "
+          + "and coordinates from -1e30 to 1e30"
+      :forbidden_angle(piece) =>
+        "piece {piece} is pinned at an angle that it or one of its twins doesn't permit"
+      :parted_twins(piece) =>
+        "piece {piece} is pinned, so its original has to be, at the same sheet, angle and center"
     }
   }
 }
@@ -105,8 +132,11 @@ export const max_sheet_size = 65_536
 const min_amount = 1e-30
 const max_amount = 1e30
 
-fn is_amount(number: F64) -> Bool { min_amount <= number <= max_amount }
-fn is_in_range(point: Point) -> Bool { point.x.abs() <= max_amount and point.y.abs() <= max_amount }
+pub fn is_amount(number: F64) -> Bool { min_amount <= number <= max_amount }
+
+pub fn is_in_range(point: Point) -> Bool {
+  point.x.abs() <= max_amount and point.y.abs() <= max_amount
+}
 
 // Returns the area inside a piece's outline and outside its holes, in the outline's unit. That's
 // too slow to repeat at each size, so the layout is given a list of them.
@@ -121,7 +151,11 @@ pub spec fn are_flat_areas_of(flat_areas: [F64], pieces: [Piece]) -> Bool {
     and every i, piece in pieces { identical(flat_areas[i], piece.flat_area()) }
 }
 
-pub fn Piece.is_locked(self) -> Bool { @sizing is :locked_scale(_) }
+pub fn Piece.is_locked(self) -> Bool { @sizing is :locked_scale(_) | :pinned(_) }
+
+pub fn Piece.pin(self) -> Pin? {
+  if @sizing is :pinned(pin) { pin } else { none }
+}
 
 pub fn Piece.mirror(self) -> Mirror { @twin?.mirror else :unflipped }
 
@@ -177,7 +211,7 @@ spec fn has_originals(pieces: [Piece]) -> Bool {
   }
 }
 
-// Whether a job keeps to the limits in NOTES.md.
+// Whether a job keeps to the limits in NOTES.md, apart from those on its pins.
 pub spec fn is_valid_job(pieces: [Piece], settings: Settings) -> Bool {
   1 <= settings.sheet_size <= 65_536
     and settings.max_sheets >= 1
@@ -201,6 +235,7 @@ pub spec fn is_valid_piece(piece: Piece) -> Bool {
     and (every angle in piece.rotations { angle.is_finite() })
     and match piece.sizing {
       :importance(amount) | :locked_scale(amount) => 1e-30 <= amount <= 1e30
+      :pinned(_) => true
     }
 }
 
@@ -211,7 +246,7 @@ spec fn is_valid_ring(ring: [Point]) -> Bool {
 spec fn are_sized_alike(a: Piece, b: Piece) -> Bool {
   match a.sizing {
     :importance(importance) => b.sizing is :importance(other) and other == importance
-    :locked_scale(_) => b.sizing is :locked_scale(_)
+    :locked_scale(_) | :pinned(_) => b.sizing is :locked_scale(_) | :pinned(_)
   }
 }
 
@@ -255,6 +290,7 @@ fn check_piece(piece: Piece, index: Int) fails Problem {
     :importance(amount) | :locked_scale(amount) => if not is_amount(amount) {
       fail :bad_sizing(index)
     }
+    :pinned(_) => {}  // Pins are checked after all else.
   }
 
   if not piece.rotations.all(angle => angle.is_finite()) { fail :bad_rotation(index) }

@@ -3,7 +3,7 @@
 import ./atlas { Placed, is_on_sheet, keep_apart }
 import ./border { stays_near }
 import ./geometry { Bounds, Point, Shape, Transform, has_axes, is_center_of }
-import ./job { Piece, Settings, is_box_of, is_valid_job }
+import ./job { Piece, Pin, Settings, is_box_of, is_valid_job }
 import ./layout { Layout, Placement }
 import ./sizing { is_allowed_base }
 import ./stack { holds_piece, is_transformed }
@@ -66,7 +66,7 @@ pub spec fn is_at(point: Point, room: Placed, inner: Point) -> Bool {
 spec fn has_its_size(piece: Piece, placement: Placement) -> Bool {
   (scale, detail) = (placement.scale, placement.detail)
   match piece.sizing {
-    :locked_scale(locked) => identical(scale, locked)
+    :locked_scale(locked) | :pinned(Pin { scale: locked, .. }) => identical(scale, locked)
       and identical(detail, scale * scale * piece.flat_area() / piece.surface_area)
     :importance(_) => identical(scale, (detail * piece.surface_area / piece.flat_area()).sqrt())
   }

@@ -1,12 +1,13 @@
 // How large a piece is at a given base detail, which is the detail of an importance of 1.
 // Detail is the number of pixels for each unit of surface area.
 
-import ./job { Piece, Settings, are_flat_areas_of, is_valid_job }
+import ./job { Piece, Pin, Settings, are_flat_areas_of, is_valid_job }
 
 pub fn detail_of(piece: Piece, flat_area: F64, base: F64) -> F64 {
   match piece.sizing {
     :importance(importance) => base * importance
-    :locked_scale(scale) => scale * scale * flat_area / piece.surface_area
+    :locked_scale(scale) | :pinned(Pin { scale, .. }) =>
+      scale * scale * flat_area / piece.surface_area
   }
 }
 
@@ -14,7 +15,7 @@ pub fn detail_of(piece: Piece, flat_area: F64, base: F64) -> F64 {
 pub fn scale_of(piece: Piece, flat_area: F64, base: F64) -> F64 {
   match piece.sizing {
     :importance(importance) => (base * importance * piece.surface_area / flat_area).sqrt()
-    :locked_scale(scale) => scale
+    :locked_scale(scale) | :pinned(Pin { scale, .. }) => scale
   }
 }
 
@@ -33,7 +34,7 @@ pub fn pixel_area_of(piece: Piece, flat_area: F64, base: F64) -> F64 {
 pub spec fn is_allowed_base(pieces: [Piece], settings: Settings, base: F64) -> Bool {
   not base < 0.0
     and if settings.max_detail is some(max_detail) and base > max_detail {
-      every piece in pieces { piece.sizing is :locked_scale(_) }
+      every piece in pieces { piece.sizing is :locked_scale(_) | :pinned(_) }
     }
 }
 

@@ -330,6 +330,7 @@ fn Likeness.twin_of(self, piece: Piece, original: Int) -> Piece {
     sizing: match piece.sizing {
       :locked_scale(scale) => :locked_scale(scale * 4.0 / F64(@zoom))
       :importance(importance) => :importance(importance)
+      :pinned(_) => panic("a design has no pin")
     },
     rotations: [7.5] + piece.rotations.map(angle => angle - 360.0),
     twin: Twin { original, mirror: @mirror },
