@@ -1,16 +1,18 @@
 // Arranges the flattened pieces of a model on square texture sheets.
 
 import ./src/geometry { Point }
-import ./src/job { Piece, Problem, Settings, are_flat_areas_of, check_job, is_valid_job }
+import ./src/job { Piece, Pin, Problem, Settings, are_flat_areas_of, check_job, is_valid_job }
 import ./src/layout { Layout, Placement, lay_out }
-import ./src/pins { check_pins }
+import ./src/pins { Pinned }
 import ./src/promises {
-  have_own_rooms, keeps_promises, keeps_to_minimum, mismatches_break_no_promise, reports_mismatch,
+  have_own_rooms, is_pinned_at, keeps_promises, keeps_to_minimum, mismatches_break_no_promise,
+  reports_mismatch,
 }
 import ./src/sizing { DetailRange, detail_range, first_guess, is_allowed_base, is_allowed_range }
 import ./src/stack { Stack, are_stacks_of, stacks_of }
 
-// Scales the pieces, stacks the twins and packs them all, with as much detail as it finds room for.
+// Scales the pieces, stacks the twins and packs them around any that are pinned, with as much
+// detail as it finds room for.
 export fn pack(pieces: [Piece], settings: Settings) -> Layout fails Problem {
   claim if succeeds { keeps_promises(pieces, settings, result) }
   claim if succeeds { keeps_to_minimum(pieces, settings, result) }
@@ -24,7 +26,11 @@ export fn pack(pieces: [Piece], settings: Settings) -> Layout fails Problem {
       or fails :no_room(_)
       or (settings.min_detail is not none and (fails :too_large(_) or fails :too_crowded(_)))
       or (pieces.any(piece => piece.sizing is :pinned(_))
-        and fails :bad_pin(_) | :forbidden_angle(_) | :parted_twins(_))
+        and fails :bad_pin(_)
+          | :forbidden_angle(_)
+          | :parted_twins(_)
+          | :off_sheet(_)
+          | :clash(_, _))
   } else {
     fails
   }
@@ -37,13 +43,14 @@ export fn pack(pieces: [Piece], settings: Settings) -> Layout fails Problem {
 
   flat_areas = pieces.map(piece => piece.flat_area())
   range = detail_range(pieces, flat_areas, settings)
-  stacks = stacks_of(pieces)
-  check_pins(pieces)
+  var stacks = stacks_of(pieces)
+  pinned = Pinned.of(pieces, flat_areas, stacks, settings)
+  stacks.retain(stack => not stack.is_pinned(pieces))
 
   // The search ignores the least detail, so that setting one can't change a layout that has enough.
-  var layout = shrink_to_fit(pieces, flat_areas, stacks, settings, range)
+  var layout = shrink_to_fit(pieces, flat_areas, pinned, stacks, settings, range)
   if settings.min_detail is some(least) and not has_enough_detail(pieces, layout, least) {
-    layout = lay_out_at_least_detail(pieces, flat_areas, stacks, settings, least)
+    layout = lay_out_at_least_detail(pieces, flat_areas, pinned, stacks, settings, least)
   }
 
   spec unmeasured = layout
@@ -63,6 +70,19 @@ export fn to_sheet(placement: Placement, point: Point) -> Point {
   placement.transform.apply(point)
 }
 
+// Returns the pin that keeps a piece just where it was placed.
+export fn pin_of(placement: Placement) -> Pin {
+  claim is_pinned_at(placement, result)
+
+  Pin {
+    sheet: placement.sheet,
+    rotation: placement.rotation,
+    scale: placement.scale,
+    pivot: placement.transform.pivot,
+    target: placement.transform.target,
+  }
+}
+
 // Says in a sentence why a job was refused.
 export fn describe(problem: Problem) -> Text { "{problem}" }
 
@@ -75,6 +95,7 @@ export fn piece_at_fault(problem: Problem) -> Int? {
     :bad_rotation(piece) | :bad_original(piece) | :sized_unlike_original(piece) => piece
     :no_shared_rotation(piece) | :no_room(piece) | :too_large(piece) | :too_crowded(piece) => piece
     :bad_pin(piece) | :forbidden_angle(piece) | :parted_twins(piece) => piece
+    :off_sheet(piece) | :clash(piece, _) => piece
   }
 }
 
@@ -84,6 +105,7 @@ const close_enough = 1.005
 fn shrink_to_fit(
   pieces: [Piece],
   flat_areas: [F64],
+  pinned: Pinned,
   stacks: [Stack],
   settings: Settings,
   range: DetailRange,
@@ -99,9 +121,9 @@ fn shrink_to_fit(
     invariant is_allowed_base(pieces, settings, fitting) and 0.0 <= step <= 1.0
     invariant is_allowed_base(pieces, settings, too_large)
 
-    match take lay_out(pieces, flat_areas, stacks, settings, fitting) {
+    match take lay_out(pieces, flat_areas, pinned, stacks, settings, fitting) {
       :done(layout) => {
-        return grow_back(pieces, flat_areas, stacks, settings, layout, DetailRange {
+        return grow_back(pieces, flat_areas, pinned, stacks, settings, layout, DetailRange {
           low: fitting,
           high: too_large,
         })
@@ -118,6 +140,7 @@ fn shrink_to_fit(
 fn grow_back(
   pieces: [Piece],
   flat_areas: [F64],
+  pinned: Pinned,
   stacks: [Stack],
   settings: Settings,
   take layout: Layout,
@@ -133,7 +156,7 @@ fn grow_back(
     invariant is_allowed_base(pieces, settings, low) and is_allowed_base(pieces, settings, high)
 
     middle = low.sqrt() * high.sqrt()
-    match take lay_out(pieces, flat_areas, stacks, settings, middle) {
+    match take lay_out(pieces, flat_areas, pinned, stacks, settings, middle) {
       :done(larger) => (best, low) = (larger, middle)
       :stuck_at(_) => high = middle
     }
@@ -155,6 +178,7 @@ fn has_enough_detail(pieces: [Piece], layout: Layout, least: F64) -> Bool {
 fn lay_out_at_least_detail(
   pieces: [Piece],
   flat_areas: [F64],
+  pinned: Pinned,
   stacks: [Stack],
   settings: Settings,
   least: F64,
@@ -167,7 +191,7 @@ fn lay_out_at_least_detail(
     fails :too_large(_) or fails :too_crowded(_)
   }
 
-  match take lay_out(pieces, flat_areas, stacks, settings, least) {
+  match take lay_out(pieces, flat_areas, pinned, stacks, settings, least) {
     :done(layout) => layout
     :stuck_at(stuck) => {
       too_large =

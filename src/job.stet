@@ -91,6 +91,11 @@ pub type Problem =
   | forbidden_angle(Int)
   // This twin's pin doesn't put it on a pinned original.
   | parted_twins(Int)
+  // This pinned piece, with its twins, isn't wholly on a sheet that's allowed.
+  | off_sheet(Int)
+  // This pinned piece, with its twins, overlaps the second or lacks the padding from it. That's the
+  // earliest such piece.
+  | clash(Int, Int)
 
 Problem is Shown {
   fn text(self) -> Text {
@@ -120,6 +125,9 @@ Problem is Shown {
         "piece {piece} is pinned at an angle that it or one of its twins doesn't permit"
       :parted_twins(piece) =>
         "piece {piece} is pinned, so its original has to be, at the same sheet, angle and center"
+      :off_sheet(piece) => "piece {piece} is pinned where it or a twin isn't wholly on a sheet"
+      :clash(piece, earlier) =>
+        "piece {piece} is pinned where it overlaps piece {earlier}, or lacks the padding from it"
     }
   }
 }

@@ -5,6 +5,7 @@ import ./border { Border, mismatch_between }
 import ./geometry { Point, Shape, Transform }
 import ./job { Piece, Settings, are_flat_areas_of, is_valid_job, is_valid_piece, original_of }
 import ./mask { Mask }
+import ./pins { Pinned }
 import ./promises {
   are_placed_alike, follow_importance, have_own_rooms, is_at, keeps_promises, lies_in,
   moves_as_reported, one_base_is_fair, reports_mismatch,
@@ -73,10 +74,11 @@ spec fn holds_stack(
 const max_retries = 12
 const max_retried_masks = 3000
 
-// Packs the stacks, in whichever order it finds room for them.
+// Packs the stacks around what's pinned, in whichever order it finds room for them.
 pub fn lay_out(
   pieces: [Piece],
   flat_areas: [F64],
+  pinned: Pinned,
   stacks: [Stack],
   settings: Settings,
   base: F64,
@@ -88,18 +90,19 @@ pub fn lay_out(
 
   // A strap or a frame has little area, but wouldn't fit in the gaps that are left at the end.
   by_length = stacks.sorted_by(stack => packing_order(stack, pieces, flat_areas, base, length_of))
-  attempt = lay_out_with_retries(pieces, flat_areas, by_length, settings, base)
+  attempt = lay_out_with_retries(pieces, flat_areas, pinned, by_length, settings, base)
   if not (attempt is :stuck_at(stuck) and pieces[stuck].is_locked()) { return attempt }
 
   // Shrinking won't help a locked piece, and another order may.
   by_area = stacks.sorted_by(stack => packing_order(stack, pieces, flat_areas, base, pixel_area_of))
-  lay_out_with_retries(pieces, flat_areas, by_area, settings, base)
+  lay_out_with_retries(pieces, flat_areas, pinned, by_area, settings, base)
 }
 
 // When a stack finds no room, this starts again with that one first.
 fn lay_out_with_retries(
   pieces: [Piece],
   flat_areas: [F64],
+  pinned: Pinned,
   stacks: [Stack],
   settings: Settings,
   base: F64,
@@ -110,7 +113,7 @@ fn lay_out_with_retries(
   claim if result is :done(layout) { follow_importance(pieces, layout.placements, base) }
 
   var order = copy stacks
-  first_attempt = lay_out_in_order(pieces, flat_areas, order, settings, base)
+  first_attempt = lay_out_in_order(pieces, flat_areas, pinned, order, settings, base)
   :stuck_at(first_stuck) = first_attempt else return first_attempt
 
   var stuck = first_stuck
@@ -120,7 +123,7 @@ fn lay_out_with_retries(
     if at == 0 { break }
     promoted = order.remove(at)
     order.insert(0, promoted)
-    match take lay_out_in_order(pieces, flat_areas, order, settings, base) {
+    match take lay_out_in_order(pieces, flat_areas, pinned, order, settings, base) {
       :done(layout) => return :done(layout)
       :stuck_at(piece) => stuck = piece
     }
@@ -133,6 +136,7 @@ fn lay_out_with_retries(
 fn lay_out_in_order(
   pieces: [Piece],
   flat_areas: [F64],
+  pinned: Pinned,
   stacks: [Stack],
   settings: Settings,
   base: F64,
@@ -142,7 +146,7 @@ fn lay_out_in_order(
   claim if result is :done(layout) { keeps_promises(pieces, settings, layout) }
   claim if result is :done(layout) { follow_importance(pieces, layout.placements, base) }
 
-  var atlas = Atlas.new(settings.sheet_size, settings.max_sheets, settings.padding)
+  var atlas = copy pinned.atlas
   var positions = List<Position?>.filled(pieces.size, none)
 
   // For each original that has a position, which of the atlas's masks is its own.
@@ -175,6 +179,7 @@ fn lay_out_in_order(
   }
 
   placements = List.filled_by(pieces.size, index => {
+    if pinned.placements[index] is some(placement) { return placement }
     position = positions[original_of(pieces, index)] else panic("every original has a stack")
     placement_at(position, pieces[index], flat_areas[index], base)
   })

@@ -20,6 +20,7 @@ pub spec fn keeps_promises(pieces: [Piece], settings: Settings, layout: Layout) 
         and has_its_size(piece, placements[i])
         and may_turn(piece, placements[i].rotation)
         and moves_as_reported(piece, placements[i])
+        and (if piece.sizing is :pinned(pin) { is_pinned_at(placements[i], pin) })
         and if piece.twin is some(twin) {
           0 <= twin.original < placements.size
             and are_stacked(placements[i], placements[twin.original])
@@ -153,6 +154,15 @@ pub spec fn moves_as_reported(piece: Piece, placement: Placement) -> Bool {
   has_axes(placement.transform, placement.scale, placement.rotation, mirror) and any box: Bounds {
     is_box_of(piece, box) and is_center_of(box, placement.transform.pivot)
   }
+}
+
+// **Pins stay.**
+pub spec fn is_pinned_at(placement: Placement, pin: Pin) -> Bool {
+  placement.sheet == pin.sheet
+    and identical(placement.rotation, pin.rotation)
+    and identical(placement.scale, pin.scale)
+    and identical(placement.transform.pivot, pin.pivot)
+    and identical(placement.transform.target, pin.target)
 }
 
 // **Twins.**

@@ -6,9 +6,12 @@ import ./job { Piece, Pin, Settings, are_flat_areas_of, is_valid_job }
 pub fn detail_of(piece: Piece, flat_area: F64, base: F64) -> F64 {
   match piece.sizing {
     :importance(importance) => base * importance
-    :locked_scale(scale) | :pinned(Pin { scale, .. }) =>
-      scale * scale * flat_area / piece.surface_area
+    :locked_scale(scale) | :pinned(Pin { scale, .. }) => locked_detail(piece, flat_area, scale)
   }
+}
+
+pub fn locked_detail(piece: Piece, flat_area: F64, scale: F64) -> F64 {
+  scale * scale * flat_area / piece.surface_area
 }
 
 // Returns the pixels for each unit of length in the piece's outline.

@@ -76,6 +76,8 @@ pub fn stacks_of(pieces: [Piece]) -> List<Stack> fails Problem {
   stacks
 }
 
+pub fn Stack.is_pinned(self, pieces: [Piece]) -> Bool { pieces[@original].sizing is :pinned(_) }
+
 // Returns the transform that flips, scales and turns a piece, and puts its center at the origin.
 pub fn centered(piece: Piece, flat_area: F64, base: F64, rotation: F64) -> Transform {
   Transform.about(

@@ -1,11 +1,20 @@
 // Packs jobs that have pins, and checks where each piece went or why the job was refused.
 
-import /sheet_packer { pack }
+import /sheet_packer { describe, pack, pin_of, to_sheet }
 import /src/geometry { Point }
 import /src/job { Piece, Pin, Settings, Twin }
+import /src/layout { Layout }
+import ./rules { expect_rules }
 import ./shapes { rectangle, ring }
 
 fn point(x: F64, y: F64) -> Point { Point { x, y } }
+
+// Packs the pieces, and checks every rule.
+fn packed(pieces: [Piece], settings: Settings) -> Layout {
+  layout = pack(pieces, settings)
+  expect_rules(pieces, settings, layout)
+  layout
+}
 
 fn block(width: Int, height: Int) -> Piece {
   Piece { outline: rectangle(0, 0, width, height), surface_area: F64(width * height) }
@@ -54,7 +63,7 @@ test "a pin's angle has to be one that the piece and its twins permit" {
   expect pack([upright], small) fails :forbidden_angle(0)
 
   turning = Piece { ..upright, rotations: [0.0, -270.0] }
-  expect pack([turning], small).sheets_used == 1
+  expect packed([turning], small).placements[0].rotation == 90.0
   expect pack([twin_of(1, locked(block(10, 10))), turning], small) fails :forbidden_angle(1)
   expect pack([twin_of(1, upright), turning], small) fails :forbidden_angle(0)
 }
@@ -87,4 +96,117 @@ test "a twin's pin has to agree with its original's" {
 
   turning = Piece { ..twin, rotations: [0.0, 180.0] }
   expect pack([original, pinned(turning, parted)], large) fails :parted_twins(1)
+}
+
+test "a twin lies on its pinned original, whether it's locked or pinned" {
+  pin = pin_at(100.0, 100.0, scale: 100.0)
+  twin = each(locked(right_triangle(), 100.0), pinned(right_triangle(), pin))
+  placement = pack([pinned(left_triangle(), pin), twin], large).placements[1]
+  expect to_sheet(placement, point(-4.0, 0.0)) == point(500.0, 100.0) and placement.mismatch == 0.0
+}
+
+test "a pinned twin keeps its own numbers, if they're near enough to its original's" {
+  twin = twin_of(0, pinned(block(10, 10), pin_at(5.000_000_9, 5.0, rotation: 360.0)))
+  expect packed([square_at(5.0, 5.0), twin], small).placements[1].mismatch.is_near(9e-7, 1e-9)
+}
+
+test "the other pieces are sized to what's left" {
+  pieces = [pinned(block(1, 1), pin_at(0.0, 0.0, scale: 600.0)), block(1, 1)]
+  settings = Settings { ..large, padding: 8 }
+  expect 414.0 <= pack(pieces, settings).placements[1].scale <= 416.0
+  expect pack(pieces, Settings { ..settings, min_detail: 173_056.0 }).placements[1].scale == 416.0
+  expect pack(pieces, Settings { ..settings, min_detail: 173_057.0 }) fails :too_crowded(1)
+}
+
+test "what was painted stays put when an outline is extended" {
+  pin = Pin { ..pin_at(500.0, 500.0, scale: 10.0, rotation: 90.0), pivot: point(5.0, 5.0) }
+  piece = Piece { ..pinned(block(each(10, 14), 10), pin), rotations: [0.0, 90.0] }
+  placement = packed([piece], large).placements[0]
+  expect to_sheet(placement, point(0.0, 0.0)) == point(550.0, 450.0)
+  expect to_sheet(placement, point(14.0, 10.0)) == point(450.0, 590.0)
+  expect pack([Piece { ..piece, rotations: [] }], large) fails :forbidden_angle(0)
+}
+
+test "a pin may be just the padding from another, or just at the sheet's edge" {
+  _ = packed(three_squares(pin_at(each(14.0, 90.0) + each(0.0, -1e-10, 1e-10), 0.0)), small)
+}
+
+test "a pin that's off the sheet is refused" {
+  off = each(
+    pin_at(90.001, 0.0),
+    pin_at(14.0, -2e-9),
+    pin_at(14.0, 0.0, sheet: 1),
+    pin_at(1e30, 0.0),
+  )
+  expect pack(three_squares(off), small) fails :off_sheet(2)
+  expect pack([twin_of(1, locked(block(12, 1))), square_at(0.0, 0.0)], small) fails :off_sheet(1)
+}
+
+test "a clash names the earliest piece that's in the way" {
+  expect pack(three_squares(pin_at(each(13.5, 14.0 - 2e-9), 0.0)), small) fails :clash(2, 0)
+  expect pack(three_squares(pin_at(45.0, 0.0)), small) fails :clash(2, 1)
+  expect pack(three_squares(pin_at(0.0, 0.0, scale: 10.0)), small) fails :clash(2, 0)
+  expect describe(:clash(2, 0)).contains("piece 0")
+
+  wide = twin_of(2, locked(block(70, 1)))
+  expect pack([wide, square_at(0.0, 0.0), square_at(40.0, 0.0)], small) fails :clash(2, 1)
+}
+
+test "an earlier reason comes before an earlier piece" {
+  var pieces = List.filled(2, square_at(0.0, 0.0)) + [square_at(95.0, 0.0)]
+  expect pack(pieces, small) fails :off_sheet(2)
+  pieces.push(twin_of(0, square_at(1.0, 0.0)))
+  expect pack(pieces, small) fails :parted_twins(3)
+  pieces.push(pinned(block(1, 1), pin_at(0.0, 0.0, rotation: 1.0)))
+  expect pack(pieces, small) fails :forbidden_angle(4)
+  pieces.push(square_at(F64.nan(), 0.0))
+  expect pack(pieces, small) fails :bad_pin(5)
+  pieces.push(twin_of(0, Piece { ..locked(block(1, 1)), rotations: [1.0] }))
+  expect pack(pieces, small) fails :no_shared_rotation(6)
+}
+
+fn frame(sheet: Int) -> Piece {
+  Piece {
+    ..pinned(block(100, 100), pin_at(0.0, 0.0, sheet: sheet)),
+    holes: [rectangle(40, 40, 20, 20)],
+    surface_area: 9600.0,
+  }
+}
+
+test "a piece goes in a pinned one's hole, or else is the one that's blamed" {
+  settings = Settings { sheet_size: 100, padding: 2 }
+  placement = packed([frame(0), locked(block(16, 16))], settings).placements[1]
+  expect to_sheet(placement, point(0.0, 0.0)) == point(42.0, 42.0)
+  expect pack([frame(0), locked(block(17, 17))], settings) fails :no_room(1)
+}
+
+test "the sheets used run up to the last that has a piece" {
+  max_sheets = each(3, Int.max_value())
+  settings = Settings { sheet_size: 100, max_sheets, padding: 2 }
+  layout = pack([frame(max_sheets - 1), locked(block(17, 17))], settings)
+  expect layout.placements[1].sheet == 0 and layout.sheets_used == max_sheets
+}
+
+test "the detail of the first pass makes a new piece match the painted ones" {
+  square = Piece { ..block(1, 1), sizing: :importance(4.0) }
+  first = pack(List.filled(4, square), large)
+  painted = first.placements.map(placement => pinned(square, pin_of(placement)))
+  expect pack(painted, large) == Layout { ..first, detail: none }
+
+  outline = square.outline.map(p => point(p.x / 2.0, p.y / 2.0))
+  pieces = painted[..3] + [Piece { ..square, outline, surface_area: 0.25 }]
+  second = pack(pieces, Settings { ..large, max_detail: first.detail, min_detail: first.detail })
+  expect second.placements[3].scale == 512.0 and second.detail == 65_536.0
+}
+
+fn speck_at(x: F64, y: F64) -> Piece { pinned(block(1, 1), pin_at(x, y, scale: 1e-30)) }
+
+test "a pinned speck takes a pixel, though it's on the lines between them" {
+  settings = Settings { sheet_size: 2 }
+  pieces = [speck_at(1.0, 1.0)] + List.filled(3, locked(block(1, 1)))
+  expect pack(pieces, settings).sheets_used == 1
+  expect pack(pieces + [locked(block(1, 1))], settings) fails :no_room(4)
+
+  pair = [speck_at(5.0, 5.0), square_at(0.0, 0.0)]
+  expect pack(each(pair, pair.reversed()), Settings { sheet_size: 100 }) fails :clash(1, 0)
 }

@@ -1,7 +1,7 @@
 // Checks a layout against the rules in NOTES.md. It measures the placed outlines themselves, and
 // uses none of the library's pixels, areas or scales.
 
-import /sheet_packer { to_sheet }
+import /sheet_packer { pin_of, to_sheet }
 import /src/geometry { Point, Ring }
 import /src/job { Piece, Settings }
 import /src/layout { Layout, Placement }
@@ -13,6 +13,7 @@ pub const rounding = 1e-9
 pub fn expect_rules(pieces: [Piece], settings: Settings, layout: Layout) {
   placements = layout.placements
   expect placements.size == pieces.size and layout.sheets_used <= settings.max_sheets
+  expect layout.sheets_used == (placements.map(placement => placement.sheet + 1).max() else 0)
   expect (layout.detail is not none) == pieces.any(piece => piece.sizing is :importance(_))
 
   placed = List.filled_by(pieces.size, i => placed_rings(pieces[i], placements[i]))
@@ -22,6 +23,10 @@ pub fn expect_rules(pieces: [Piece], settings: Settings, layout: Layout) {
     edge = F64(settings.sheet_size) + rounding
     expect placed[i].flatten().all(p => -rounding <= p.x <= edge and -rounding <= p.y <= edge)
     if piece.twin is some(twin) {
+      (own, other) = (placements[i], placements[twin.original])
+      gap = distance(placed_center(piece, own), placed_center(pieces[twin.original], other))
+      expect gap <= if piece.sizing is :pinned(_) { 1e-6 } else { 0.0 }
+      expect (own.rotation - other.rotation).floor_mod(360.0) == 0.0
       expect placements[i].mismatch.is_near(
         plain_mismatch(placed[i], placed[twin.original]),
         rounding,
@@ -55,7 +60,9 @@ pub fn expect_rules(pieces: [Piece], settings: Settings, layout: Layout) {
 
       if (piece.twin?.original else i) == (pieces[j].twin?.original else j) {
         expect placements[i].sheet == placements[j].sheet
-        expect placements[i].transform.target == placements[j].transform.target
+        if pieces[piece.twin?.original else i].sizing is not :pinned(_) {
+          expect placements[i].transform.target == placements[j].transform.target
+        }
       } else if placements[i].sheet == placements[j].sheet {
         expect_apart(placed[i], placed[j], F64(settings.padding))
       }
@@ -90,12 +97,20 @@ pub fn placed_rings(piece: Piece, placement: Placement) -> List<Ring> {
   ([piece.outline] + piece.holes).map(ring => ring.map(point => to_sheet(placement, point)))
 }
 
+fn placed_center(piece: Piece, placement: Placement) -> Point {
+  corners = piece.outline + piece.holes.flatten()
+  (xs, ys) = (corners.map(p => p.x).sorted(), corners.map(p => p.y).sorted())
+  last = corners.size - 1
+  to_sheet(placement, Point { x: (xs[0] + xs[last]) / 2.0, y: (ys[0] + ys[last]) / 2.0 })
+}
+
 fn expect_placed_as_reported(piece: Piece, placement: Placement) {
   expect piece.rotations.any(angle => (angle - placement.rotation).floor_mod(360.0) == 0.0)
     or (piece.rotations.is_empty() and placement.rotation.floor_mod(360.0) == 0.0)
 
   scale = placement.scale
   if piece.sizing is :locked_scale(locked) { expect scale == locked }
+  if piece.sizing is :pinned(pin) { expect pin_of(placement) == pin }
 
   (cos, sin) = (placement.rotation.to_radians().cos(), placement.rotation.to_radians().sin())
   (x_axis, y_axis) = (placement.transform.x_axis, placement.transform.y_axis)
