@@ -12,7 +12,7 @@ import ./rules {
 import ./shapes { rectangle }
 
 type Radius = Int where 2 <= it <= 9
-type Level = Int where 1 <= it <= 3
+pub type Level = Int where 1 <= it <= 3
 type Degrees = Int where -360 <= it <= 360
 
 // A star with a corner at each radius. If it has a mirror, it's a twin of the last original.
@@ -58,8 +58,8 @@ fn pieces_of(stars: [Star]) -> List<Piece> {
   pieces
 }
 
-type Side = Int where 8 <= it <= 90
-type Padding = Int where 0 <= it <= 5
+pub type Side = Int where 8 <= it <= 90
+pub type Padding = Int where 0 <= it <= 5
 type Stars = List<Star> where it.size <= 12
 
 test "every layout keeps the rules" (
@@ -88,7 +88,7 @@ fn packed_if_room(pieces: [Piece], settings: Settings) -> Layout? {
 
 // Half of the angles are quarter turns, which put edges just on the lines between pixels.
 type Quarters = Int where 0 <= it <= 3
-type Angle = quarters(Quarters) | degrees(Degrees)
+pub type Angle = quarters(Quarters) | degrees(Degrees)
 
 fn Angle.in_degrees(self) -> F64 {
   match self {
@@ -98,7 +98,7 @@ fn Angle.in_degrees(self) -> F64 {
 }
 
 // A piece with an awkward outline.
-data Design {
+pub data Design {
   form: Form,
   runs_backward: Bool,
   surface: Radius,
@@ -107,7 +107,7 @@ data Design {
   rotations: [Angle; 2],
 }
 
-fn Design.piece(self) -> Piece {
+pub fn Design.piece(self) -> Piece {
   shape = shape_of(@form)
   Piece {
     outline: if @runs_backward { shape.outline.reversed() } else { shape.outline },
