@@ -17,6 +17,9 @@ dist/test_interface
 build test_long_twins
 dist/test_long_twins
 
+build test_pins
+dist/test_pins
+
 build export_knight
 dist/export_knight dist/knight.svg > dist/knight.txt 2> dist/warnings.txt
 cat dist/knight.txt
@@ -25,7 +28,8 @@ grep -q '^crest .* 10\.67$' dist/knight.txt  # It's locked, so its detail doesn'
 test ! -s dist/warnings.txt
 
 # With the wrong flip, it warns of each twin but the palm, which is symmetric.
-sed 's/Mirror::left_right/Mirror::unflipped/' hosts/cpp/export_knight.cpp > dist/wrong_flip.cpp
+sed 's/Mirror::left_right/Mirror::unflipped/' hosts/cpp/knight.hpp > dist/knight.hpp
+cp hosts/cpp/export_knight.cpp dist/wrong_flip.cpp
 build wrong_flip dist
 dist/wrong_flip dist/wrong_flip.svg > /dev/null 2> dist/warnings.txt
 test "$(sed 's/[0-9][0-9.]*/N/' dist/warnings.txt)" = "\

@@ -19,6 +19,7 @@ namespace sheet_packer {
 
 using Point = sheet_packer_Point;
 using Placement = sheet_packer_Placement;
+using Pin = sheet_packer_Pin;  // {sheet, rotation, scale, pivot, target}
 using Ring = std::vector<Point>;
 
 struct Importance { double weight; };
@@ -39,7 +40,7 @@ struct Twin {
 struct Piece {
   Ring outline;
   double surface_area = 0;
-  std::variant<Importance, LockedScale> sizing = Importance{1};
+  std::variant<Importance, LockedScale, Pin> sizing = Importance{1};
   std::vector<double> rotations = {};
   std::optional<Twin> twin = {};
   std::vector<Ring> holes = {};
@@ -105,6 +106,9 @@ inline sheet_packer_Piece borrow(const Piece &piece, std::vector<sheet_packer_Po
   if (const auto *locked = std::get_if<LockedScale>(&piece.sizing)) {
     raw.sizing.kind = sheet_packer_Sizing_locked_scale;
     raw.sizing.locked_scale = locked->pixels_per_unit;
+  } else if (const auto *pin = std::get_if<Pin>(&piece.sizing)) {
+    raw.sizing.kind = sheet_packer_Sizing_pinned;
+    raw.sizing.pinned = *pin;
   } else {
     raw.sizing.kind = sheet_packer_Sizing_importance;
     raw.sizing.importance = std::get<Importance>(piece.sizing).weight;
@@ -164,5 +168,8 @@ inline Layout pack(const std::vector<Piece> &pieces, const Settings &settings) {
 inline Point to_sheet(const Placement &placement, Point point) {
   return sheet_packer_to_sheet(&placement, &point);
 }
+
+// Returns the pin that keeps a piece just where it was placed.
+inline Pin pin_of(const Placement &placement) { return sheet_packer_pin_of(&placement); }
 
 }  // namespace sheet_packer

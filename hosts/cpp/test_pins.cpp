@@ -1,0 +1,83 @@
+// Tests that the knight can be pinned, and that each refusal of a pin gets to C++.
+#include <algorithm>
+#include <cassert>
+#include <cstdio>
+#include <cstring>
+
+#include "knight.hpp"
+#include "sheet_packer.hpp"
+
+using namespace sheet_packer;
+
+static bool is_unmoved(const Placement &now, const Placement &before) {
+  return now.sheet == before.sheet && now.rotation == before.rotation &&
+         now.scale == before.scale && now.mismatch == before.mismatch &&
+         std::memcmp(&now.transform, &before.transform, sizeof now.transform) == 0;
+}
+
+// Packs just the pieces that have these indexes, in that order, each with the pin from a layout.
+static void check_pins_stay(const std::vector<Piece> &pieces, const Settings &settings,
+                            const Layout &layout, const std::vector<std::int64_t> &kept) {
+  std::vector<Piece> again;
+  for (std::int64_t index : kept) {
+    Piece piece = pieces[index];
+    piece.sizing = pin_of(layout.placements[index]);
+    if (piece.twin) {
+      piece.twin->original = std::find(kept.begin(), kept.end(), piece.twin->original) - kept.begin();
+    }
+
+    again.push_back(piece);
+  }
+
+  Layout second = pack(again, settings);
+  assert(!second.detail);
+  for (std::size_t i = 0; i < kept.size(); i++) {
+    assert(is_unmoved(second.placements[i], layout.placements[kept[i]]));
+  }
+}
+
+static void test_the_knight(const Settings &settings) {
+  std::vector<Piece> pieces = knight().pieces;
+  std::vector<std::int64_t> all, originals, some;
+  for (std::size_t i = 0; i < pieces.size(); i++) {
+    all.push_back(i);
+    if (!pieces[i].twin) originals.push_back(i);
+    if ((pieces[i].twin ? pieces[i].twin->original : i) % 3 == 0) some.push_back(i);
+  }
+
+  Layout layout = pack(pieces, settings);
+  for (const auto &kept : {all, {all.rbegin(), all.rend()}, originals, some}) {
+    check_pins_stay(pieces, settings, layout, kept);
+  }
+}
+
+static Piece square(Pin pin, std::optional<Twin> twin = {}) {
+  return {{{0, 0}, {10, 0}, {10, 10}, {0, 10}}, 100, pin, {}, twin};
+}
+
+static std::string message_for(const Piece &third, int kind) {
+  try {
+    pack({square({0, 0, 1, {0, 0}, {0, 0}}), square({0, 0, 1, {0, 0}, {50, 0}}), third}, {100, 1, 4});
+  } catch (const Refusal &refusal) {
+    assert(refusal.kind == kind && refusal.piece == 2);
+    return refusal.what();
+  }
+
+  throw std::logic_error("the job wasn't refused");
+}
+
+static void test_refusals() {
+  message_for(square({-1, 0, 1, {0, 0}, {14, 0}}), sheet_packer_Problem_bad_pin);
+  message_for(square({0, 90, 1, {0, 0}, {30, 0}}), sheet_packer_Problem_forbidden_angle);
+  message_for(square({0, 0, 1, {0, 0}, {30, 0}}, Twin{0}), sheet_packer_Problem_parted_twins);
+  message_for(square({0, 0, 1, {0, 0}, {90.001, 0}}), sheet_packer_Problem_off_sheet);
+  assert(message_for(square({0, 0, 1, {0, 0}, {13.5, 0}}), sheet_packer_Problem_clash) ==
+         "piece 2 is pinned where it overlaps piece 0, or lacks the padding from it");
+}
+
+int main() {
+  test_the_knight({1024, 2, 8});
+  test_the_knight({65536, 1, 0});  // Rounding is coarsest on the largest sheet.
+  test_refusals();
+  std::puts("test_pins: passed");
+}
