@@ -70,6 +70,66 @@ hosts/cpp/export_knight.cpp is a fuller caller, which warns of any twin that's m
 `test/hosts.sh` builds and runs it with the C++ tests, and leaves a picture of its sheets in
 dist/knight.svg. NOTES.md has the finer rules.
 
+## Pinning what you've painted
+Give a piece a `Pin` in place of an importance or a lock, and it comes back with exactly that sheet,
+rotation, scale and place. The rest are packed around it, and in its holes. This second pass extends
+a painted piece, and adds a new one to match. Build it like the first example.
+```cpp
+#include <cstdio>
+
+#include "sheet_packer.hpp"
+
+int main() {
+  using namespace sheet_packer;
+
+  Piece face{{{0, 0}, {3, 0}, {3, 4}, {0, 4}}, 12, Importance{4}};
+  Piece belt{{{0, 0}, {5, 0}, {5, 1}, {0, 1}}, 5, Importance{1}};
+  Settings settings;
+  settings.sheet_size = 1024;
+  settings.padding = 8;
+  settings.max_detail = 10000;  // This leaves some room for changes.
+  Layout first = pack({face, belt}, settings);
+
+  // You paint both. Then the client wants a wider face, and a patch.
+  face.sizing = pin_of(first.placements[0]);
+  belt.sizing = pin_of(first.placements[1]);
+  face.outline = {{0, 0}, {3.5, 0}, {3.5, 4}, {0, 4}};
+  face.surface_area = 14;
+  Piece patch{{{0, 0}, {1, 0}, {1, 1}, {0, 1}}, 1, Importance{1}};
+  settings.max_detail = settings.min_detail = first.detail;
+
+  try {
+    Layout second = pack({face, belt, patch}, settings);
+    Point was = to_sheet(first.placements[0], {0, 0}), now = to_sheet(second.placements[0], {0, 0});
+    std::printf("the face's corner was at (%g, %g), and is at (%g, %g)\n", was.x, was.y, now.x, now.y);
+    std::printf("the patch has a detail of %g, like the %g of the belt\n",
+                second.placements[2].detail, second.placements[1].detail);
+  } catch (const Refusal &refusal) {
+    std::fprintf(stderr, "%s\n", refusal.what());  // As when the wider face runs into the belt.
+    return 1;
+  }
+}
+```
+
+- **A pin is plain numbers:** `sheet`, `rotation`, `scale`, a `pivot` in the outline's units, and the
+  `target` on the sheet where that lies. **Save them in full precision,** as with `%.17g`. Pieces lie
+  right up to their padding, so a pin that's been rounded may be refused.
+- **Without a maximum detail, new pieces grow to fill what's left.** `layout.detail` is the detail
+  that an importance of 1 got, or none if no piece has an importance. Save it with the pins, and pass
+  it as both `max_detail` and `min_detail`, so that new pieces match the painted ones.
+- **A pinned piece's twins** have to be pinned too, or locked. A locked one follows its original's
+  center, which moves if you extend the original's outline on one side.
+- **A pin is never nudged.** If it can't be kept, `refusal.kind` is `sheet_packer_Problem_` followed
+  by the first of these that applies. Lack of room is never blamed on a pinned piece.
+
+| Reason | What's wrong with `refusal.piece` |
+|-|-|
+| `bad_pin` | Its pin has a negative sheet, or a number that's outside the limits in NOTES.md. |
+| `forbidden_angle` | It, or one of its twins, doesn't permit its pin's rotation. |
+| `parted_twins` | It's a pinned twin, and its original isn't pinned at the same sheet, angle and center. |
+| `off_sheet` | It, with its twins, isn't wholly on a sheet that you allow. |
+| `clash` | It, with its twins, overlaps an earlier pinned piece or lacks the padding from it. The message names that one too. |
+
 ## Speed
 These are generated models of blobs, strips and triangles, with up to four rotations, on one core.
 

@@ -11,6 +11,15 @@ build() {
     dist/c/*.o dist/c/libsheet_packer.a -pthread -o "dist/$1"
 }
 
+# The examples in README.md have to run as they're written.
+awk '/^```/ { file = /cpp/ ? "dist/example" ++count ".cpp" : ""; next } file { print > file }' README.md
+build example1 dist
+dist/example1 > /dev/null
+build example2 dist
+test "$(dist/example2)" = "\
+the face's corner was at (0, 0), and is at (0, 0)
+the patch has a detail of 10000, like the 10000 of the belt"
+
 build test_interface
 dist/test_interface
 
@@ -40,5 +49,6 @@ warning: right boot is N pixels off left boot"
 # The numbers are the pieces, the sheet size, the sheets, the padding and the least percent filled.
 build test_large
 dist/test_large 200 1024 2 4 75
+dist/test_large 2000 4096 2 8 75
 dist/test_large 3000 4096 2 8 75
 dist/test_large 50 65536 1 16 55

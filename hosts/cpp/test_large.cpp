@@ -1,9 +1,11 @@
-// Packs a generated model, checks the layout by measuring its outlines, and prints the time taken.
+// Packs a generated model, and again with nearly all of it pinned. It checks each layout by measuring
+// its outlines, and prints the time taken.
 #include <algorithm>
 #include <cassert>
-#include <chrono>
 #include <cmath>
 #include <cstdio>
+#include <cstring>
+#include <ctime>
 #include <map>
 #include <random>
 
@@ -137,6 +139,9 @@ static double check(const std::vector<Piece> &pieces, const Settings &settings, 
     if (const auto *importance = std::get_if<Importance>(&piece.sizing)) {
       double first = detail_by_importance.emplace(importance->weight, detail).first->second;
       assert(std::abs(detail / first - 1) < 1e-9);
+    } else if (const auto *pin = std::get_if<Pin>(&piece.sizing)) {
+      Pin kept = pin_of(placement);
+      assert(std::memcmp(&kept, pin, sizeof kept) == 0);
     } else {
       assert(std::abs(pixels / area_of(piece.outline) - 1) < 1e-9);
     }
@@ -148,6 +153,24 @@ static double check(const std::vector<Piece> &pieces, const Settings &settings, 
   return covered;
 }
 
+// This is the processor's time, so that a busy machine doesn't count against either pass.
+static double seconds_since(std::clock_t start) {
+  return static_cast<double>(std::clock() - start) / CLOCKS_PER_SEC;
+}
+
+// Pins all but ten pieces that have no twins, packs again, and returns the time that took.
+static double second_pass(std::vector<Piece> pieces, const Settings &settings, const Layout &first) {
+  for (std::size_t i = 0; i < pieces.size(); i++) {
+    if (i >= 20 || i % 10 >= 5) pieces[i].sizing = pin_of(first.placements[i]);
+  }
+
+  std::clock_t start = std::clock();
+  Layout layout = pack(pieces, settings);
+  double taken = seconds_since(start);
+  check(pieces, settings, layout);
+  return taken;
+}
+
 int main(int argc, char **argv) {
   if (argc != 6 && argc != 7) {
     std::fputs("usage: test_large PIECES SHEET_SIZE SHEETS PADDING MIN_PERCENT_FILLED [SEED]\n", stderr);
@@ -156,13 +179,19 @@ int main(int argc, char **argv) {
 
   std::vector<Piece> pieces = generate(std::stoi(argv[1]), argc == 7 ? std::stoi(argv[6]) : 1);
   Settings settings{std::stoi(argv[2]), std::stoi(argv[3]), std::stoi(argv[4])};
-  auto start = std::chrono::steady_clock::now();
+  std::clock_t start = std::clock();
   Layout layout = pack(pieces, settings);
-  std::chrono::duration<double> taken = std::chrono::steady_clock::now() - start;
+  double taken = seconds_since(start);
 
   double room = std::pow(settings.sheet_size, 2) * settings.max_sheets;
   double percent = 100 * check(pieces, settings, layout) / room;
   std::printf("%s pieces on %s of %s pixels, padded by %s: %.1f%% filled in %.2f s\n", argv[1],
-              argv[3], argv[2], argv[4], percent, taken.count());
+              argv[3], argv[2], argv[4], percent, taken);
+
+  double taken_again = second_pass(pieces, settings, layout);
+  std::printf("  and with all but ten pinned, in %.2f s\n", taken_again);
+
+  // In a small model, the ten that are packed afresh are much of the work.
+  assert(pieces.size() < 2000 || taken_again <= taken);
   return percent >= std::stod(argv[5]) ? 0 : 1;
 }
