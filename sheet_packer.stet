@@ -1,7 +1,10 @@
 // Arranges the flattened pieces of a model on square texture sheets.
 
 import ./src/geometry { Point }
-import ./src/job { Piece, Pin, Problem, Settings, are_flat_areas_of, check_job, is_valid_job }
+import ./src/job {
+  Piece, Pin, Problem, Settings, are_flat_areas_of, check_job, has_valid_pins, is_pinned,
+  is_valid_job,
+}
 import ./src/layout { Layout, Placement, lay_out }
 import ./src/pins { Pinned }
 import ./src/promises {
@@ -9,7 +12,7 @@ import ./src/promises {
   reports_mismatch,
 }
 import ./src/sizing { DetailRange, detail_range, first_guess, is_allowed_base, is_allowed_range }
-import ./src/stack { Stack, are_stacks_of, stacks_of }
+import ./src/stack { Stack, are_stacks_of, are_unpinned, stacks_of }
 
 // Scales the pieces, stacks the twins and packs them around any that are pinned, with as much
 // detail as it finds room for.
@@ -20,6 +23,11 @@ export fn pack(pieces: [Piece], settings: Settings) -> Layout fails Problem {
     every i in 0..pieces.size { reports_mismatch(pieces, result.placements, i) }
   }
 
+  claim if fails :no_room(piece) | :too_large(piece) | :too_crowded(piece) {
+    not is_pinned(pieces, piece)
+  }
+
+  claim if succeeds { has_valid_pins(pieces) }
   claim if is_valid_job(pieces, settings) {
     succeeds
       or fails :no_shared_rotation(_)
@@ -111,8 +119,13 @@ fn shrink_to_fit(
   range: DetailRange,
 ) -> Layout fails Problem {
   proved require is_valid_job(pieces, settings), are_stacks_of(stacks, pieces)
+  proved require pinned.is_of(pieces, settings), are_unpinned(stacks, pieces)
   proved require are_flat_areas_of(flat_areas, pieces), is_allowed_range(pieces, settings, range)
-  claim if succeeds { keeps_promises(pieces, settings, result) } else { fails :no_room(_) }
+  claim if succeeds {
+    keeps_promises(pieces, settings, result)
+  } else {
+    fails :no_room(piece) and not is_pinned(pieces, piece)
+  }
 
   // Shrink in ever larger steps, until the pieces fit.
   var fitting = first_guess(pieces, flat_areas, settings, range)
@@ -147,6 +160,7 @@ fn grow_back(
   range: DetailRange,
 ) -> Layout {
   proved require is_valid_job(pieces, settings), are_stacks_of(stacks, pieces)
+  proved require pinned.is_of(pieces, settings), are_unpinned(stacks, pieces)
   proved require are_flat_areas_of(flat_areas, pieces), is_allowed_range(pieces, settings, range)
   proved require keeps_promises(pieces, settings, layout)
   claim keeps_promises(pieces, settings, result)
@@ -184,11 +198,12 @@ fn lay_out_at_least_detail(
   least: F64,
 ) -> Layout fails Problem {
   proved require is_valid_job(pieces, settings), are_stacks_of(stacks, pieces)
+  proved require pinned.is_of(pieces, settings), are_unpinned(stacks, pieces)
   proved require are_flat_areas_of(flat_areas, pieces), settings.min_detail == least
   claim if succeeds {
     keeps_promises(pieces, settings, result) and keeps_to_minimum(pieces, settings, result)
   } else {
-    fails :too_large(_) or fails :too_crowded(_)
+    fails :too_large(piece) | :too_crowded(piece) and not is_pinned(pieces, piece)
   }
 
   match take lay_out(pieces, flat_areas, pinned, stacks, settings, least) {

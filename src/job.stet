@@ -211,7 +211,7 @@ pub fn Piece.bounds(self) -> Bounds {
 }
 
 // Whether each twin names a piece that isn't a twin.
-spec fn has_originals(pieces: [Piece]) -> Bool {
+pub spec fn has_originals(pieces: [Piece]) -> Bool {
   every piece in pieces {
     if piece.twin is some(twin) {
       0 <= twin.original < pieces.size and pieces[twin.original].twin is none
@@ -245,6 +245,25 @@ pub spec fn is_valid_piece(piece: Piece) -> Bool {
       :importance(amount) | :locked_scale(amount) => 1e-30 <= amount <= 1e30
       :pinned(_) => true
     }
+}
+
+// Whether a pin keeps to the limits in NOTES.md.
+pub spec fn is_valid_pin(pin: Pin) -> Bool {
+  pin.sheet >= 0
+    and pin.rotation.is_finite()
+    and 1e-30 <= pin.scale <= 1e30
+    and is_valid_ring([pin.pivot, pin.target])
+}
+
+pub spec fn has_valid_pins(pieces: [Piece]) -> Bool {
+  every piece in pieces {
+    if piece.sizing is :pinned(pin) { is_valid_pin(pin) }
+  }
+}
+
+// Whether there's a piece at an index, and it has a pin.
+pub spec fn is_pinned(pieces: [Piece], index: Int) -> Bool {
+  0 <= index < pieces.size and pieces[index].sizing is :pinned(_)
 }
 
 spec fn is_valid_ring(ring: [Point]) -> Bool {

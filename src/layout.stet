@@ -3,16 +3,19 @@
 import ./atlas { Atlas, Placed }
 import ./border { Border, mismatch_between }
 import ./geometry { Point, Shape, Transform }
-import ./job { Piece, Settings, are_flat_areas_of, is_valid_job, is_valid_piece, original_of }
+import ./job {
+  Piece, Settings, are_flat_areas_of, is_pinned, is_valid_job, is_valid_piece, original_of,
+}
 import ./mask { Mask }
 import ./pins { Pinned }
 import ./promises {
-  are_placed_alike, follow_importance, have_own_rooms, is_at, keeps_promises, lies_in,
+  are_placed_alike, follow_importance, has_room, have_own_rooms, is_at, keeps_promises,
   moves_as_reported, one_base_is_fair, reports_mismatch,
 }
 import ./sizing { detail_of, is_allowed_base, length_of, pixel_area_of, scale_of }
 import ./stack {
-  Stack, are_stacks_of, centered, holds_piece, is_transformed, suits_stack, transformed,
+  Stack, are_stacks_of, are_unpinned, centered, holds_piece, is_transformed, suits_stack,
+  transformed,
 }
 
 // Where a piece went, and how large it is.
@@ -85,6 +88,8 @@ pub fn lay_out(
 ) -> Attempt {
   proved require is_valid_job(pieces, settings), are_stacks_of(stacks, pieces)
   proved require are_flat_areas_of(flat_areas, pieces), is_allowed_base(pieces, settings, base)
+  proved require pinned.is_of(pieces, settings), are_unpinned(stacks, pieces)
+  claim if result is :stuck_at(piece) { not is_pinned(pieces, piece) }
   claim if result is :done(layout) { keeps_promises(pieces, settings, layout) }
   claim if result is :done(layout) { follow_importance(pieces, layout.placements, base) }
 
@@ -109,6 +114,8 @@ fn lay_out_with_retries(
 ) -> Attempt {
   proved require is_valid_job(pieces, settings), are_stacks_of(stacks, pieces)
   proved require are_flat_areas_of(flat_areas, pieces), is_allowed_base(pieces, settings, base)
+  proved require pinned.is_of(pieces, settings), are_unpinned(stacks, pieces)
+  claim if result is :stuck_at(piece) { not is_pinned(pieces, piece) }
   claim if result is :done(layout) { keeps_promises(pieces, settings, layout) }
   claim if result is :done(layout) { follow_importance(pieces, layout.placements, base) }
 
@@ -143,6 +150,8 @@ fn lay_out_in_order(
 ) -> Attempt {
   proved require is_valid_job(pieces, settings), are_stacks_of(stacks, pieces)
   proved require are_flat_areas_of(flat_areas, pieces), is_allowed_base(pieces, settings, base)
+  proved require pinned.is_of(pieces, settings), are_unpinned(stacks, pieces)
+  claim if result is :stuck_at(piece) { not is_pinned(pieces, piece) }
   claim if result is :done(layout) { keeps_promises(pieces, settings, layout) }
   claim if result is :done(layout) { follow_importance(pieces, layout.placements, base) }
 
@@ -153,10 +162,10 @@ fn lay_out_in_order(
   spec var slots = pieces.map(_ => 0)
   for stack in stacks {
     invariant atlas.size == settings.sheet_size and atlas.padding == settings.padding
-    invariant slots.size == pieces.size
+    invariant slots.size == pieces.size and pinned.atlas.placed.is_prefix_of(atlas.placed)
     invariant every original, each in positions {
       if each is some(position) {
-        0 <= slots[original] < atlas.placed.size
+        pinned.atlas.placed.size <= slots[original] < atlas.placed.size
           and position.is_in(atlas.placed[slots[original]], pieces, original, base)
       }
     }
@@ -184,9 +193,21 @@ fn lay_out_in_order(
     placement_at(position, pieces[index], flat_areas[index], base)
   })
 
-  spec rooms =
-    range_list(0, pieces.size).map(i => atlas.placed[slots[pieces[i].twin?.original else i]])
-  prove every i, piece in pieces { lies_in(piece, placements[i], rooms[i]) }
+  spec rooms = range_list(0, pieces.size).map(i => {
+    original = pieces[i].twin?.original else i
+    atlas.placed[if is_pinned(pieces, original) { pinned.slots[original] } else { slots[original] }]
+  })
+
+  prove every i, piece in pieces {
+    has_room(
+      piece,
+      is_pinned(pieces, piece.twin?.original else i),
+      placements[i],
+      rooms[i],
+      settings,
+    )
+  }
+
   prove have_own_rooms(pieces, settings, placements, rooms)
   proof one_base_is_fair(pieces, settings, placements, base)
   detail = if pieces.all(piece => piece.is_locked()) { none } else { some(base) }

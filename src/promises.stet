@@ -3,10 +3,11 @@
 import ./atlas { Placed, is_on_sheet, keep_apart }
 import ./border { stays_near }
 import ./geometry { Bounds, Point, Shape, Transform, has_axes, is_center_of }
-import ./job { Piece, Pin, Settings, is_box_of, is_valid_job }
+import ./job { Piece, Pin, Settings, is_box_of, is_pinned, is_valid_job }
 import ./layout { Layout, Placement }
 import ./sizing { is_allowed_base }
 import ./stack { holds_piece, is_transformed }
+import ./stamp { is_stamped }
 
 pub spec fn keeps_promises(pieces: [Piece], settings: Settings, layout: Layout) -> Bool {
   placements = layout.placements
@@ -17,15 +18,19 @@ pub spec fn keeps_promises(pieces: [Piece], settings: Settings, layout: Layout) 
     and reports_detail(pieces, layout)
     and every i, piece in pieces {
       0 <= placements[i].sheet < layout.sheets_used
-        and has_its_size(piece, placements[i])
-        and may_turn(piece, placements[i].rotation)
-        and moves_as_reported(piece, placements[i])
-        and (if piece.sizing is :pinned(pin) { is_pinned_at(placements[i], pin) })
+        and is_placed_as_asked(piece, placements[i])
         and if piece.twin is some(twin) {
           0 <= twin.original < placements.size
-            and are_stacked(placements[i], placements[twin.original])
+            and are_stacked(piece, placements[i], pieces[twin.original], placements[twin.original])
         }
     }
+}
+
+pub spec fn is_placed_as_asked(piece: Piece, placement: Placement) -> Bool {
+  has_its_size(piece, placement)
+    and may_turn(piece, placement.rotation)
+    and moves_as_reported(piece, placement)
+    and if piece.sizing is :pinned(pin) { is_pinned_at(placement, pin) }
 }
 
 // **No overlap,** **Padding** and **Nothing is lost.** A piece's room is the pixels that are kept
@@ -38,7 +43,13 @@ pub spec fn have_own_rooms(
 ) -> Bool {
   opaque
   placements.size == pieces.size and rooms.size == pieces.size and every i, piece in pieces {
-    lies_in(piece, placements[i], rooms[i])
+    has_room(
+      piece,
+      is_pinned(pieces, piece.twin?.original else i),
+      placements[i],
+      rooms[i],
+      settings,
+    )
       and is_on_sheet(rooms[i], settings.sheet_size)
       and every j, other in pieces {
         if (piece.twin?.original else i) != (other.twin?.original else j) {
@@ -46,6 +57,40 @@ pub spec fn have_own_rooms(
         }
       }
   }
+}
+
+pub spec fn has_room(
+  piece: Piece,
+  is_held: Bool,
+  placement: Placement,
+  room: Placed,
+  settings: Settings,
+) -> Bool {
+  if not is_held { return lies_in(piece, placement, room) }
+  placement.sheet == room.sheet
+    and is_stamped_in(piece, placement.transform, room, settings.sheet_size)
+}
+
+// A pinned piece or its twin is drawn just where its transform puts it, which is on the sheet.
+pub spec fn is_stamped_in(
+  piece: Piece,
+  transform: Transform,
+  room: Placed,
+  sheet_size: Int,
+) -> Bool {
+  opaque
+  any shape: Shape {
+    is_transformed(shape, piece, transform)
+      and is_within_sheet(shape, sheet_size)
+      and is_stamped(room.mask, room.offset, shape, sheet_size)
+  }
+}
+
+// A billionth of a pixel may be put down to rounding.
+pub spec fn is_within_sheet(shape: Shape, sheet_size: Int) -> Bool {
+  opaque
+  far = F64(sheet_size) + 1e-9
+  shape.is_within(Bounds { low: Point { x: -1e-9, y: -1e-9 }, high: Point { x: far, y: far } })
 }
 
 // Whether a placement takes a piece to where it was drawn in its room.
@@ -147,13 +192,18 @@ spec fn is_same_angle(a: F64, b: F64) -> Bool {
 }
 
 // The transform is what the caller applies, so it has to have the reported scale and rotation, and
-// the flip that she asked for. It turns a piece about its center, which is what lines twins up.
+// the flip that she asked for. Unless a piece is pinned, it turns it about its center, which is
+// what lines twins up.
 pub spec fn moves_as_reported(piece: Piece, placement: Placement) -> Bool {
   opaque
   mirror = piece.twin?.mirror else :unflipped
-  has_axes(placement.transform, placement.scale, placement.rotation, mirror) and any box: Bounds {
-    is_box_of(piece, box) and is_center_of(box, placement.transform.pivot)
-  }
+  has_axes(placement.transform, placement.scale, placement.rotation, mirror)
+    and (piece.sizing is :pinned(_) or is_middle_of(piece, placement.transform.pivot))
+}
+
+pub spec fn is_middle_of(piece: Piece, point: Point) -> Bool {
+  opaque
+  any box: Bounds { is_box_of(piece, box) and is_center_of(box, point) }
 }
 
 // **Pins stay.**
@@ -166,10 +216,34 @@ pub spec fn is_pinned_at(placement: Placement, pin: Pin) -> Bool {
 }
 
 // **Twins.**
-spec fn are_stacked(a: Placement, b: Placement) -> Bool {
+pub spec fn are_stacked(twin: Piece, a: Placement, original: Piece, b: Placement) -> Bool {
   a.sheet == b.sheet
-    and identical(a.rotation, b.rotation)
-    and identical(a.transform.target, b.transform.target)
+    and if twin.sizing is :pinned(_) {
+      original.sizing is :pinned(_)
+        and is_same_angle(a.rotation, b.rotation)
+        and have_close_centers(twin, a.transform, original, b.transform)
+    } else if original.sizing is :pinned(_) {
+      identical(a.rotation, b.rotation) and is_center(original, b.transform, a.transform.target)
+    } else {
+      identical(a.rotation, b.rotation) and identical(a.transform.target, b.transform.target)
+    }
+}
+
+pub spec fn have_close_centers(a: Piece, a_moved: Transform, b: Piece, b_moved: Transform) -> Bool {
+  opaque
+  any first: Point, second: Point {
+    is_center(a, a_moved, first)
+      and is_center(b, b_moved, second)
+      and (first.x - second.x).hypot(first.y - second.y) <= 1e-6
+  }
+}
+
+// Whether a transform takes the center of a piece to a point.
+pub spec fn is_center(piece: Piece, transform: Transform, point: Point) -> Bool {
+  opaque
+  any middle: Point {
+    is_middle_of(piece, middle) and identical(transform.apply(middle), point)
+  }
 }
 
 // **Mismatch.** No twin is farther off its original than it reports, and other pieces report 0.

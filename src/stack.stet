@@ -2,7 +2,7 @@
 
 import ./footprint { Footprint, is_drawn }
 import ./geometry { Point, Shape, Transform }
-import ./job { Piece, Problem }
+import ./job { Piece, Problem, is_pinned }
 import ./mask { Mask }
 import ./promises { may_turn }
 import ./sizing { scale_of }
@@ -32,6 +32,19 @@ pub spec fn are_stacks_of(stacks: [Stack], pieces: [Piece]) -> Bool {
   }
 }
 
+// Whether each piece that isn't a twin has a stack.
+pub spec fn leave_none_out(stacks: [Stack], pieces: [Piece]) -> Bool {
+  every i, piece in pieces {
+    if piece.twin is none {
+      any stack in stacks { stack.original == i }
+    }
+  }
+}
+
+pub spec fn are_unpinned(stacks: [Stack], pieces: [Piece]) -> Bool {
+  every stack in stacks { not is_pinned(pieces, stack.original) }
+}
+
 // Whether a stack has its original and all of that piece's twins.
 pub spec fn Stack.is_complete(self, pieces: [Piece]) -> Bool {
   every i, piece in pieces {
@@ -42,6 +55,7 @@ pub spec fn Stack.is_complete(self, pieces: [Piece]) -> Bool {
 // Returns a stack for each piece that isn't a twin. The job has to have been checked.
 pub fn stacks_of(pieces: [Piece]) -> List<Stack> fails Problem {
   claim if succeeds { are_stacks_of(result, pieces) } else { fails :no_shared_rotation(_) }
+  claim if succeeds { leave_none_out(result, pieces) }
 
   // Each piece begins with a stack of its own, and the twins' are dropped at the end.
   var stacks = List.filled_by(pieces.size, index => {

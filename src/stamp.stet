@@ -30,6 +30,24 @@ pub type Stamp {
 // is 1 or -1 if the edge crosses the middle of a row, going up or down, and otherwise 0.
 data Cut { span: Span, ring: Size, winding: Int }
 
+// Whether a mask and its offset are those of a stamp, which was made from `shape` and perhaps
+// others.
+// The proofs stop here: that a stamp covers what it's given is only tested.
+pub spec fn is_stamped(mask: Mask, offset: Offset, shape: Shape, sheet_size: Int) -> Bool {
+  opaque
+  any shapes: List<Shape> {
+    is_stamp_of(mask, offset, shapes, sheet_size) and any each in shapes { identical(each, shape) }
+  }
+}
+
+pub spec fn is_stamp_of(mask: Mask, offset: Offset, shapes: [Shape], sheet_size: Int) -> Bool {
+  opaque
+  Stamp.of(shapes, sheet_size) returns _
+    and Stamp.of(shapes, sheet_size).mask() returns _
+    and Stamp.of(shapes, sheet_size).mask() == mask
+    and Stamp.of(shapes, sheet_size).offset() == offset
+}
+
 // The shapes have to lie on the sheet, give or take `slack`.
 pub fn Stamp.of(shapes: [Shape], sheet_size: Int) -> Stamp {
   var bounds = Bounds.empty()
@@ -62,10 +80,8 @@ pub fn Stamp.clashes_with(self, other: Stamp, padding: Int) -> Bool {
     return false
   }
 
-  for y in max(@rows.left, other.rows.left - padding)..min(
-    @rows.right,
-    other.rows.right + padding,
-  ) {
+  (bottom, top) = (other.rows.left - padding, other.rows.right + padding)
+  for y in max(@rows.left, bottom)..min(@rows.right, top) {
     spans = @bands[2 * (y - @rows.left) + 1]
     if spans.any(span => not is_line(span) and other.fences(span, y, padding)) { return true }
   }
