@@ -8,8 +8,7 @@ import ./src/job {
 import ./src/layout { Layout, Placement, lay_out }
 import ./src/pins { Pinned }
 import ./src/promises {
-  have_own_rooms, is_pinned_at, keeps_promises, keeps_to_minimum, mismatches_break_no_promise,
-  reports_mismatch,
+  is_pinned_at, keeps_promises, keeps_to_minimum, mismatches_break_no_promise, reports_mismatch,
 }
 import ./src/sizing { DetailRange, detail_range, first_guess, is_allowed_base, is_allowed_range }
 import ./src/stack { Stack, are_stacks_of, are_unpinned, stacks_of }
@@ -45,7 +44,6 @@ export fn pack(pieces: [Piece], settings: Settings) -> Layout fails Problem {
 
   check_job(pieces, settings)
   if pieces.is_empty() {
-    prove have_own_rooms(pieces, settings, [], [])
     return Layout { placements: [], sheets_used: 0, detail: none }
   }
 

@@ -4,12 +4,11 @@ import ./atlas { Atlas, Placed }
 import ./geometry { Point, Shape, Transform }
 import ./job {
   Piece, Pin, Problem, Settings, are_flat_areas_of, has_originals, has_valid_pins, is_amount,
-  is_in_range, is_pinned, is_valid_job, is_valid_piece, is_valid_pin, original_of,
+  is_in_range, is_pinned, is_valid_job, is_valid_piece, original_of,
 }
 import ./layout { Placement }
 import ./promises {
-  are_stacked, has_room, have_close_centers, is_center, is_placed_as_asked, is_stamped_in,
-  is_within_sheet, may_turn,
+  are_stacked, has_room, is_center, is_placed_as_asked, is_within_sheet, may_turn,
 }
 import ./sizing { locked_detail }
 import ./stack { Stack, are_stacks_of, is_transformed, leave_none_out, transformed }
@@ -145,9 +144,6 @@ fn atlas_of(stacks: [Stack], pieces: [Piece], placements: [Placement?], settings
   var atlas = Atlas.new(settings.sheet_size, settings.max_sheets, settings.padding)
   var done = List<Stamped>(), tied = List<Stamped>()
   for at, stack in stacks {
-    invariant atlas.size == settings.sheet_size
-      and atlas.max_sheets == settings.max_sheets
-      and atlas.padding == settings.padding
     invariant atlas.placed.size == at and every i in 0..at {
       holds_stack(atlas.placed[i], stacks[i].original, pieces, placements, settings)
     }
