@@ -5,8 +5,10 @@
   pinned, but such a scale is outside the usual limits, so today it's a bad pin. It takes numbers
   near those limits to get one, such as importances of 1e-30 and 1e30 in one job.
 - **Should pieces that are left without a pin be sure of room?** When a layout is pinned in part, its
-  pins are kept, but the rest are packed afresh. If they're locked or have a least detail, and the
-  sheets are tight, they may be refused though they fitted before. Pinning them too always works.
+  pins are kept, but the rest are packed afresh. So they may get less detail than before, and if
+  they're locked or held to the old detail, they may be refused though they fitted once. On a full
+  sheet of 200 pieces with half of them pinned, that's about four jobs in ten. Pinning them too
+  always works.
 - **Where does a twin that's listed before its original count?** For `off_sheet` and `clash` it counts
   at its original's place, so that a clash always names the later original first. For `too_large` it
   still counts at its own.

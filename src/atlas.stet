@@ -18,6 +18,9 @@ pub type Atlas {
   // Where the last piece of each kind went. The next seldom fits below that, so its search starts
   // there. Otherwise every piece would be tried against all that came before it.
   starts: Map<Kind, Start> = Map(),
+  // Whether a search tries every row. That finds a gap that just fits, but takes several times as
+  // long.
+  pub is_close: Bool = false,
   pub readonly placed: ProofOnly<List<Placed>> = proof_only([]),
 }
   // **No overlap,** and **Padding.**
@@ -98,7 +101,7 @@ pub fn Atlas.add(edit self, choices: [Mask]) -> Spot? {
   if found is none { found = @find_anywhere(choices) }
   if found is none and @first_empty_sheet() is some(number) {
     fresh = Sheet.new(@size)
-    found = lowest_spot(fresh, number, choices, 0)
+    found = lowest_spot(fresh, number, choices, 0, @is_close)
     if found is not none { @begin(number, fresh) }
   }
 
@@ -165,7 +168,7 @@ fn Atlas.find_quickly(self, choices: [Mask], start: Start) -> Spot? {
 
   for at in start.position..@sheets.size {
     lowest = if at == start.position { start.y } else { 0 }
-    found = lowest_spot(@sheets.value_at(at), @sheets.key_at(at), choices, lowest)
+    found = lowest_spot(@sheets.value_at(at), @sheets.key_at(at), choices, lowest, @is_close)
     if found is not none { return found }
   }
 
@@ -173,12 +176,13 @@ fn Atlas.find_quickly(self, choices: [Mask], start: Start) -> Spot? {
 }
 
 // Looks for the choice whose top is lowest, which leaves the most of the sheet in one piece.
-fn lowest_spot(sheet: Sheet, number: Int, choices: [Mask], lowest: Size) -> Spot? {
+fn lowest_spot(sheet: Sheet, number: Int, choices: [Mask], lowest: Size, is_close: Bool) -> Spot? {
   claim if result is some(spot) { spot.sheet == number and has_room(sheet, choices, spot) }
 
   var best: Spot? = none, best_top = Int.max_value()
   for choice, mask in choices {
-    offset = sheet.find_room_quickly(mask, lowest, best_top - mask.rows.size - 1) else continue
+    offset =
+      sheet.find_room_quickly(mask, lowest, best_top - mask.rows.size - 1, is_close) else continue
     (best, best_top) = (Spot { choice, sheet: number, offset }, offset.y + mask.rows.size)
   }
 

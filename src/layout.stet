@@ -100,7 +100,9 @@ pub fn lay_out(
 
   // Shrinking won't help a locked piece, and another order may.
   by_area = stacks.sorted_by(stack => packing_order(stack, pieces, flat_areas, base, pixel_area_of))
-  lay_out_with_retries(pieces, flat_areas, pinned, by_area, settings, base)
+  second = lay_out_with_retries(pieces, flat_areas, pinned, by_area, settings, base)
+  if second is :done(_) or pinned.is_empty() { return second }
+  lay_out_with_retries(pieces, flat_areas, pinned.searched_closely(), by_length, settings, base)
 }
 
 // When a stack finds no room, this starts again with that one first.

@@ -69,12 +69,18 @@ pub fn Sheet.find_room(self, mask: Mask) -> Offset? {
 // How many offsets a quick search tries in the height of the mask.
 const tries_per_height = 8
 
-// Is like `find_room` for a y from `lowest` to `highest`, but skips rows, and so may miss a tight
-// fit.
-pub fn Sheet.find_room_quickly(self, mask: Mask, lowest: Size, highest: Int) -> Offset? {
+// Is like `find_room` for a y from `lowest` to `highest`, but unless `is_close` it skips rows, and
+// so may miss a tight fit.
+pub fn Sheet.find_room_quickly(
+  self,
+  mask: Mask,
+  lowest: Size,
+  highest: Int,
+  is_close: Bool = false,
+) -> Offset? {
   claim if result is some(offset) { @fits(mask, offset) }
 
-  step = mask.rows.size / tries_per_height + 1
+  step = if is_close { 1 } else { mask.rows.size / tries_per_height + 1 }
   last = min(highest, @rows.size - mask.rows.size)
   if lowest > last { return none }
 

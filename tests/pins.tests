@@ -2,7 +2,7 @@
 
 import /sheet_packer { describe, pack, pin_of, to_sheet }
 import /src/geometry { Point }
-import /src/job { Piece, Pin, Settings, Twin }
+import /src/job { Piece, Pin, Settings, Sizing, Twin }
 import /src/layout { Layout }
 import ./rules { expect_rules }
 import ./shapes { rectangle, ring }
@@ -197,6 +197,17 @@ test "the detail of the first pass makes a new piece match the painted ones" {
   pieces = painted[..3] + [Piece { ..square, outline, surface_area: 0.25 }]
   second = pack(pieces, Settings { ..large, max_detail: first.detail, min_detail: first.detail })
   expect second.placements[3].scale == 512.0 and second.detail == 65_536.0
+}
+
+// The long piece just fits the lower hole. A quick search would skip that, and put it in the upper
+// one, which the squares need.
+test "pieces find the gaps that just fit them, before a job is refused" {
+  holes = [rectangle(1, 3, 60, 32), rectangle(1, 38, 60, 60)]
+  slotted = Piece { ..pinned(block(100, 100), pin_at(0.0, 0.0)), holes }
+  sizing = each(Sizing.locked_scale(1.0), Sizing.importance(1.0))
+  rest = [block(60, 32)] + List.filled(4, block(30, 30))
+  settings = Settings { sheet_size: 100, max_detail: 1.0, min_detail: 1.0 }
+  expect pack([slotted] + rest.map(piece => Piece { ..piece, sizing }), settings).sheets_used == 1
 }
 
 fn speck_at(x: F64, y: F64) -> Piece { pinned(block(1, 1), pin_at(x, y, scale: 1e-30)) }
