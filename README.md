@@ -117,6 +117,8 @@ int main() {
 - **Without a maximum detail, new pieces grow to fill what's left.** `layout.detail` is the detail
   that an importance of 1 got, or none if no piece has an importance. Save it with the pins, and pass
   it as both `max_detail` and `min_detail`, so that new pieces match the painted ones.
+- **Pieces without a pin are packed afresh.** On a full sheet they may not find their old places, and
+  so may shrink or be refused. Pin all that hasn't changed, and leave room in the first pass.
 - **A pinned piece's twins** have to be pinned too, or locked. A locked one follows its original's
   center, which moves if you extend the original's outline on one side.
 - **A pin is never nudged.** If it can't be kept, `refusal.kind` is `sheet_packer_Problem_` followed
@@ -146,6 +148,11 @@ each edge that's level with it, so a jagged outline of a million corners takes h
 Measuring a twin's mismatch takes about a tenth of a second for 50,000 corners, and 3 s for a
 million. A least detail costs one more try at packing, and only if the job falls short of it.
 
+With all but ten pieces pinned, the three larger models take 0.1 s, 0.9 s (in 210 MB) and 1.5 s.
+Before a job with pins is refused for lack of room, it's searched more closely, which takes several
+times as long. A pinned piece with a part that's thinner than a billionth of a pixel may be compared
+with every other, so 100,000 such specks take 20 s.
+
 ## What's proved
 For every layout that `pack` returns (src/promises.stet has the exact words):
 - **Pixels.** Each piece has a set of pixels kept for it, which lies wholly on a sheet of your size,
@@ -153,22 +160,30 @@ For every layout that `pack` returns (src/promises.stet has the exact words):
   them, and so never overlap.
 - **Where a piece lies.** Its set was drawn from its outline and holes, moved by the axes and the
   pivot of the transform that you get, in a box that holds every corner. The transform's `target`
-  is where that drawing was put on the sheet.
+  is where that drawing was put on the sheet. A pinned piece or its twin was drawn just where its
+  transform puts it, and none of its corners is more than a billionth of a pixel off the sheet.
+- **Pins.** A pinned piece has exactly its pin's sheet, rotation, scale, pivot and target, and
+  `pin_of` returns just those of a placement. It counts as locked below.
 - **Locks.** A locked piece's `scale` is the one that was locked.
 - **Detail.** Any other piece's `detail` is its importance times one number, which is the same for
   the whole layout. So equal importance gets equal detail, and less importance never gets more. It's
   never above `max_detail` times the importance, nor below `min_detail` times it. Each `scale` and
-  `detail` agree, given the piece's flat area.
+  `detail` agree, given the piece's flat area. `layout.detail` is that one number, and is none just
+  when no piece has an importance.
 - **Rotations.** Each `rotation` is one that the piece permits.
 - **Transforms.** The axes are those of the reported `scale` and `rotation`, after the flip that you
-  asked for. The pivot is the center of the piece's bounding box. `to_sheet` applies just those.
+  asked for. Unless the piece is pinned, the pivot is the center of its bounding box. `to_sheet`
+  applies just those.
 - **Twins.** A twin has its original's sheet and rotation, and their centers go to the same point.
+  A pinned twin has a pinned original, and may differ from it by whole turns and a millionth of a pixel.
 - **Mismatch.** No corner of a twin or of its original, as placed, is farther from the other one's
   border than the twin's `mismatch`. Any other piece's is 0.
 
 A job outside the limits in NOTES.md is always refused. If one inside them is refused, the reason
 that's given is lack of room, or of a rotation that its twins share, or, only if you set a least
-detail, that it's too large or too crowded. That the reason is true is only tested.
+detail, that it's too large or too crowded, or, only if it has a pin, one of the five for pins. That
+the reason is true is only tested. A refusal for lack of room, or as too large or too crowded, never
+names a pinned piece.
 
 The formulas are proved as floats work them out, with their rounding. The proofs cover calls that
 return.
@@ -180,6 +195,12 @@ return.
   This and the drawing are also tested through `pack`, by measuring the placed outlines and their
   pixels. The generated jobs have crossings, deep hollows, many holes and twins that don't match,
   and some fill every free pixel with specks.
+- **That a pinned piece's drawing has every pixel that it reaches half a billionth of a pixel into**
+  (src/stamp.stet), and the same for its twins. The proofs stop there too. A speck or a hairline
+  that lies on the line between two pixels isn't in its set, so keeping that clear is only tested.
+- **That rounding never turns a layout's pins away.** The knight and generated jobs are pinned again
+  in whole, in part, in reverse and without twins. They have specks, and twins that don't match.
+- That the sheets used end at the last that has a piece.
 - That a turn keeps an axis's length, to one part in 1e14, since that rests on `cos` and `sin`.
 - Measuring flat areas (src/area.stet), which the proofs take as given. So the detail that a piece
   really gets is tested too, by measuring it in a plain way. So is refusing a piece whose area is
