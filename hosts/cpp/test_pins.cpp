@@ -77,7 +77,9 @@ static void test_refusals() {
 
 int main() {
   test_the_knight({1024, 2, 8});
-  test_the_knight({65536, 1, 0});  // Rounding is coarsest on the largest sheet.
+
+  // Rounding is coarsest on the largest sheet. The knight spans it at this detail, with no search.
+  test_the_knight({65536, 1, 0, 150000});
   test_refusals();
   std::puts("test_pins: passed");
 }
