@@ -1,17 +1,10 @@
 # Notes
 
 ## Open questions
-- **Should a placement with a scale below 1e-30 be pinnable?** Rule 11 says that any layout can be
-  pinned, but such a scale is outside the usual limits, so today it's a bad pin. It takes numbers
-  near those limits to get one, such as importances of 1e-30 and 1e30 in one job.
-- **Should pieces that are left without a pin be sure of room?** When a layout is pinned in part, its
-  pins are kept, but the rest are packed afresh. So they may get less detail than before, and if
-  they're locked or held to the old detail, they may be refused though they fitted once. On a full
-  sheet of 200 pieces with half of them pinned, that's about four jobs in ten. Pinning them too
-  always works.
-- **Where does a twin that's listed before its original count?** For `off_sheet` and `clash` it counts
-  at its original's place, so that a clash always names the later original first. For `too_large` it
-  still counts at its own.
+- **What should become of a piece that's pinned in the margin?** The margin's ticket doesn't speak of
+  pins. Rule 10 forbids moving it and rule 13 forbids leaving it, so today it's refused as
+  `off_sheet`, with no reason of its own. So a painted piece at the edge has to lose its pin before
+  its job can have a margin.
 
 ## Rules that must always hold
 1. **No overlap.** Two pieces never share a pixel, unless I marked them as twins.
@@ -27,16 +20,24 @@
 9. **Mismatch.** A twin that's off its original always tells me by how much.
 10. **Pins stay.** A pinned piece never moves, turns or changes size. If it can't stay, I'm told why.
 11. **Any layout can be pinned,** in whole or in part, if twins stay with their originals. Rounding
-    never turns its pins away, if those pieces and the settings are the same.
-12. **Pins excuse nothing:** no overlap, too little padding or forbidden angle. For pinned pieces and
-    their twins alone, a billionth of a pixel may be put down to rounding.
+    never turns its pins away, if those pieces and the settings are the same. Two things limit this:
+    - A placement with a scale below 1e-30 is outside the usual limits, and so is a bad pin. It takes
+      numbers near those limits to get one, such as importances of 1e-30 and 1e30 in one job.
+    - Pieces that are left without a pin aren't sure of room, since they're packed afresh. They may
+      get less detail than before, and if they're locked or held to the old detail, the job may be
+      refused though it fitted once. Pinning them too avoids that.
+12. **Pins excuse nothing:** no overlap, too little padding, forbidden angle or place in the margin.
+    For pinned pieces and their twins alone, a billionth of a pixel may be put down to rounding.
+13. **Margin.** No part of any piece lies in the margin, along any edge of any sheet.
 
 ## Other rules
 - A piece has just one of an importance, a lock and a pin. Importance is by area, so twice as much
   gets 1.41 times the pixels along a side.
 - A piece takes every pixel that it covers at all, and always at least one. Padding is whole rows
   or columns between those pixels, so across a diagonal the gap is up to 1.41 times as wide.
-- Padding lies between pieces, and not at a sheet's edge.
+- Padding lies between pieces, and not at a sheet's edge or its margin.
+- The margin is 0 unless it's set. Places are measured from the corner of the whole sheet, whose size
+  includes the margin. Not even rounding puts a corner in it, unless rule 12 allows that.
 - A locked piece may not overhang, even by rounding, unless it or its original is pinned.
 - Without a maximum detail, pieces grow as well as shrink. A locked piece does neither, and the
   maximum and the least detail don't apply to it.
@@ -50,9 +51,10 @@
   isn't locked shrunk to one pixel.
 - A least detail changes nothing for a job that gets enough without it, or is refused without it.
   Any other job is tried at exactly the least detail, and gets that layout if it fits.
-- If it doesn't fit, it's `too_large` when some piece, with its twins, fits no empty sheet at any
-  angle that they permit. That names the first such piece in the list, where a twin counts at its own
-  place. Otherwise it's `too_crowded`, which names a piece that found no room, and that may be locked.
+- If it doesn't fit, it's `too_large` when some piece, with its twins, doesn't fit inside the margin
+  of an empty sheet at any angle that they permit. That names the first such piece in the list, where
+  a twin counts at its own place. Otherwise it's `too_crowded`, which names a piece that found no
+  room, and that may be locked.
 - Each of those three refusals names the original, even if it's a twin of it that's too large. None
   of them names a pinned piece.
 - A piece may have several twins, but a twin can't be an original. They have to permit a common
@@ -72,13 +74,17 @@
   within a millionth of a pixel.
 - Pins are checked after the rest of a job, shared rotations included, and before any packing. The
   reasons go in the order `bad_pin`, `forbidden_angle`, `parted_twins`, `off_sheet` and `clash`, and
-  the first that applies to any piece names the first piece that it applies to.
+  the first that applies to any piece names the first piece that it applies to. For `off_sheet` and
+  `clash` that's limited: a twin counts at its original's place, even if it's listed before it, so
+  that a clash always names the later original first.
+- A pinned piece that reaches into the margin, or whose twin does, is `off_sheet`.
 - `forbidden_angle` names the piece that has the pin, even if it's a twin of it that forbids the
   angle. `parted_twins` names the twin. `off_sheet` names the original. `clash` names the original,
   and then the earliest original that it clashes with, twins included.
 - Each of two pieces gets just under half of the billionth of a pixel, so a pinned piece or its twin
   doesn't take a pixel that it reaches less far into. A speck or a hairline that's that near to the
   line between two pixels may count as being in either, and only clashes with a piece if both would.
+  At the margin, it counts as being in the pixel that's inside.
 - A layout reports the detail that it gave an importance of 1, or none if no piece has an importance.
 - A piece's flat area is what's inside its outline and outside its holes, wherever those lie. An
   outline may cross itself. Then nothing is put on any part that it goes around, and a part counts
@@ -89,3 +95,5 @@
   within 1e30 of 0. Surface areas, importances, locked and pinned scales and the least and maximum
   detail are from 1e-30 to 1e30, and a flat area is at least 1e-30. The least detail may equal the
   maximum, but not exceed it. Bad settings are reported before anything that's wrong with a piece.
+- A margin that's negative, or that leaves no pixel in the middle, is `bad_margin`, which names no
+  piece. It's checked after the other settings.
