@@ -152,6 +152,21 @@ test "a clash names the earliest piece that's in the way" {
   expect pack([wide, square_at(0.0, 0.0), square_at(40.0, 0.0)], small) fails :clash(2, 1)
 }
 
+test "a twin that's off the sheet or clashes counts at its original's place" {
+  wide = twin_of(2, locked(block(70, 1)))
+  expect pack([wide, square_at(95.0, 50.0), square_at(0.0, 0.0)], small) fails :off_sheet(1)
+
+  pieces = [twin_of(3, locked(block(70, 1)))] + [0.0, 5.0, 40.0].map(x => square_at(x, 0.0))
+  expect pack(pieces, small) fails :clash(2, 1)
+}
+
+test "a placement with a scale below the limit is a bad pin" {
+  speck = Piece { ..block(1, 1), surface_area: 1e-30, sizing: :importance(1e-30) }
+  placement = pack([speck, Piece { ..block(1, 1), sizing: :importance(1e30) }], small).placements[0]
+  expect placement.scale < 1e-30
+  expect pack([pinned(speck, pin_of(placement))], small) fails :bad_pin(0)
+}
+
 test "an earlier reason comes before an earlier piece" {
   var pieces = List.filled(2, square_at(0.0, 0.0)) + [square_at(95.0, 0.0)]
   expect pack(pieces, small) fails :off_sheet(2)
