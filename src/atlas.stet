@@ -10,6 +10,7 @@ pub type Atlas {
   pub readonly size: Size,
   pub readonly max_sheets: Int,
   pub readonly padding: Size,
+  pub readonly margin: Size,
   // They run up to the last that has a mask, even if an earlier one is empty.
   pub readonly sheets_used: Int = 0,
   // Only those that have a mask, by number and in the order that they were begun. A caller may
@@ -27,12 +28,14 @@ pub type Atlas {
   claim every j in 0..@placed.size {
     every i in 0..j { keep_apart(@placed[i], @placed[j], @padding) }
   }
-  // **Nothing is lost.** Each mask is wholly on a sheet that's allowed.
+  // **Nothing is lost,** and **Margin.** Each mask is inside the margin of a sheet that's allowed.
   claim @sheets_used <= max(@max_sheets, 0)
   claim every number, _ in @sheets { 0 <= number < @sheets_used }
-  claim every each in @placed { 0 <= each.sheet < @sheets_used and is_on_sheet(each, @size) }
+  claim every each in @placed {
+    0 <= each.sheet < @sheets_used and is_on_sheet(each, @size, @margin)
+  }
   // Those stay true because only free pixels are given out.
-  claim every _, sheet in @sheets { is_within(sheet, @size) }
+  claim every _, sheet in @sheets { is_within(sheet, @size, @margin) }
   claim every each in @placed {
     @sheets.has(each.sheet) and is_fenced(each, @sheets[each.sheet], @padding)
   }
@@ -48,16 +51,21 @@ pub spec fn keep_apart(a: Placed, b: Placed, padding: Int) -> Bool {
   }
 }
 
-pub spec fn is_on_sheet(placed: Placed, size: Int) -> Bool {
+pub spec fn is_on_sheet(placed: Placed, size: Int, margin: Int) -> Bool {
   every x: Int, y: Int {
-    if covers(placed.mask, placed.offset, x, y) { 0 <= x < size and 0 <= y < size }
+    if covers(placed.mask, placed.offset, x, y) { is_inside(x, y, size, margin) }
   }
 }
 
-spec fn is_within(sheet: Sheet, size: Int) -> Bool {
+spec fn is_within(sheet: Sheet, size: Int, margin: Int) -> Bool {
   every x: Int, y: Int {
-    if sheet.is_free(x, y) { 0 <= x < size and 0 <= y < size }
+    if sheet.is_free(x, y) { is_inside(x, y, size, margin) }
   }
+}
+
+// Whether a pixel is on a sheet, and not in its margin.
+spec fn is_inside(x: Int, y: Int, size: Int, margin: Int) -> Bool {
+  margin <= x < size - margin and margin <= y < size - margin
 }
 
 spec fn is_fenced(placed: Placed, sheet: Sheet, padding: Int) -> Bool {
@@ -76,8 +84,8 @@ data Kind { width: Int, height: Int, area: Int, choices: Int }
 // `position` is a sheet's place in the order that they were begun.
 data Start { position: Size, y: Size }
 
-pub fn Atlas.new(size: Size, max_sheets: Int, padding: Size) -> Atlas {
-  Atlas { size, max_sheets, padding }
+pub fn Atlas.new(size: Size, max_sheets: Int, padding: Size, margin: Size = 0) -> Atlas {
+  Atlas { size, max_sheets, padding, margin }
 }
 
 // Places one of `choices`, which are the ways that a piece may be turned, low on an early sheet.
@@ -95,12 +103,13 @@ pub fn Atlas.add(edit self, choices: [Mask]) -> Spot? {
 
   claim @sheets_used >= old @sheets_used
   claim @size == old @size and @max_sheets == old @max_sheets and @padding == old @padding
+  claim @margin == old @margin
 
   kind = kind_of(try choices.first(), choices.size)
   var found = @find_quickly(choices, @starts.get(kind) else Start { position: 0, y: 0 })
   if found is none { found = @find_anywhere(choices) }
   if found is none and @first_empty_sheet() is some(number) {
-    fresh = Sheet.new(@size)
+    fresh = Sheet.new(@size, @margin)
     found = lowest_spot(fresh, number, choices, 0, @is_close)
     if found is not none { @begin(number, fresh) }
   }
@@ -121,8 +130,9 @@ pub fn Atlas.add_at(edit self, mask: Mask, sheet: Int, offset: Offset) -> Bool {
 
   claim @sheets_used >= old @sheets_used
   claim @size == old @size and @max_sheets == old @max_sheets and @padding == old @padding
+  claim @margin == old @margin
 
-  if not @sheets.has(sheet) { @begin(sheet, Sheet.new(@size)) }
+  if not @sheets.has(sheet) { @begin(sheet, Sheet.new(@size, @margin)) }
   if not @sheets[sheet].has_room_at(mask, offset) { return false }
   @put(mask, sheet, offset)
   true
@@ -133,6 +143,7 @@ pub fn Atlas.add_at(edit self, mask: Mask, sheet: Int, offset: Offset) -> Bool {
 pub fn Atlas.reserve_one_of(edit self, pixels: [Offset], sheet: Int) {
   claim @placed == old @placed and @sheets_used == old @sheets_used
   claim @size == old @size and @max_sheets == old @max_sheets and @padding == old @padding
+  claim @margin == old @margin
 
   dot = Mask { width: 1, rows: [[Span { left: 0, right: 1 }]] }
   pixel = pixels.first_where(each => @sheets[sheet].has_room_at(dot, each)) else pixels[0]
@@ -148,7 +159,9 @@ fn Atlas.first_empty_sheet(self) -> Int? {
 }
 
 fn Atlas.begin(edit self, number: Int, take fresh: Sheet) {
-  proved require 0 <= number < @max_sheets, not @sheets.has(number), is_within(fresh, @size)
+  proved require 0 <= number < @max_sheets,
+    not @sheets.has(number),
+    is_within(fresh, @size, @margin)
 
   @sheets[number] = fresh
   @sheets_used = max(@sheets_used, number + 1)

@@ -75,3 +75,19 @@ test "pieces stay apart, and one is refused only if the plain model has no room 
     taken[spot.sheet].append(pixels)
   }
 }
+
+test "a margin leaves the places of a smaller sheet, moved in" (
+  pieces: List<(Bits, Bits, Stretch)>,
+  padding: Padding,
+) {
+  margin = each(1, 5)
+  var plain = Atlas.new(14, 2, padding), framed = Atlas.new(14 + 2 * margin, 2, padding, margin)
+  for (first, second, stretch) in pieces {
+    choices = [stretched(mask_of(first), stretch), mask_of(second)]
+    moved = plain.add(choices).map(spot => {
+      Spot { ..spot, offset: Offset { x: spot.offset.x + margin, y: spot.offset.y + margin } }
+    })
+
+    expect framed.add(choices) == moved
+  }
+}

@@ -50,7 +50,7 @@ pub spec fn have_own_rooms(
       rooms[i],
       settings,
     )
-      and is_on_sheet(rooms[i], settings.sheet_size)
+      and is_on_sheet(rooms[i], settings.sheet_size, 0)
       and every j, other in pieces {
         if (piece.twin?.original else i) != (other.twin?.original else j) {
           keep_apart(rooms[i], rooms[j], settings.padding)

@@ -13,10 +13,11 @@ pub spec fn Row.is_free(self, x: Int) -> Bool {
   any gap in @gaps { gap.left <= x < gap.right }
 }
 
-pub fn Row.new(width: Size) -> Row {
-  claim every x: Int { result.is_free(x) == (0 <= x < width) }
+pub fn Row.new(width: Size, margin: Size = 0) -> Row {
+  require 2 * margin <= width
+  claim every x: Int { result.is_free(x) == (margin <= x < width - margin) }
 
-  Row { gaps: [Span { left: 0, right: width }] }
+  Row { gaps: [Span { left: margin, right: width - margin }] }
 }
 
 // Returns the first x, from `from` on, at which `width` pixels in a row are free.

@@ -6,11 +6,11 @@ import ./row { Row }
 // Where a mask's origin is on a sheet.
 pub data Offset { x: Int, y: Int }
 
-// A pixel is free if it's neither under a mask nor in the padding around one.
-pub type Sheet { rows: List<Row> }
+// A pixel is free unless it's in the margin, under a mask or in the padding around one.
+pub type Sheet { rows: List<Row>, margin: Size }
 
 pub spec fn Sheet.is_free(self, x: Int, y: Int) -> Bool {
-  0 <= y < @rows.size and @rows[y].is_free(x)
+  @margin <= y < @rows.size - @margin and @rows[y].is_free(x)
 }
 
 // Whether a mask at an offset has the sheet's pixel (x, y).
@@ -31,7 +31,7 @@ spec fn spans_reach(spans: [Span], shift: Int, padding: Int, x: Int) -> Bool {
 }
 
 pub spec fn Sheet.fits(self, mask: Mask, offset: Offset) -> Bool {
-  0 <= offset.y <= @rows.size - mask.rows.size
+  @margin <= offset.y <= @rows.size - @margin - mask.rows.size
     and every at in 0..mask.rows.size { spans_fit(@rows[offset.y + at], mask.rows[at], offset.x) }
 }
 
@@ -41,15 +41,20 @@ spec fn spans_fit(row: Row, spans: [Span], shift: Int) -> Bool {
   }
 }
 
-pub fn Sheet.new(size: Size) -> Sheet {
-  claim every x: Int, y: Int { result.is_free(x, y) == (0 <= x < size and 0 <= y < size) }
+pub fn Sheet.new(size: Size, margin: Size = 0) -> Sheet {
+  claim every x: Int, y: Int {
+    result.is_free(x, y) == (margin <= x < size - margin and margin <= y < size - margin)
+  }
 
-  Sheet { rows: List.filled(size, Row.new(size)) }
+  Sheet { rows: List.filled(size, Row.new(size, margin)), margin }
 }
 
-// Whether all of a mask's pixels are free, at an offset that keeps its rows on the sheet.
+// Where the margin begins, on the right and at the top.
+fn Sheet.far_edge(self) -> Int { @rows.size - @margin }
+
+// Whether all of a mask's pixels are free, at an offset that keeps its rows out of the margin.
 pub fn Sheet.has_room_at(self, mask: Mask, offset: Offset) -> Bool {
-  require 0 <= offset.y <= @rows.size - mask.rows.size
+  require @margin <= offset.y <= @far_edge() - mask.rows.size
   claim if result { @fits(mask, offset) }
 
   @slide_rows(mask, offset.x, offset.y, 1) == offset.x
@@ -59,7 +64,7 @@ pub fn Sheet.has_room_at(self, mask: Mask, offset: Offset) -> Bool {
 pub fn Sheet.find_room(self, mask: Mask) -> Offset? {
   claim if result is some(offset) { @fits(mask, offset) }
 
-  for y in 0..=@rows.size - mask.rows.size {
+  for y in @margin..=@far_edge() - mask.rows.size {
     if @leftmost_room(mask, y) is some(x) { return Offset { x, y } }
   }
 
@@ -81,10 +86,10 @@ pub fn Sheet.find_room_quickly(
   claim if result is some(offset) { @fits(mask, offset) }
 
   step = if is_close { 1 } else { mask.rows.size / tries_per_height + 1 }
-  last = min(highest, @rows.size - mask.rows.size)
-  if lowest > last { return none }
+  (first, last) = (max(lowest, @margin), min(highest, @far_edge() - mask.rows.size))
+  if first > last { return none }
 
-  var y = lowest
+  var y = first
   loop {
     if @leftmost_room(mask, y) is some(x) { return @settle(mask, Offset { x, y }, step) }
     if y == last { return none }
@@ -100,7 +105,7 @@ fn Sheet.settle(self, mask: Mask, offset: Offset, skipped: Int) -> Offset {
   while drop > 1 {
     drop = (drop + 1) / 2
     y = best.y - drop
-    if y >= 0 and @leftmost_room(mask, y) is some(x) { best = Offset { x, y } }
+    if y >= @margin and @leftmost_room(mask, y) is some(x) { best = Offset { x, y } }
   }
 
   best
@@ -110,12 +115,12 @@ fn Sheet.settle(self, mask: Mask, offset: Offset, skipped: Int) -> Offset {
 const sample_rows = 6
 
 fn Sheet.leftmost_room(self, mask: Mask, y: Int) -> Int? {
-  require 0 <= y <= @rows.size - mask.rows.size
+  require @margin <= y <= @far_edge() - mask.rows.size
   claim if result is some(x) { @fits(mask, Offset { x, y }) }
 
   height = mask.rows.size
   step = height / sample_rows + 1
-  var x = 0
+  var x: Int = @margin
   loop {
     // Neighboring rows are much alike, so a few that are far apart rule out most offsets.
     start = x
@@ -124,7 +129,7 @@ fn Sheet.leftmost_room(self, mask: Mask, y: Int) -> Int? {
     if x > start { continue }
 
     x = try @slide_rows(mask, x, y, 1)
-    if x + mask.width > @rows.size { return none }
+    if x + mask.width > @far_edge() { return none }
     if x == start { return x }
   }
 }

@@ -6,6 +6,15 @@ test "a mask may fill the sheet, since the edges need no padding" {
   expect Sheet.new(8).find_room(solid_mask(1, 9)) is none
 }
 
+test "a mask may lie right against the margin, but not in it" {
+  sheet = Sheet.new(12, 2)
+  expect sheet.find_room(solid_mask(8, 8)) == Offset { x: 2, y: 2 }
+  expect sheet.find_room_quickly(solid_mask(8, 8), 0, 12) == Offset { x: 2, y: 2 }
+
+  larger = each(solid_mask(9, 1), solid_mask(1, 9))
+  expect sheet.find_room(larger) is none and sheet.find_room_quickly(larger, 0, 12) is none
+}
+
 test "the next mask is just the padding away" {
   var sheet = Sheet.new(10)
   sheet.occupy(solid_mask(4, 4), Offset { x: 0, y: 0 }, 2)
