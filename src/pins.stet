@@ -7,6 +7,7 @@ import ./job {
   is_in_range, is_pinned, is_valid_job, is_valid_piece, original_of,
 }
 import ./layout { Placement }
+import ./mask { Span }
 import ./promises {
   are_stacked, has_room, is_center, is_placed_as_asked, is_within_sheet, may_turn,
 }
@@ -152,6 +153,7 @@ fn atlas_of(stacks: [Stack], pieces: [Piece], placements: [Placement?], settings
   }
 
   var atlas = Atlas.new(settings.sheet_size, settings.max_sheets, settings.padding)
+  usable = Span { left: 0, right: settings.sheet_size }
   var done = List<Stamped>(), tied = List<Stamped>()
   for at, stack in stacks {
     invariant atlas.placed.size == at and every i in 0..at {
@@ -159,9 +161,9 @@ fn atlas_of(stacks: [Stack], pieces: [Piece], placements: [Placement?], settings
     }
 
     shapes = shapes_of(stack, pieces, placements)
-    (stamp, sheet) = (Stamp.of(shapes, settings.sheet_size), sheet_of(stack, pieces))
+    (stamp, sheet) = (Stamp.of(shapes, usable), sheet_of(stack, pieces))
     mask = stamp.mask()
-    prove is_stamp_of(mask, stamp.offset(), shapes, settings.sheet_size)
+    prove is_stamp_of(mask, stamp.offset(), shapes, usable)
     prove holds_stack(
       Placed { mask, sheet, offset: stamp.offset() },
       stack.original,

@@ -5,6 +5,7 @@ import ./border { stays_near }
 import ./geometry { Bounds, Point, Shape, Transform, has_axes, is_center_of }
 import ./job { Piece, Pin, Settings, is_box_of, is_pinned, is_valid_job }
 import ./layout { Layout, Placement }
+import ./mask { Span }
 import ./sizing { is_allowed_base }
 import ./stack { holds_piece, is_transformed }
 import ./stamp { is_stamped }
@@ -82,7 +83,7 @@ pub spec fn is_stamped_in(
   any shape: Shape {
     is_transformed(shape, piece, transform)
       and is_within_sheet(shape, sheet_size)
-      and is_stamped(room.mask, room.offset, shape, sheet_size)
+      and is_stamped(room.mask, room.offset, shape, Span { left: 0, right: sheet_size })
   }
 }
 

@@ -33,33 +33,34 @@ data Cut { span: Span, ring: Size, winding: Int }
 // Whether a mask and its offset are those of a stamp, which was made from `shape` and perhaps
 // others.
 // The proofs stop here: that a stamp covers what it's given is only tested.
-pub spec fn is_stamped(mask: Mask, offset: Offset, shape: Shape, sheet_size: Int) -> Bool {
+pub spec fn is_stamped(mask: Mask, offset: Offset, shape: Shape, usable: Span) -> Bool {
   opaque
   any shapes: List<Shape> {
-    is_stamp_of(mask, offset, shapes, sheet_size) and any each in shapes { identical(each, shape) }
+    is_stamp_of(mask, offset, shapes, usable) and any each in shapes { identical(each, shape) }
   }
 }
 
-pub spec fn is_stamp_of(mask: Mask, offset: Offset, shapes: [Shape], sheet_size: Int) -> Bool {
+pub spec fn is_stamp_of(mask: Mask, offset: Offset, shapes: [Shape], usable: Span) -> Bool {
   opaque
-  Stamp.of(shapes, sheet_size) returns _
-    and Stamp.of(shapes, sheet_size).mask() returns _
-    and Stamp.of(shapes, sheet_size).mask() == mask
-    and Stamp.of(shapes, sheet_size).offset() == offset
+  Stamp.of(shapes, usable) returns _
+    and Stamp.of(shapes, usable).mask() returns _
+    and Stamp.of(shapes, usable).mask() == mask
+    and Stamp.of(shapes, usable).offset() == offset
 }
 
-// The shapes have to lie on the sheet, give or take `slack`.
-pub fn Stamp.of(shapes: [Shape], sheet_size: Int) -> Stamp {
+// `usable` is the sheet's pixels along either axis, without its margin. The shapes have to lie
+// within those, give or take `slack`.
+pub fn Stamp.of(shapes: [Shape], usable: Span) -> Stamp {
   var bounds = Bounds.empty()
   for shape in shapes {
     bounds.include(shape.outline)
     for hole in shape.holes { bounds.include(hole) }
   }
 
-  columns = reached(bounds.low.x, bounds.high.x, sheet_size)
-  rows = reached(bounds.low.y, bounds.high.y, sheet_size)
+  columns = reached(bounds.low.x, bounds.high.x, usable)
+  rows = reached(bounds.low.y, bounds.high.y, usable)
   var bands = List.filled(2 * (rows.right - rows.left) + 1, List<Span>())
-  for shape in shapes { draw(edit bands, 2 * rows.left, shape, sheet_size) }
+  for shape in shapes { draw(edit bands, 2 * rows.left, shape, usable) }
   for edit band in bands { join(edit band) }
   Stamp { columns, rows, ties: ties_of(bands, columns, rows), bands }
 }
@@ -114,16 +115,17 @@ fn are_near(a: Span, b: Span, padding: Int) -> Bool {
 fn is_line(span: Span) -> Bool { span.left == span.right }
 
 // Returns the pixels along one axis that `low` to `high` reaches into, or else the line that it's
-// on. A line at the sheet's edge only has a pixel on one side, and so counts as that pixel.
-fn reached(low: F64, high: F64, sheet_size: Int) -> Span {
+// on. A line at the sheet's edge or its margin only has a usable pixel on one side, and so counts
+// as that pixel.
+fn reached(low: F64, high: F64, usable: Span) -> Span {
   Span {
-    left: (low + slack).floor().to_int_clamped(0, sheet_size - 1),
-    right: (high - slack).ceil().to_int_clamped(1, sheet_size),
+    left: (low + slack).floor().to_int_clamped(usable.left, usable.right - 1),
+    right: (high - slack).ceil().to_int_clamped(usable.left + 1, usable.right),
   }
 }
 
-fn band_at(y: F64, sheet_size: Int) -> Int {
-  rows = reached(y, y, sheet_size)
+fn band_at(y: F64, usable: Span) -> Int {
+  rows = reached(y, y, usable)
   rows.left + rows.right
 }
 
@@ -134,10 +136,10 @@ fn top_of(band: Int) -> F64 {
 // Adds a shape's edges and its inside. That has to be no more than `Mask.of` took for it, which
 // goes by a ring's signed area. Rounding can flip the sign of that, so here each ring is counted by
 // itself.
-fn draw(edit bands: [List<Span>], first_band: Int, shape: Shape, sheet_size: Int) {
+fn draw(edit bands: [List<Span>], first_band: Int, shape: Shape, usable: Span) {
   var cuts = List.filled(bands.size, List<Cut>())
-  trace_ring(edit cuts, first_band, shape.outline, 0, sheet_size)
-  for at, hole in shape.holes { trace_ring(edit cuts, first_band, hole, at + 1, sheet_size) }
+  trace_ring(edit cuts, first_band, shape.outline, 0, usable)
+  for at, hole in shape.holes { trace_ring(edit cuts, first_band, hole, at + 1, usable) }
 
   // These are back at 0 after each band, since a ring runs down as often as up.
   var turns = List.filled(shape.holes.size + 1, 0), layers = 0
@@ -154,22 +156,16 @@ fn draw(edit bands: [List<Span>], first_band: Int, shape: Shape, sheet_size: Int
   }
 }
 
-fn trace_ring(
-  edit cuts: [List<Cut>],
-  first_band: Int,
-  points: [Point],
-  ring: Size,
-  sheet_size: Int,
-) {
+fn trace_ring(edit cuts: [List<Cut>], first_band: Int, points: [Point], ring: Size, usable: Span) {
   for i, from in points {
     to = points[(i + 1) % points.size]
     (low, high, direction) = if from.y < to.y { (from, to, 1) } else { (to, from, -1) }
-    last = band_at(high.y, sheet_size)
+    last = band_at(high.y, usable)
 
     var enters = low.x
-    for band in band_at(low.y, sheet_size)..=last {
+    for band in band_at(low.y, usable)..=last {
       leaves = if band == last { high.x } else { x_at(low, high, top_of(band)) }
-      span = reached(min(enters, leaves), max(enters, leaves), sheet_size)
+      span = reached(min(enters, leaves), max(enters, leaves), usable)
       winding = if band % 2 == 1 and low.y <= F64(band) / 2.0 < high.y { direction } else { 0 }
       cuts[band - first_band].push(Cut { span, ring, winding })
       enters = leaves

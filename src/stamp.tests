@@ -3,9 +3,11 @@ import /tests/coverage { covered_pixels }
 import /tests/pixels { Pixel, are_apart, pixels_of }
 import /tests/shapes { rectangle, ring }
 
+const whole_sheet = Span { left: 0, right: 8 }
+
 // The outline comes first, and then the holes.
-fn stamp_of(rings: [Ring]) -> Stamp {
-  Stamp.of([Shape { outline: rings[0], holes: rings[1..] }], 8)
+fn stamp_of(rings: [Ring], usable: Span = whole_sheet) -> Stamp {
+  Stamp.of([Shape { outline: rings[0], holes: rings[1..] }], usable)
 }
 
 fn Stamp.pixels(self) -> List<Pixel> { pixels_of(@mask(), @offset().x, @offset().y) }
@@ -44,6 +46,12 @@ test "a speck takes a pixel, or one of those that it's between" {
   expect speck(2.0, 3.0 + hair()).choices() == [[(2, 3), (1, 3), (2, 2), (1, 2)]]
 }
 
+test "a speck on the margin's line takes the pixel that's inside it" {
+  usable = Span { left: 2, right: 6 }
+  expect stamp_of([[Point { x: 2.0 + hair(), y: 6.0 + hair() }]], usable).pixels() == [(2, 5)]
+  expect stamp_of([[Point { x: 6.0 + hair(), y: 3.0 }]], usable).choices() == [[(5, 3), (5, 2)]]
+}
+
 test "a hairline on a line takes a pixel all along it, and rather inside its piece's box" {
   stamp = stamp_of([ring([(1, 1), (2, 1), (2, 2), (4, 2), (1, 2)])])
   expect stamp.pixels() == [(1, 1)] and stamp.choices() == [[(2, 1), (2, 2)], [(3, 1), (3, 2)]]
@@ -66,7 +74,7 @@ fn ring_of(corners: Corners) -> Ring {
 // The proofs of no overlap and of the padding rest on this.
 test "a stamp has every pixel that any of its shapes reaches into" (first: Rings, second: Rings) {
   shapes = [first, second].map(rings => rings.map(corners => ring_of(corners)))
-  stamp = Stamp.of(shapes.map(rings => Shape { outline: rings[0], holes: rings[1..] }), 8)
+  stamp = Stamp.of(shapes.map(rings => Shape { outline: rings[0], holes: rings[1..] }), whole_sheet)
   pixels = stamp.pixels()
   expect shapes.all(rings => covered_pixels(rings, 5e-10).all(pixel => pixels.has(pixel)))
   expect not (pixels.is_empty() and stamp.ties.is_empty())
