@@ -96,6 +96,7 @@ export fn describe(problem: Problem) -> Text { "{problem}" }
 export fn piece_at_fault(problem: Problem) -> Int? {
   match problem {
     :bad_sheet_size | :bad_sheet_count | :bad_padding | :bad_max_detail | :bad_min_detail => none
+    :bad_margin => none
     :bad_point(piece) | :flat_outline(piece) | :bad_surface_area(piece) | :bad_sizing(piece) =>
       piece
     :bad_rotation(piece) | :bad_original(piece) | :sized_unlike_original(piece) => piece
@@ -207,8 +208,7 @@ fn lay_out_at_least_detail(
   match take lay_out(pieces, flat_areas, pinned.searched_closely(), stacks, settings, least) {
     :done(layout) => layout
     :stuck_at(stuck) => {
-      too_large =
-        stacks.filter(stack => not stack.fits_alone(pieces, flat_areas, least, settings.sheet_size))
+      too_large = stacks.filter(stack => not stack.fits_alone(pieces, flat_areas, least, settings))
 
       // A twin may be listed before its original.
       first = too_large.min_by(stack => stack.members.min() else panic("it has its original"))

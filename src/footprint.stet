@@ -42,8 +42,8 @@ spec fn is_shifted_ring(shifted: [Point], ring: [Point], shift: Point) -> Bool {
   }
 }
 
-// Returns none if the shapes are larger than a sheet.
-pub fn Footprint.of(take shapes: List<Shape>, sheet_size: Int) -> Footprint? {
+// Returns none if the shapes are wider or higher than `max_side` pixels.
+pub fn Footprint.of(take shapes: List<Shape>, max_side: Int) -> Footprint? {
   claim if result is some(footprint) {
     every shape in old shapes { is_drawn(footprint.mask, shape, footprint.center) }
   }
@@ -51,8 +51,8 @@ pub fn Footprint.of(take shapes: List<Shape>, sheet_size: Int) -> Footprint? {
   bounds = bounds_of(shapes)
 
   // A piece that's too thin for a float to tell its sides apart still takes a pixel.
-  width = max(try bounds.width().ceil().to_int(0, sheet_size), 1)
-  height = max(try bounds.height().ceil().to_int(0, sheet_size), 1)
+  width = max(try bounds.width().ceil().to_int(0, max_side), 1)
+  height = max(try bounds.height().ceil().to_int(0, max_side), 1)
   center = Point { x: -bounds.low.x, y: -bounds.low.y }
   for edit shape in shapes { shift_shape(edit shape, center) }
   mask = Mask.of(shapes, width, height)

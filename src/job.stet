@@ -63,7 +63,12 @@ pub data Settings {
   // The fewest pixels that will do for each unit of surface area, at an importance of 1. Without
   // it, the pieces are shrunk as far as it takes.
   min_detail: F64? = none,
+  // The pixels to leave empty along each edge of every sheet. `sheet_size` includes them.
+  margin: Int = 0,
 }
+
+// Returns the side of the square that's left inside the margin, in pixels.
+pub fn Settings.inner_size(self) -> Int { @sheet_size - 2 * @margin }
 
 // Why a job was refused. Where a case has a number, it's the index of the piece at fault.
 pub type Problem =
@@ -82,7 +87,8 @@ pub type Problem =
   // No room was found for this piece, even with all but the locked ones shrunk to a pixel.
   | no_room(Int)
   | bad_min_detail
-  // At the least detail, this piece and its twins fit no empty sheet at any angle that they permit.
+  // At the least detail, this piece and its twins don't fit inside the margin of an empty sheet, at
+  // any angle that they permit.
   | too_large(Int)
   // At the least detail each piece would fit alone, but no room was found for this one.
   | too_crowded(Int)
@@ -91,11 +97,12 @@ pub type Problem =
   | forbidden_angle(Int)
   // This twin's pin doesn't put it on a pinned original.
   | parted_twins(Int)
-  // This pinned piece, with its twins, isn't wholly on a sheet that's allowed.
+  // This pinned piece, with its twins, isn't wholly inside the margin of a sheet that's allowed.
   | off_sheet(Int)
   // This pinned piece, with its twins, overlaps the second or lacks the padding from it. That's the
   // earliest such piece.
   | clash(Int, Int)
+  | bad_margin
 
 Problem is Shown {
   fn text(self) -> Text {
@@ -125,9 +132,11 @@ Problem is Shown {
         "piece {piece} is pinned at an angle that it or one of its twins doesn't permit"
       :parted_twins(piece) =>
         "piece {piece} is pinned, so its original has to be, at the same sheet, angle and center"
-      :off_sheet(piece) => "piece {piece} is pinned where it or a twin isn't wholly on a sheet"
+      :off_sheet(piece) =>
+        "piece {piece} is pinned where it or a twin isn't wholly on a sheet, or is in its margin"
       :clash(piece, earlier) =>
         "piece {piece} is pinned where it overlaps piece {earlier}, or lacks the padding from it"
+      :bad_margin => "the margin has to be 0 or more, and leave a pixel in the middle of a sheet"
     }
   }
 }
@@ -228,6 +237,7 @@ pub spec fn is_valid_job(pieces: [Piece], settings: Settings) -> Bool {
     and (if settings.min_detail is some(least) {
       1e-30 <= least <= 1e30 and if settings.max_detail is some(most) { least <= most }
     })
+    and 0 <= 2 * settings.margin < settings.sheet_size
     and (every piece in pieces { is_valid_piece(piece) })
     and has_originals(pieces)
     and every piece in pieces {
@@ -289,6 +299,8 @@ pub fn check_job(pieces: [Piece], settings: Settings) fails Problem {
     if not is_amount(least) { fail :bad_min_detail }
     if settings.max_detail is some(most) and least > most { fail :bad_min_detail }
   }
+
+  if not 0 <= settings.margin <= (settings.sheet_size - 1) / 2 { fail :bad_margin }
 
   for index, piece in pieces { check_piece(piece, index) }
   for index in 0..pieces.size { check_twin(pieces, index) }

@@ -164,6 +164,7 @@ fn lay_out_in_order(
   spec var slots = pieces.map(_ => 0)
   for stack in stacks {
     invariant atlas.size == settings.sheet_size and atlas.padding == settings.padding
+    invariant atlas.margin == settings.margin
     invariant slots.size == pieces.size and pinned.atlas.placed.is_prefix_of(atlas.placed)
     invariant every original, each in positions {
       if each is some(position) {
@@ -245,6 +246,7 @@ fn add_stack(
   }
 
   claim atlas.size == old atlas.size and atlas.padding == old atlas.padding
+  claim atlas.margin == old atlas.margin
   claim if result is some(position) and stack.is_complete(pieces) {
     atlas.placed.size == (old atlas.placed).size + 1
       and (old atlas.placed).is_prefix_of(atlas.placed)
@@ -260,8 +262,7 @@ fn add_stack(
       }
     }
 
-    footprint =
-      stack.footprint(pieces, flat_areas, base, rotation, settings.sheet_size) else continue
+    footprint = stack.footprint(pieces, flat_areas, base, rotation, settings) else continue
     turns.push((rotation, footprint.center))
     masks.push(footprint.mask)
   }

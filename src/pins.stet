@@ -30,6 +30,7 @@ pub spec fn Pinned.is_of(self, pieces: [Piece], settings: Settings) -> Bool {
   @atlas.size == settings.sheet_size
     and @atlas.max_sheets == settings.max_sheets
     and @atlas.padding == settings.padding
+    and @atlas.margin == settings.margin
     and follow_pins(@placements, pieces)
     and @slots.size == pieces.size
     and (every i, piece in pieces {
@@ -97,7 +98,7 @@ pub fn Pinned.of(pieces: [Piece], flat_areas: [F64], stacks: [Stack], settings: 
   for stack in held {
     is_allowed = sheet_of(stack, pieces) < settings.max_sheets
     shapes = shapes_of(stack, pieces, placements)
-    if not (is_allowed and shapes.all(shape => is_on_sheet(shape, settings.sheet_size))) {
+    if not (is_allowed and shapes.all(shape => is_on_sheet(shape, settings))) {
       fail :off_sheet(stack.original)
     }
   }
@@ -136,14 +137,13 @@ fn atlas_of(stacks: [Stack], pieces: [Piece], placements: [Placement?], settings
   proved require is_valid_job(pieces, settings),
     are_stacks_of(stacks, pieces),
     follow_pins(placements, pieces)
-  proved require every stack in stacks {
-    stays_on_sheet(stack, pieces, placements, settings.sheet_size)
-  }
+  proved require every stack in stacks { stays_on_sheet(stack, pieces, placements, settings) }
 
   claim if succeeds {
     result.size == settings.sheet_size
       and result.max_sheets == settings.max_sheets
       and result.padding == settings.padding
+      and result.margin == settings.margin
       and result.placed.size == stacks.size
       and every at, stack in stacks {
         holds_stack(result.placed[at], stack.original, pieces, placements, settings)
@@ -152,8 +152,8 @@ fn atlas_of(stacks: [Stack], pieces: [Piece], placements: [Placement?], settings
     not stacks.is_empty() and fails :clash(_, _)
   }
 
-  var atlas = Atlas.new(settings.sheet_size, settings.max_sheets, settings.padding)
-  usable = Span { left: 0, right: settings.sheet_size }
+  var atlas = Atlas.new(settings.sheet_size, settings.max_sheets, settings.padding, settings.margin)
+  usable = Span { left: settings.margin, right: settings.sheet_size - settings.margin }
   var done = List<Stamped>(), tied = List<Stamped>()
   for at, stack in stacks {
     invariant atlas.placed.size == at and every i in 0..at {
@@ -217,18 +217,20 @@ spec fn stays_on_sheet(
   stack: Stack,
   pieces: [Piece],
   placements: [Placement?],
-  sheet_size: Int,
+  settings: Settings,
 ) -> Bool {
   opaque
   shapes_of(stack, pieces, placements) returns _
-    and every shape in shapes_of(stack, pieces, placements) { is_within_sheet(shape, sheet_size) }
+    and every shape in shapes_of(stack, pieces, placements) { is_within_sheet(shape, settings) }
 }
 
-fn is_on_sheet(shape: Shape, sheet_size: Int) -> Bool {
-  claim if result and 1 <= sheet_size <= 65_536 { is_within_sheet(shape, sheet_size) }
+fn is_on_sheet(shape: Shape, settings: Settings) -> Bool {
+  claim if result and 0 <= 2 * settings.margin < settings.sheet_size <= 65_536 {
+    is_within_sheet(shape, settings)
+  }
 
-  far = F64(sheet_size) + slack
-  is_between(shape.outline, -slack, far) and shape.holes.all(hole => is_between(hole, -slack, far))
+  (near, far) = (F64(settings.margin) - slack, F64(settings.sheet_size - settings.margin) + slack)
+  is_between(shape.outline, near, far) and shape.holes.all(hole => is_between(hole, near, far))
 }
 
 fn is_between(ring: [Point], low: F64, high: F64) -> Bool {

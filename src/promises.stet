@@ -34,8 +34,9 @@ pub spec fn is_placed_as_asked(piece: Piece, placement: Placement) -> Bool {
     and if piece.sizing is :pinned(pin) { is_pinned_at(placement, pin) }
 }
 
-// **No overlap,** **Padding** and **Nothing is lost.** A piece's room is the pixels that are kept
-// for it. Those are on the caller's sheet, and her padding away from the room of any but its twins.
+// **No overlap,** **Padding,** **Nothing is lost** and **Margin.** A piece's room is the pixels
+// that are kept for it. Those are inside the margin of the caller's sheet, and her padding away
+// from the room of any but its twins.
 pub spec fn have_own_rooms(
   pieces: [Piece],
   settings: Settings,
@@ -51,7 +52,7 @@ pub spec fn have_own_rooms(
       rooms[i],
       settings,
     )
-      and is_on_sheet(rooms[i], settings.sheet_size, 0)
+      and is_on_sheet(rooms[i], settings.sheet_size, settings.margin)
       and every j, other in pieces {
         if (piece.twin?.original else i) != (other.twin?.original else j) {
           keep_apart(rooms[i], rooms[j], settings.padding)
@@ -68,30 +69,30 @@ pub spec fn has_room(
   settings: Settings,
 ) -> Bool {
   if not is_held { return lies_in(piece, placement, room) }
-  placement.sheet == room.sheet
-    and is_stamped_in(piece, placement.transform, room, settings.sheet_size)
+  placement.sheet == room.sheet and is_stamped_in(piece, placement.transform, room, settings)
 }
 
-// A pinned piece or its twin is drawn just where its transform puts it, which is on the sheet.
+// A pinned piece or its twin is drawn just where its transform puts it, which is inside the margin.
 pub spec fn is_stamped_in(
   piece: Piece,
   transform: Transform,
   room: Placed,
-  sheet_size: Int,
+  settings: Settings,
 ) -> Bool {
   opaque
+  usable = Span { left: settings.margin, right: settings.sheet_size - settings.margin }
   any shape: Shape {
     is_transformed(shape, piece, transform)
-      and is_within_sheet(shape, sheet_size)
-      and is_stamped(room.mask, room.offset, shape, Span { left: 0, right: sheet_size })
+      and is_within_sheet(shape, settings)
+      and is_stamped(room.mask, room.offset, shape, usable)
   }
 }
 
 // A billionth of a pixel may be put down to rounding.
-pub spec fn is_within_sheet(shape: Shape, sheet_size: Int) -> Bool {
+pub spec fn is_within_sheet(shape: Shape, settings: Settings) -> Bool {
   opaque
-  far = F64(sheet_size) + 1e-9
-  shape.is_within(Bounds { low: Point { x: -1e-9, y: -1e-9 }, high: Point { x: far, y: far } })
+  (near, far) = (F64(settings.margin) - 1e-9, F64(settings.sheet_size - settings.margin) + 1e-9)
+  shape.is_within(Bounds { low: Point { x: near, y: near }, high: Point { x: far, y: far } })
 }
 
 // Whether a placement takes a piece to where it was drawn in its room.

@@ -66,8 +66,8 @@ pub fn detail_range(pieces: [Piece], flat_areas: [F64], settings: Settings) -> D
     low = min(low, half_a_pixel * half_a_pixel)
   }
 
-  // The longest piece goes from half a pixel to twice a sheet's side.
-  growth = 4.0 * F64(settings.sheet_size)
+  // The longest piece goes from half a pixel to twice the side of what's inside the margin.
+  growth = 4.0 * F64(settings.inner_size())
   high = min(low * (growth * growth), settings.max_detail else F64.infinity())
   DetailRange { low: min(low, high), high }
 }
@@ -89,6 +89,6 @@ pub fn first_guess(
     wanted_area += pixel_area_of(piece, flat_areas[i], 1.0)
   }
 
-  room = F64(min(settings.max_sheets, pieces.size)) * F64(settings.sheet_size).powi(2)
+  room = F64(min(settings.max_sheets, pieces.size)) * F64(settings.inner_size()).powi(2)
   min(max(room / wanted_area, range.low), range.high)
 }

@@ -2,7 +2,7 @@
 
 import ./footprint { Footprint, is_drawn }
 import ./geometry { Point, Shape, Transform }
-import ./job { Piece, Problem, is_pinned }
+import ./job { Piece, Problem, Settings, is_pinned }
 import ./mask { Mask }
 import ./promises { may_turn }
 import ./sizing { scale_of }
@@ -128,15 +128,15 @@ pub fn transformed(piece: Piece, transform: Transform) -> Shape {
   }
 }
 
-// Covers every member, since twins needn't match exactly. Returns none if that's larger than a
-// sheet.
+// Covers every member, since twins needn't match exactly. Returns none if that wouldn't fit inside
+// a sheet's margin.
 pub fn Stack.footprint(
   self,
   pieces: [Piece],
   flat_areas: [F64],
   base: F64,
   rotation: F64,
-  sheet_size: Int,
+  settings: Settings,
 ) -> Footprint? {
   proved require flat_areas.size == pieces.size
   claim if result is some(footprint) {
@@ -156,18 +156,18 @@ pub fn Stack.footprint(
     transformed(pieces[member], centered(pieces[member], flat_areas[member], base, rotation))
   })
 
-  Footprint.of(shapes, sheet_size)
+  Footprint.of(shapes, settings.inner_size())
 }
 
-// Whether a stack fits an empty sheet at one of its angles.
+// Whether a stack fits inside the margin of an empty sheet, at one of its angles.
 pub fn Stack.fits_alone(
   self,
   pieces: [Piece],
   flat_areas: [F64],
   base: F64,
-  sheet_size: Int,
+  settings: Settings,
 ) -> Bool {
   proved require flat_areas.size == pieces.size
 
-  @rotations.any(angle => @footprint(pieces, flat_areas, base, angle, sheet_size) is not none)
+  @rotations.any(angle => @footprint(pieces, flat_areas, base, angle, settings) is not none)
 }

@@ -236,3 +236,28 @@ test "a pinned speck takes a pixel, though it's on the lines between them" {
   pair = [speck_at(5.0, 5.0), square_at(0.0, 0.0)]
   expect pack(each(pair, pair.reversed()), Settings { sheet_size: 100 }) fails :clash(1, 0)
 }
+
+const framed = Settings { ..small, margin: 10 }
+
+test "a pin may lie right against the margin, and is measured from the whole sheet's corner" {
+  hair = each(0.0, -1e-10, 1e-10)
+  pieces = [square_at(10.0 + hair, 10.0 + hair), square_at(80.0 + hair, 80.0 + hair)]
+  placement = packed(pieces + [locked(block(10, 10))], framed).placements[2]
+  expect to_sheet(placement, point(0.0, 0.0)) == point(24.0, 10.0)
+}
+
+test "a pinned piece or its twin that's in the margin is refused, and not moved" {
+  within = each(0.0, 10.0 - 2e-9, 80.0 + 2e-9)
+  piece = each(square_at(within, 50.0), square_at(50.0, within))
+  expect pack([square_at(30.0, 30.0), piece], framed) fails :off_sheet(1)
+  expect pack([twin_of(1, locked(block(12, 1))), square_at(10.0, 10.0)], framed) fails :off_sheet(1)
+  expect describe(:off_sheet(1)).contains("margin")
+}
+
+test "a pinned speck on the margin's line takes the pixel that's inside it" {
+  speck = speck_at(each(1.0, 2.0), each(1.0, 2.0))
+  settings = Settings { sheet_size: 3, margin: 1 }
+  expect pack([speck], settings).sheets_used == 1
+  expect pack([speck, locked(block(1, 1))], settings) fails :no_room(1)
+  expect pack([speck, speck_at(1.0, 1.0)], settings) fails :clash(1, 0)
+}

@@ -20,8 +20,9 @@ pub fn expect_rules(pieces: [Piece], settings: Settings, layout: Layout) {
   for i, piece in pieces {
     expect_placed_as_reported(piece, placements[i])
     expect 0 <= placements[i].sheet < layout.sheets_used
-    edge = F64(settings.sheet_size) + rounding
-    expect placed[i].flatten().all(p => -rounding <= p.x <= edge and -rounding <= p.y <= edge)
+    near = F64(settings.margin) - rounding
+    far = F64(settings.sheet_size - settings.margin) + rounding
+    expect placed[i].flatten().all(p => near <= p.x <= far and near <= p.y <= far)
     if piece.twin is some(twin) {
       (own, other) = (placements[i], placements[twin.original])
       gap = distance(placed_center(piece, own), placed_center(pieces[twin.original], other))
