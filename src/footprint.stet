@@ -1,6 +1,7 @@
 // Finds the pixels that some shapes take, when they lie on top of each other around the origin.
 
 import ./geometry { Bounds, Point, Shape }
+import ./job { Settings }
 import ./mask { Mask }
 
 // `center` is where the shapes' origin is among the pixels.
@@ -42,17 +43,29 @@ spec fn is_shifted_ring(shifted: [Point], ring: [Point], shift: Point) -> Bool {
   }
 }
 
-// Returns none if the shapes are wider or higher than `max_side` pixels.
-pub fn Footprint.of(take shapes: List<Shape>, max_side: Int) -> Footprint? {
+// A multiple of this can be added to any place on a sheet with no rounding.
+const grain = 1.0 / 68_719_476_736.0
+
+// Returns none if the shapes wouldn't fit inside a sheet's margin.
+pub fn Footprint.of(take shapes: List<Shape>, settings: Settings) -> Footprint? {
   claim if result is some(footprint) {
     every shape in old shapes { is_drawn(footprint.mask, shape, footprint.center) }
   }
 
-  bounds = bounds_of(shapes)
+  var bounds = bounds_of(shapes)
+
+  // If the center were rounded as it's moved into place, a corner could end up a hair into the
+  // margin. Without a margin, layouts are left as they've always been.
+  if settings.margin > 0 {
+    low = bounds.low
+    bounds.include([
+      Point { x: (low.x / grain).floor() * grain, y: (low.y / grain).floor() * grain },
+    ])
+  }
 
   // A piece that's too thin for a float to tell its sides apart still takes a pixel.
-  width = max(try bounds.width().ceil().to_int(0, max_side), 1)
-  height = max(try bounds.height().ceil().to_int(0, max_side), 1)
+  width = max(try bounds.width().ceil().to_int(0, settings.inner_size()), 1)
+  height = max(try bounds.height().ceil().to_int(0, settings.inner_size()), 1)
   center = Point { x: -bounds.low.x, y: -bounds.low.y }
   for edit shape in shapes { shift_shape(edit shape, center) }
   mask = Mask.of(shapes, width, height)

@@ -156,7 +156,7 @@ pub fn Stack.footprint(
     transformed(pieces[member], centered(pieces[member], flat_areas[member], base, rotation))
   })
 
-  Footprint.of(shapes, settings.inner_size())
+  Footprint.of(shapes, settings)
 }
 
 // Whether a stack fits inside the margin of an empty sheet, at one of its angles.

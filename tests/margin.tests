@@ -4,6 +4,7 @@ import /sheet_packer { pack, piece_at_fault }
 import /src/geometry { Point }
 import /src/job { Piece, Settings, Twin }
 import /src/layout { Layout, Placement }
+import ./generated { Design, Side }
 import ./rules { expect_rules, placed_rings }
 import ./shapes { rectangle }
 
@@ -90,4 +91,18 @@ test "a bad margin is reported after the other settings, and before any piece" {
   expect piece_at_fault(:bad_margin) is none
   expect pack(pieces, Settings { ..settings, padding: -1 }) fails :bad_padding
   expect pack(pieces, Settings { ..settings, min_detail: 0.0 }) fails :bad_min_detail
+}
+
+type Margin = Int where 1 <= it <= 32_000
+
+test "not even rounding puts a corner in the margin" (design: Design, inner: Side, margin: Margin) {
+  piece = Piece { ..design.piece(), sizing: :importance(1.0) }
+  placement = pack([piece], Settings { sheet_size: inner + 2 * margin, margin }).placements[0]
+  expect lies_between(piece, placement, F64(margin), F64(margin + inner))
+}
+
+test "a tile lies against the margin and not in it, however its size is rounded" {
+  tile = Piece { ..block(1, 1), sizing: :locked_scale(F64(each(1..=100)) / 7.0) }
+  placement = packed([tile], small).placements[0]
+  expect 10.0 <= placed_rings(tile, placement)[0][0].x <= 10.0 + 1e-10
 }

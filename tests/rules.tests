@@ -20,9 +20,7 @@ pub fn expect_rules(pieces: [Piece], settings: Settings, layout: Layout) {
   for i, piece in pieces {
     expect_placed_as_reported(piece, placements[i])
     expect 0 <= placements[i].sheet < layout.sheets_used
-    near = F64(settings.margin) - rounding
-    far = F64(settings.sheet_size - settings.margin) + rounding
-    expect placed[i].flatten().all(p => near <= p.x <= far and near <= p.y <= far)
+    expect_clear_of_margin(placed[i], settings, pieces[piece.twin?.original else i])
     if piece.twin is some(twin) {
       (own, other) = (placements[i], placements[twin.original])
       gap = distance(placed_center(piece, own), placed_center(pieces[twin.original], other))
@@ -71,6 +69,13 @@ pub fn expect_rules(pieces: [Piece], settings: Settings, layout: Layout) {
   }
 
   expect_pixels_apart(pieces, settings, layout)
+}
+
+// Only a pin lets rounding put a corner in a margin.
+fn expect_clear_of_margin(rings: [Ring], settings: Settings, original: Piece) {
+  leeway = if settings.margin == 0 or original.sizing is :pinned(_) { rounding } else { 0.0 }
+  (near, far) = (F64(settings.margin) - leeway, F64(settings.sheet_size - settings.margin) + leeway)
+  expect rings.flatten().all(p => near <= p.x <= far and near <= p.y <= far)
 }
 
 // Outlines that are apart could still share a pixel, or have too few whole pixels between them.
