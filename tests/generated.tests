@@ -62,6 +62,12 @@ pub type Side = Int where 8 <= it <= 90
 pub type Padding = Int where 0 <= it <= 5
 type Stars = List<Star> where it.size <= 12
 
+// Tries some settings as they are, and with a margin added around the same room.
+pub fn with_and_without_margin(settings: Settings) -> Settings {
+  margin = each(0, 3)
+  Settings { ..settings, sheet_size: settings.sheet_size + 2 * margin, margin }
+}
+
 test "every layout keeps the rules" (
   stars: Stars,
   sheet_size: Side,
@@ -69,7 +75,8 @@ test "every layout keeps the rules" (
   padding: Padding,
 ) {
   set_time_limit(120s)
-  _ = packed_if_room(pieces_of(stars), Settings { sheet_size, max_sheets, padding })
+  settings = with_and_without_margin(Settings { sheet_size, max_sheets, padding })
+  _ = packed_if_room(pieces_of(stars), settings)
 }
 
 // Packs the pieces and checks every rule, unless they're refused for a fair lack of room.
@@ -77,7 +84,8 @@ fn packed_if_room(pieces: [Piece], settings: Settings) -> Layout? {
   layout = pack(pieces, settings) catch e {
     // Any of these pieces fits in a square of 19 pixels, so a grid of those would have had room.
     expect e is :no_room(_)
-    across = (settings.sheet_size + settings.padding) / (19 + settings.padding)
+    room = settings.sheet_size - 2 * settings.margin
+    across = (room + settings.padding) / (19 + settings.padding)
     expect pieces.size > settings.max_sheets * across.pow(2)
     return none
   }
@@ -129,7 +137,7 @@ test "pieces with crossings, hollows and holes keep the rules" (
 ) {
   set_time_limit(120s)
   pieces = designs.map(design => design.piece())
-  _ = packed_if_room(pieces, Settings { sheet_size, max_sheets, padding })
+  _ = packed_if_room(pieces, with_and_without_margin(Settings { sheet_size, max_sheets, padding }))
 }
 
 type Strays = List<(Coordinate, Coordinate, Hole)> where it.size <= 4
@@ -206,7 +214,7 @@ test "a least detail only changes a job that falls short of it, and a refusal's 
 ) {
   set_time_limit(120s)
   pieces = pieces_of(stars)
-  without = Settings { sheet_size, max_sheets, padding }
+  without = with_and_without_margin(Settings { sheet_size, max_sheets, padding })
   usual = pack(pieces, without) catch e {
     _ = pack(pieces, Settings { ..without, min_detail: 1.0 }) catch again {
       expect again == e

@@ -5,7 +5,7 @@ import /src/geometry { Mirror, Point, Ring }
 import /src/job { Piece, Pin, Settings, Twin, original_of }
 import /src/layout { Layout, Placement }
 import ./coverage { covered_pixels }
-import ./generated { Design, Level, Padding, Side }
+import ./generated { Design, Level, Padding, Side, with_and_without_margin }
 import ./pixels { are_apart }
 import ./rules { expect_pixels_apart, expect_rules, placed_rings, rounding }
 import ./shapes { rectangle }
@@ -83,7 +83,7 @@ test "any layout can be pinned, in any order, and without some of its pieces" (
 ) {
   set_time_limit(120s)
   pieces = pieces_of(parts)
-  settings = Settings { sheet_size, max_sheets, padding: each(0, padding) }
+  settings = with_and_without_margin(Settings { sheet_size, max_sheets, padding: each(0, padding) })
   layout = pack(pieces, settings) catch :no_room(_) { return }
   all = indexes(pieces)
   without_twins = all.filter(i => pieces[i].twin is none or parts[i].is_chosen)
@@ -102,7 +102,13 @@ test "the rest are packed around a layout that's pinned in part, which can be pi
   pieces = pieces_of(parts)
 
   // With a sheet for each piece, all that fitted once must fit again.
-  settings = Settings { sheet_size, max_sheets: pieces.size + 1, padding, max_detail: 0.5 }
+  settings = with_and_without_margin(Settings {
+    sheet_size,
+    max_sheets: pieces.size + 1,
+    padding,
+    max_detail: 0.5,
+  })
+
   first = pack(pieces, settings) catch :no_room(_) { return }
   is_held = indexes(pieces).map(i => parts[original_of(pieces, i)].is_chosen)
   again = List.filled_by(pieces.size, i => {
@@ -134,7 +140,7 @@ test "a piece and the specks that crowd it can be pinned, with its twin or witho
   speck = Piece { outline: rectangle(0, 0, 1, 1), surface_area: 1.0, sizing: :locked_scale(1e-30) }
   padding = each(0, 1)
   pieces = stack + List.filled((19 + padding).ceil_div(padding + 1).pow(2), speck)
-  settings = Settings { sheet_size: 19, max_sheets: 3, padding }
+  settings = with_and_without_margin(Settings { sheet_size: 19, max_sheets: 3, padding })
   layout = pack(pieces, settings)
   expect_pins_stay(pieces, settings, layout, indexes(pieces))
   expect_pins_stay(pieces, settings, layout, indexes(pieces).filter(i => i != 1).reversed())
@@ -179,18 +185,19 @@ test "pins that are put anywhere keep the rules, or are refused for a true reaso
     placed_rings(piece, placement)
   })
 
-  off = rings.find_where(each => {
-    each.flatten().any(p => min(p.x, p.y) < -rounding or max(p.x, p.y) > 48.0 + rounding)
-  })
+  margin = each(0, 3)
+  (near, far) = (F64(margin) - rounding, F64(48 - margin) + rounding)
+  off = rings.find_where(own => own.flatten().any(p => min(p.x, p.y) < near or max(p.x, p.y) > far))
 
-  (all, settings) = (pieces + [free.piece()], Settings { sheet_size: 48, max_sheets: 2, padding })
+  all = pieces + [free.piece()]
+  settings = Settings { sheet_size: 48, max_sheets: 2, padding, margin }
   if off is some(index) {
     _ = pack(all, settings) catch e {
       expect e == :off_sheet(index)
       return
     }
 
-    panic("a piece was let off the sheet")
+    panic("a piece was let off the sheet, or into its margin")
   }
 
   layout = pack(all, settings) catch :clash(later, earlier) {
