@@ -29,6 +29,9 @@ dist/test_long_twins
 build test_pins
 dist/test_pins
 
+build test_margin
+dist/test_margin
+
 build export_knight
 dist/export_knight dist/knight.svg > dist/knight.txt 2> dist/warnings.txt
 cat dist/knight.txt
@@ -46,9 +49,12 @@ warning: right arm is N pixels off left arm
 warning: right leg is N pixels off left leg
 warning: right boot is N pixels off left boot"
 
-# The numbers are the pieces, the sheet size, the sheets, the padding and the least percent filled.
+# The numbers are the pieces, the sheet size, the sheets, the padding and the least percent filled,
+# and then perhaps a seed and a margin.
 build test_large
 dist/test_large 200 1024 2 4 75
 dist/test_large 2000 4096 2 8 75
 dist/test_large 3000 4096 2 8 75
 dist/test_large 50 65536 1 16 55
+dist/test_large 2000 4096 2 8 75 1 4
+dist/test_large 50 65536 1 16 55 1 1000

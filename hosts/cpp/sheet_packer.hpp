@@ -52,6 +52,7 @@ struct Settings {
   std::int64_t padding = 0;
   std::optional<double> max_detail = {};
   std::optional<double> min_detail = {};
+  std::int64_t margin = 0;
 };
 
 struct Layout {
@@ -146,6 +147,7 @@ inline Layout pack(const std::vector<Piece> &pieces, const Settings &settings) {
   raw_settings.sheet_size = settings.sheet_size;
   raw_settings.max_sheets = settings.max_sheets;
   raw_settings.padding = settings.padding;
+  raw_settings.margin = settings.margin;
   if (settings.max_detail) raw_settings.max_detail = {true, *settings.max_detail};
   if (settings.min_detail) raw_settings.min_detail = {true, *settings.min_detail};
 

@@ -9,11 +9,10 @@
 #include <map>
 #include <random>
 
+#include "measure.hpp"
 #include "sheet_packer.hpp"
 
 using namespace sheet_packer;
-
-constexpr double rounding = 1e-9;
 
 static double area_of(const Ring &ring) {
   double doubled = 0;
@@ -63,78 +62,23 @@ static std::vector<Piece> generate(int count, unsigned seed) {
   return pieces;
 }
 
-static double distance_to_edge(Point p, Point a, Point b) {
-  double x = b.x - a.x, y = b.y - a.y;
-  double part = std::clamp(((p.x - a.x) * x + (p.y - a.y) * y) / (x * x + y * y), 0.0, 1.0);
-  return std::hypot(p.x - a.x - part * x, p.y - a.y - part * y);
-}
-
-static bool separates(Point a, Point b, Point c, Point d) {
-  auto side = [&](Point p) { return (b.x - a.x) * (p.y - a.y) - (b.y - a.y) * (p.x - a.x); };
-  return side(c) * side(d) < 0;
-}
-
-// Checks one ring's corners and edges against the other's edges. The padding is at least 1.
-static void check_clear_of(const Ring &ring, const Ring &other, double padding) {
-  for (std::size_t i = 0; i < ring.size(); i++) {
-    Point p = ring[i], q = ring[(i + 1) % ring.size()];
-    bool is_inside = false;
-    for (std::size_t j = 0; j < other.size(); j++) {
-      Point a = other[j], b = other[(j + 1) % other.size()];
-      assert(distance_to_edge(p, a, b) >= padding - rounding);
-      assert(!(separates(a, b, p, q) && separates(p, q, a, b)));
-      if ((a.y > p.y) != (b.y > p.y) && p.x < a.x + (p.y - a.y) / (b.y - a.y) * (b.x - a.x)) {
-        is_inside = !is_inside;
-      }
-    }
-
-    assert(!is_inside);
-  }
-}
-
-struct Placed {
-  Ring ring;
-  Point low{INFINITY, INFINITY}, high{-INFINITY, -INFINITY};
-  std::int64_t sheet, original;
-};
-
-static void check_apart(std::vector<Placed> placed, double padding) {
-  std::sort(placed.begin(), placed.end(), [](auto &a, auto &b) { return a.low.x < b.low.x; });
-  for (auto a = placed.begin(); a != placed.end(); a++) {
-    for (auto b = a + 1; b != placed.end() && b->low.x < a->high.x + padding; b++) {
-      if (a->sheet != b->sheet || a->original == b->original) continue;
-      if (a->low.y >= b->high.y + padding || b->low.y >= a->high.y + padding) continue;
-      check_clear_of(a->ring, b->ring, padding);
-      check_clear_of(b->ring, a->ring, padding);
-    }
-  }
-}
-
 // Returns the number of pixels that the pieces cover.
 static double check(const std::vector<Piece> &pieces, const Settings &settings, const Layout &layout) {
   assert(layout.placements.size() == pieces.size() && layout.sheets_used <= settings.max_sheets);
-  std::vector<Placed> placed(pieces.size());
+  std::vector<Placed> placed = placed_pieces(pieces, layout);
   std::map<double, double> detail_by_importance;
   double covered = 0;
   for (std::size_t i = 0; i < pieces.size(); i++) {
     const Piece &piece = pieces[i];
     const Placement &placement = layout.placements[i];
-    Placed &out = placed[i];
-    out.sheet = placement.sheet;
-    out.original = piece.twin ? piece.twin->original : i;
-    for (Point point : piece.outline) {
-      Point p = to_sheet(placement, point);
-      out.ring.push_back(p);
-      out.low = {std::min(out.low.x, p.x), std::min(out.low.y, p.y)};
-      out.high = {std::max(out.high.x, p.x), std::max(out.high.y, p.y)};
-    }
-
+    const Placed &out = placed[i];
     assert(0 <= out.sheet && out.sheet < layout.sheets_used);
-    assert(std::min(out.low.x, out.low.y) >= -rounding);
-    assert(std::max(out.high.x, out.high.y) <= settings.sheet_size + rounding);
+    double leeway = settings.margin == 0 ? rounding : 0;
+    assert(std::min(out.low.x, out.low.y) >= settings.margin - leeway);
+    assert(std::max(out.high.x, out.high.y) <= settings.sheet_size - settings.margin + leeway);
     assert(std::count(piece.rotations.begin(), piece.rotations.end(), placement.rotation) == 1);
 
-    double pixels = area_of(out.ring), detail = pixels / piece.surface_area;
+    double pixels = area_of(out.rings[0]), detail = pixels / piece.surface_area;
     assert(std::abs(detail / placement.detail - 1) < 1e-9);
     if (const auto *importance = std::get_if<Importance>(&piece.sizing)) {
       double first = detail_by_importance.emplace(importance->weight, detail).first->second;
@@ -172,18 +116,20 @@ static double second_pass(std::vector<Piece> pieces, const Settings &settings, c
 }
 
 int main(int argc, char **argv) {
-  if (argc != 6 && argc != 7) {
-    std::fputs("usage: test_large PIECES SHEET_SIZE SHEETS PADDING MIN_PERCENT_FILLED [SEED]\n", stderr);
+  if (argc < 6 || argc > 8) {
+    std::fputs("usage: test_large PIECES SHEET_SIZE SHEETS PADDING MIN_PERCENT_FILLED [SEED [MARGIN]]\n",
+               stderr);
     return 2;
   }
 
-  std::vector<Piece> pieces = generate(std::stoi(argv[1]), argc == 7 ? std::stoi(argv[6]) : 1);
+  std::vector<Piece> pieces = generate(std::stoi(argv[1]), argc >= 7 ? std::stoi(argv[6]) : 1);
   Settings settings{std::stoi(argv[2]), std::stoi(argv[3]), std::stoi(argv[4])};
+  if (argc == 8) settings.margin = std::stoi(argv[7]);
   std::clock_t start = std::clock();
   Layout layout = pack(pieces, settings);
   double taken = seconds_since(start);
 
-  double room = std::pow(settings.sheet_size, 2) * settings.max_sheets;
+  double room = std::pow(settings.sheet_size - 2 * settings.margin, 2) * settings.max_sheets;
   double percent = 100 * check(pieces, settings, layout) / room;
   std::printf("%s pieces on %s of %s pixels, padded by %s: %.1f%% filled in %.2f s\n", argv[1],
               argv[3], argv[2], argv[4], percent, taken);

@@ -77,6 +77,7 @@ static void test_refusals() {
 
 int main() {
   test_the_knight({1024, 2, 8});
+  test_the_knight({1024, 2, 8, {}, {}, 4});  // The last is a margin.
 
   // Rounding is coarsest on the largest sheet. The knight spans it at this detail, with no search.
   test_the_knight({65536, 1, 0, 150000});
