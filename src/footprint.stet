@@ -43,29 +43,22 @@ spec fn is_shifted_ring(shifted: [Point], ring: [Point], shift: Point) -> Bool {
   }
 }
 
-// A multiple of this can be added to any place on a sheet with no rounding.
-const grain = 1.0 / 68_719_476_736.0
-
 // Returns none if the shapes wouldn't fit inside a sheet's margin.
 pub fn Footprint.of(take shapes: List<Shape>, settings: Settings) -> Footprint? {
   claim if result is some(footprint) {
     every shape in old shapes { is_drawn(footprint.mask, shape, footprint.center) }
   }
 
-  var bounds = bounds_of(shapes)
-
   // If the center were rounded as it's moved into place, a corner could end up a hair into the
   // margin. Without a margin, layouts are left as they've always been.
-  if settings.margin > 0 {
-    low = bounds.low
-    bounds.include([
-      Point { x: (low.x / grain).floor() * grain, y: (low.y / grain).floor() * grain },
-    ])
-  }
+  bounds = if settings.margin > 0 { aligned_bounds_of(shapes) } else { bounds_of(shapes) }
 
   // A piece that's too thin for a float to tell its sides apart still takes a pixel.
   width = max(try bounds.width().ceil().to_int(0, settings.inner_size()), 1)
   height = max(try bounds.height().ceil().to_int(0, settings.inner_size()), 1)
+  prove bounds.has_no_nan()
+  prove every shape in shapes { shape.is_within(bounds) }
+  prove bounds.width() <= F64(width) and bounds.height() <= F64(height)
   center = Point { x: -bounds.low.x, y: -bounds.low.y }
   for edit shape in shapes { shift_shape(edit shape, center) }
   mask = Mask.of(shapes, width, height)
@@ -128,6 +121,21 @@ fn bounds_of(shapes: [Shape]) -> Bounds {
     }
   }
 
+  bounds
+}
+
+// A multiple of this can be added to any place on a sheet with no rounding.
+const grain = 1.0 / 68_719_476_736.0
+
+// Is like `bounds_of`, but the low corner is rounded down to a multiple of `grain`.
+fn aligned_bounds_of(shapes: [Shape]) -> Bounds {
+  claim if result.has_no_nan() {
+    every shape in shapes { shape.is_within(result) }
+  }
+
+  var bounds = bounds_of(shapes)
+  (x, y) = ((bounds.low.x / grain).floor() * grain, (bounds.low.y / grain).floor() * grain)
+  bounds.include([Point { x, y }])
   bounds
 }
 

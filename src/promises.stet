@@ -80,6 +80,7 @@ pub spec fn is_stamped_in(
   settings: Settings,
 ) -> Bool {
   opaque
+  if not 0 <= settings.margin < settings.sheet_size { return false }
   usable = Span { left: settings.margin, right: settings.sheet_size - settings.margin }
   any shape: Shape {
     is_transformed(shape, piece, transform)
