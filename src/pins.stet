@@ -156,6 +156,7 @@ fn atlas_of(stacks: [Stack], pieces: [Piece], placements: [Placement?], settings
   usable = Span { left: settings.margin, right: settings.sheet_size - settings.margin }
   var done = List<Stamped>(), tied = List<Stamped>()
   for at, stack in stacks {
+    // Each stack so far has one mask, in the same order.
     invariant atlas.placed.size == at and every i in 0..at {
       holds_stack(atlas.placed[i], stacks[i].original, pieces, placements, settings)
     }
