@@ -37,7 +37,8 @@
   or columns between those pixels, so across a diagonal the gap is up to 1.41 times as wide.
 - Padding lies between pieces, and not at a sheet's edge or its margin.
 - The margin is 0 unless it's set. Places are measured from the corner of the whole sheet, whose size
-  includes the margin. Not even rounding puts a corner in it, unless rule 12 allows that.
+  includes the margin. Not even rounding puts a corner in it, unless rule 12 allows that. So with
+  a margin, a piece that's a whole number of pixels wide only to within rounding may take one more.
 - A locked piece may not overhang, even by rounding, unless it or its original is pinned.
 - Without a maximum detail, pieces grow as well as shrink. A locked piece does neither, and the
   maximum and the least detail don't apply to it.

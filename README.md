@@ -24,6 +24,7 @@ int main() {
   settings.sheet_size = 1024;
   settings.max_sheets = 1;
   settings.padding = 8;
+  settings.margin = 4;          // The texture repeats, so keep half the padding from each edge.
   settings.min_detail = 10000;  // At least 100 pixels for each unit of length on the model.
 
   try {
@@ -52,8 +53,15 @@ dist/example
   Pieces get as much as will fit, up to `settings.max_detail` times their importance if you set that.
 - **Set `settings.min_detail`.** Without it, one sliver can shrink everything, and `pack` still
   succeeds. With it, each piece that isn't locked gets at least that times its importance, or the
-  job is refused. Then `refusal.kind` is `sheet_packer_Problem_too_large` if `refusal.piece` fits no
-  empty sheet at that detail, or `sheet_packer_Problem_too_crowded` if each piece would fit alone.
+  job is refused. Then `refusal.kind` is `sheet_packer_Problem_too_large` if `refusal.piece` doesn't
+  fit inside the margin of an empty sheet at that detail, or `sheet_packer_Problem_too_crowded` if
+  each piece would fit alone.
+- **`settings.margin`** is the pixels to leave empty along all four edges of every sheet, and is 0
+  unless you set it. When a texture repeats, paint at one edge bleeds into pieces at the opposite one,
+  and shows as a seam. Half the padding, rounded up, is a good choice for such a texture, since two
+  margins meet there. The padding isn't added to it. `sheet_size` includes it, and places are still
+  measured from the whole sheet's corner. If it's negative or leaves no pixel in the middle, the job
+  is refused as `sheet_packer_Problem_bad_margin`.
 - **`Importance{2}`** gets twice the detail of `Importance{1}`. **`LockedScale{256}`** gets just 256
   pixels for each unit of length in its outline. A locked piece may not overhang, even by rounding,
   so leave a pixel spare in an exact fit. A tile of 7.55 that's locked at 500 / 7.55 takes 501 pixels.
@@ -121,15 +129,17 @@ int main() {
   so may shrink or be refused. Pin all that hasn't changed, and leave room in the first pass.
 - **A pinned piece's twins** have to be pinned too, or locked. A locked one follows its original's
   center, which moves if you extend the original's outline on one side.
+- **Set the margin before you paint.** A pinned piece doesn't move in to make way for one, so a job is
+  refused if a new margin reaches it.
 - **A pin is never nudged.** If it can't be kept, `refusal.kind` is `sheet_packer_Problem_` followed
   by the first of these that applies. Lack of room is never blamed on a pinned piece.
 
 | Reason | What's wrong with `refusal.piece` |
 |-|-|
-| `bad_pin` | Its pin has a negative sheet, or a number that's outside the limits in NOTES.md. |
+| `bad_pin` | Its pin has a negative sheet, or a number that's outside the limits in NOTES.md. A layout's own pin only does if its scale is below 1e-30. |
 | `forbidden_angle` | It, or one of its twins, doesn't permit its pin's rotation. |
 | `parted_twins` | It's a pinned twin, and its original isn't pinned at the same sheet, angle and center. |
-| `off_sheet` | It, with its twins, isn't wholly on a sheet that you allow. |
+| `off_sheet` | It, with its twins, isn't wholly on a sheet that you allow, or reaches into the margin. |
 | `clash` | It, with its twins, overlaps an earlier pinned piece or lacks the padding from it. The message names that one too. |
 
 ## Speed
@@ -156,12 +166,13 @@ with every other, so 100,000 such specks take 20 s.
 ## What's proved
 For every layout that `pack` returns (src/promises.stet has the exact words):
 - **Pixels.** Each piece has a set of pixels kept for it, which lies wholly on a sheet of your size,
-  among those that you allow. Unless two pieces are twins, their sets have your padding between
-  them, and so never overlap.
+  among those that you allow. None of its pixels is in your margin. Unless two pieces are twins,
+  their sets have your padding between them, and so never overlap.
 - **Where a piece lies.** Its set was drawn from its outline and holes, moved by the axes and the
   pivot of the transform that you get, in a box that holds every corner. The transform's `target`
   is where that drawing was put on the sheet. A pinned piece or its twin was drawn just where its
-  transform puts it, and none of its corners is more than a billionth of a pixel off the sheet.
+  transform puts it, and none of its corners is more than a billionth of a pixel off the sheet or
+  into the margin.
 - **Pins.** A pinned piece has exactly its pin's sheet, rotation, scale, pivot and target, and
   `pin_of` returns just those of a placement. It counts as locked below.
 - **Locks.** A locked piece's `scale` is the one that was locked.
@@ -189,12 +200,14 @@ The formulas are proved as floats work them out, with their rounding. The proofs
 return.
 
 ## What's only tested
-- **That the drawing has every pixel which a shape covers** (src/mask.stet). The proofs of no overlap
-  and of the padding stop here. It's compared with a plain version, on generated shapes.
+- **That the drawing has every pixel which a shape covers** (src/mask.stet). The proofs of no overlap,
+  the padding and the margin stop here. It's compared with a plain version, on generated shapes.
 - **That rounding moves a point by no more than a billionth of a pixel** from where it was drawn.
   This and the drawing are also tested through `pack`, by measuring the placed outlines and their
   pixels. The generated jobs have crossings, deep hollows, many holes and twins that don't match,
   and some fill every free pixel with specks.
+- **That not even rounding puts a corner in a margin,** unless the piece or its original is pinned.
+  The corners from `to_sheet` are measured with no tolerance.
 - **That a pinned piece's drawing has every pixel that it reaches half a billionth of a pixel into**
   (src/stamp.stet), and the same for its twins. The proofs stop there too. A speck or a hairline
   that lies on the line between two pixels isn't in its set, so keeping that clear is only tested.
@@ -211,6 +224,8 @@ return.
   measuring every corner to every edge, to a billionth of a pixel.
 - That a least detail changes nothing for a job that has enough or is refused without it, and that
   any other job is tried at exactly that detail.
+- That a piece may lie right against the margin, and that with no margin the knight is placed exactly
+  as it was before there were margins.
 - That a piece that's alone grows to span its sheet, that thin straps don't shrink the rest, and
   that a detail is never 0 or NaN. The detail isn't always the most that could fit.
 - That a job gets a layout if it has room to spare and its twins share a rotation. Also how well the
