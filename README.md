@@ -164,23 +164,27 @@ times as long. A pinned piece with a part that's thinner than a billionth of a p
 with every other, so 100,000 such specks take 20 s.
 
 ## What's proved
-For every layout that `pack` returns (src/promises.stet has the exact words):
-- **Pixels.** Each piece has a set of pixels kept for it, which lies wholly on a sheet of your size,
-  among those that you allow. None of its pixels is in your margin. Unless two pieces are twins,
-  their sets have your padding between them, and so never overlap.
-- **Where a piece lies.** Its set was drawn from its outline and holes, moved by the axes and the
-  pivot of the transform that you get, in a box that holds every corner. The transform's `target`
-  is where that drawing was put on the sheet. A pinned piece or its twin was drawn just where its
-  transform puts it, and none of its corners is more than a billionth of a pixel off the sheet or
-  into the margin.
+These hold for every layout that `pack` returns. src/promises.stet has the exact words.
+
+`pack` draws each piece in pixels, and keeps those pixels for it. The first three rules are proved of
+the pixels that are kept. That they cover the whole piece is only tested, so for the outlines
+themselves, those three rules rest on tests too.
+- **No overlap, and padding.** Two pieces' pixels have your padding between them, and so never
+  overlap, unless the pieces are twins.
+- **Sheets and margin.** A piece's pixels are all on one of the sheets that you allow, and none is in
+  the margin.
+- **Where a piece lies.** Its pixels were drawn from its own outline and holes, at the size, angle and
+  place of the transform that you get.
 - **Pins.** A pinned piece has exactly its pin's sheet, rotation, scale, pivot and target, and
-  `pin_of` returns just those of a placement. It counts as locked below.
+  `pin_of` returns just those of a placement. No corner of it or its twins is more than a billionth
+  of a pixel off the sheet or into the margin. It counts as locked below. A pin holds no flip, so a
+  painted twin only stays put while it keeps its `twin` and the same `mirror`.
 - **Locks.** A locked piece's `scale` is the one that was locked.
-- **Detail.** Any other piece's `detail` is its importance times one number, which is the same for
-  the whole layout. So equal importance gets equal detail, and less importance never gets more. It's
-  never above `max_detail` times the importance, nor below `min_detail` times it. Each `scale` and
-  `detail` agree, given the piece's flat area. `layout.detail` is that one number, and is none just
-  when no piece has an importance.
+- **Detail.** Any other piece's `detail` is its importance times `layout.detail`. So equal importance
+  gets equal detail, and less importance never gets more. It's never above `max_detail` times the
+  importance, nor below `min_detail` times it. Each `scale` and `detail` agree, given the piece's flat
+  area, though measuring that is only tested. `layout.detail` is none just when no piece has an
+  importance.
 - **Rotations.** Each `rotation` is one that the piece permits.
 - **Transforms.** The axes are those of the reported `scale` and `rotation`, after the flip that you
   asked for. Unless the piece is pinned, the pivot is the center of its bounding box. `to_sheet`
@@ -188,16 +192,19 @@ For every layout that `pack` returns (src/promises.stet has the exact words):
 - **Twins.** A twin has its original's sheet and rotation, and their centers go to the same point.
   A pinned twin has a pinned original, and may differ from it by whole turns and a millionth of a pixel.
 - **Mismatch.** No corner of a twin or of its original, as placed, is farther from the other one's
-  border than the twin's `mismatch`. Any other piece's is 0.
+  border than the twin's `mismatch`. Any other piece's is 0. This only covers corners, so a mismatch
+  of 0 doesn't prove that twins match.
 
-A job outside the limits in NOTES.md is always refused. If one inside them is refused, the reason
-that's given is lack of room, or of a rotation that its twins share, or, only if you set a least
-detail, that it's too large or too crowded, or, only if it has a pin, one of the five for pins. That
-the reason is true is only tested. A refusal for lack of room, or as too large or too crowded, never
-names a pinned piece.
+A job outside the limits in NOTES.md is always refused. One inside them can only be refused:
+- for lack of room, or of a rotation that its twins share
+- as too large or too crowded, if you set a least detail
+- for one of the five reasons for pins, if it has a pin
 
-The formulas are proved as floats work them out, with their rounding. The proofs cover calls that
-return.
+A refusal for lack of room, or as too large or too crowded, never names a pinned piece. That a
+refusal's reason is true is only tested, and a job may be refused though some layout of it would fit.
+
+The formulas are proved as floats work them out, with their rounding. Nothing is proved about whether
+a call returns, or how soon.
 
 ## What's only tested
 - **That the drawing has every pixel which a shape covers** (src/mask.stet). The proofs of no overlap,
