@@ -1,10 +1,10 @@
 // Packs jobs that have pins, and checks where each piece went or why the job was refused.
 
 import /sheet_packer { describe, pack, pin_of, to_sheet }
-import /src/geometry { Point }
+import /src/geometry { Mirror, Point }
 import /src/job { Piece, Pin, Settings, Sizing, Twin }
 import /src/layout { Layout }
-import ./rules { expect_rules }
+import ./rules { expect_rules, placed_rings }
 import ./shapes { rectangle, ring }
 
 fn point(x: F64, y: F64) -> Point { Point { x, y } }
@@ -33,8 +33,8 @@ fn locked(piece: Piece, scale: F64 = 1.0) -> Piece {
 
 fn square_at(x: F64, y: F64) -> Piece { pinned(block(10, 10), pin_at(x, y)) }
 
-fn twin_of(original: Int, piece: Piece) -> Piece {
-  Piece { ..piece, twin: Twin { original, mirror: :unflipped } }
+fn twin_of(original: Int, piece: Piece, mirror: Mirror = :unflipped) -> Piece {
+  Piece { ..piece, twin: Twin { original, mirror } }
 }
 
 const small = Settings { sheet_size: 100, padding: 4 }
@@ -260,4 +260,63 @@ test "a pinned speck on the margin's line takes the pixel that's inside it" {
   expect pack([speck], settings).sheets_used == 1
   expect pack([speck, locked(block(1, 1))], settings) fails :no_room(1)
   expect pack([speck, speck_at(1.0, 1.0)], settings) fails :clash(1, 0)
+}
+
+const ear_sheet = Settings {
+  sheet_size: 1024,
+  padding: 8,
+  max_detail: 10_000.0,
+  min_detail: 10_000.0,
+}
+
+fn left_ear() -> Piece {
+  Piece { outline: ring([(0, 0), (2, 0), (0, 4)]), surface_area: 4.0 }
+}
+
+fn right_ear() -> Piece {
+  Piece { outline: ring([(0, 0), (-2, 0), (0, 4)]), surface_area: 4.0 }
+}
+
+// Packs the ears as twins, and returns the left one's pin and the right one's.
+fn ear_pins() -> (Pin, Pin) {
+  pieces = [left_ear(), twin_of(0, right_ear(), :left_right)]
+  layout = expect_ears_on_their_paint(pieces)
+  (pin_of(layout.placements[0]), pin_of(layout.placements[1]))
+}
+
+fn expect_ears_on_their_paint(ears: [Piece]) -> Layout {
+  layout = packed(ears, ear_sheet)
+  for i, placement in layout.placements {
+    expect placed_rings(ears[i], placement) == [ring([(0, 0), (200, 0), (0, 400)])]
+    expect placement.mismatch == 0.0
+  }
+
+  layout
+}
+
+test "a pinned piece keeps its flip when it's no longer a twin" {
+  _ = expect_ears_on_their_paint([pinned(right_ear(), ear_pins().1)])
+}
+
+test "a pin without a flip leaves that to the twin's mark" {
+  pin = Pin { ..pin_at(100.0, 200.0, scale: 100.0), pivot: point(-1.0, 2.0) }
+  ear = pinned(right_ear(), pin)
+  expect placed_rings(ear, packed([ear], ear_sheet).placements[0])
+    == [ring([(200, 0), (0, 0), (200, 400)])]
+
+  _ = expect_ears_on_their_paint([pinned(left_ear(), ear_pins().0), twin_of(0, ear, :left_right)])
+}
+
+test "a pinned twin whose mark has changed is refused, and not flipped" {
+  (left, right) = (pinned(left_ear(), ear_pins().0), pinned(right_ear(), ear_pins().1))
+  _ = expect_ears_on_their_paint([left, twin_of(0, right, :left_right)])
+
+  changed = each(Mirror.top_bottom, Mirror.both, Mirror.unflipped)
+  expect pack([left, twin_of(0, right, changed)], ear_sheet) fails :parted_twins(1)
+}
+
+test "the twin of a flipped original lies on it" {
+  (left_pin, right_pin) = ear_pins()
+  left = each(locked(left_ear(), 100.0), pinned(left_ear(), left_pin))
+  _ = expect_ears_on_their_paint([pinned(right_ear(), right_pin), twin_of(0, left, :left_right)])
 }
