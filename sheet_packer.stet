@@ -89,6 +89,28 @@ export fn pin_of(placement: Placement) -> Pin {
   }
 }
 
+// **Pins stay.** A piece that's pinned from a layout has every point just where it was, on the same
+// sheet, however the rest of its job has changed.
+pub proof fn a_pin_keeps_every_point(
+  pieces: [Piece],
+  settings: Settings,
+  i: Int,
+  later_pieces: [Piece],
+  later_settings: Settings,
+  j: Int,
+) {
+  require 0 <= i < pieces.size, 0 <= j < later_pieces.size
+  claim if pack(pieces, settings) returns first
+      and pack(later_pieces, later_settings) returns second
+      and later_pieces[j].sizing is :pinned(pin)
+      and identical(pin, pin_of(first.placements[i])) {
+    (was, now) = (first.placements[i], second.placements[j])
+    now.sheet == was.sheet and every point: Point {
+      identical(to_sheet(now, point), to_sheet(was, point))
+    }
+  }
+}
+
 // Says in a sentence why a job was refused.
 export fn describe(problem: Problem) -> Text { "{problem}" }
 

@@ -59,18 +59,37 @@ fn expect_unmoved(placement: Placement, before: Placement) {
   expect (placement.detail / before.detail).is_near(1.0, 1e-14)
 }
 
-// Packs just the pieces that have these indexes, in that order, each with the pin from a layout.
+// Packs just the pieces that have these indexes, in that order, each with the pin from a layout. If
+// an original is left out, the first of its twins takes over.
 fn expect_pins_stay(pieces: [Piece], settings: Settings, layout: Layout, kept: [Int]) {
-  again = kept.map(index => Piece {
-    ..pinned(pieces[index], layout.placements[index]),
-    twin: pieces[index].twin.map(twin => {
-      Twin { ..twin, original: kept.find(twin.original) else panic("its original was kept") }
-    }),
+  again = kept.map(index => {
+    original = original_of(pieces, index)
+    heir = kept.find(original)
+      else kept.find_where(other => original_of(pieces, other) == original)
+      else panic("it was kept itself")
+    twin = Twin { original: heir, mirror: mirror_between(pieces[index], pieces[kept[heir]]) }
+    Piece {
+      ..pinned(pieces[index], layout.placements[index]),
+      twin: if kept[heir] == index { none } else { some(twin) },
+    }
   })
 
   for at, placement in pack(again, settings).placements {
-    expect_unmoved(placement, layout.placements[kept[at]])
+    before = layout.placements[kept[at]]
+    has_new_original = original_of(pieces, kept[at]) != kept[original_of(again, at)]
+    expect_unmoved(
+      placement,
+      if has_new_original { Placement { ..before, mismatch: placement.mismatch } } else { before },
+    )
   }
+}
+
+// Returns the flip that makes one piece look like another of the same stack.
+fn mirror_between(piece: Piece, other: Piece) -> Mirror {
+  (a, b) = (piece.twin?.mirror else :unflipped, other.twin?.mirror else :unflipped)
+  Mirror.all.first_where(mirror => {
+    mirror.x_sign * a.x_sign == b.x_sign and mirror.y_sign * a.y_sign == b.y_sign
+  }) else panic("there's a flip for any signs")
 }
 
 fn indexes(pieces: [Piece]) -> List<Int> { List.filled_by(pieces.size, index => index) }
@@ -88,8 +107,41 @@ test "any layout can be pinned, in any order, and without some of its pieces" (
   all = indexes(pieces)
   without_twins = all.filter(i => pieces[i].twin is none or parts[i].is_chosen)
   without_stacks = all.filter(i => parts[original_of(pieces, i)].is_chosen)
-  for kept in [all, all.reversed(), without_twins, without_stacks] {
+  without_originals = all.filter(i => pieces[i].twin is not none)
+  any_of_them = all.filter(i => parts[i].is_chosen)
+  for kept in [all, all.reversed(), without_twins, without_stacks, without_originals, any_of_them] {
     expect_pins_stay(pieces, settings, layout, kept)
+  }
+}
+
+test "pinned pieces stay under their paint however they're marked, or else are parted twins" (
+  first: Design,
+  second: Design,
+  mirror: Mirror,
+) {
+  set_time_limit(120s)
+  original = Piece { ..first.piece(), sizing: :locked_scale(1.0) }
+  twin = Piece {
+    ..second.piece(),
+    sizing: :locked_scale(1.0),
+    rotations: original.rotations,
+    twin: Twin { original: 0, mirror },
+  }
+
+  (pieces, settings) = ([original, twin], Settings { sheet_size: 32 })
+  painted = pack(pieces, settings).placements
+
+  // Either may now be the original, and the other's mark may be anything.
+  (order, mark) = (each([0, 1], [1, 0]), each(Mirror.all))
+  var again = order.map(i => Piece { ..pinned(pieces[i], painted[i]), twin: none })
+  again[1].twin = Twin { original: 0, mirror: mark }
+  layout = pack(again, settings) catch e {
+    expect e == :parted_twins(1) and mark != mirror
+    return
+  }
+
+  for at, i in order {
+    expect placed_rings(again[at], layout.placements[at]) == placed_rings(pieces[i], painted[i])
   }
 }
 
@@ -127,7 +179,7 @@ test "the rest are packed around a layout that's pinned in part, which can be pi
 }
 
 // Here every pixel that's free gets a speck, which is a mere point at that pixel's corner.
-test "a piece and the specks that crowd it can be pinned, with its twin or without" (
+test "a piece and the specks that crowd it can be pinned, with its twin or either alone" (
   first: Part,
   second: Part,
   mirror: Mirror,
@@ -143,7 +195,9 @@ test "a piece and the specks that crowd it can be pinned, with its twin or witho
   settings = with_and_without_margin(Settings { sheet_size: 19, max_sheets: 3, padding })
   layout = pack(pieces, settings)
   expect_pins_stay(pieces, settings, layout, indexes(pieces))
-  expect_pins_stay(pieces, settings, layout, indexes(pieces).filter(i => i != 1).reversed())
+  for dropped in [0, 1] {
+    expect_pins_stay(pieces, settings, layout, indexes(pieces).filter(i => i != dropped).reversed())
+  }
 
   // New specks may come nearer to the pinned pieces, but not into their pixels.
   again = [pinned(stack[0], layout.placements[0]), pinned(stack[1], layout.placements[1])]
