@@ -1,10 +1,7 @@
 # Notes
 
 ## Open questions
-- **What should become of a piece that's pinned in the margin?** The margin's ticket doesn't speak of
-  pins. Rule 10 forbids moving it and rule 13 forbids leaving it, so today it's refused as
-  `off_sheet`, with no reason of its own. So a painted piece at the edge has to lose its pin before
-  its job can have a margin.
+None.
 
 ## Rules that must always hold
 1. **No overlap.** Two pieces never share a pixel, unless I marked them as twins.
@@ -18,9 +15,11 @@
 8. **Least detail.** If I set one, no piece that isn't locked ever comes back with less than that
    times its importance.
 9. **Mismatch.** A twin that's off its original always tells me by how much.
-10. **Pins stay.** A pinned piece never moves, turns or changes size. If it can't stay, I'm told why.
-11. **Any layout can be pinned,** in whole or in part, if twins stay with their originals. Rounding
-    never turns its pins away, if those pieces and the settings are the same. Two things limit this:
+10. **Pins stay.** A pinned piece never moves, turns or changes size. One that's pinned from a layout
+    has every point just where it was, whatever became of its twins. If it can't stay, I'm told why.
+11. **Any layout can be pinned,** in whole or in part, if pieces that lie on each other are still
+    marked as twins, with the flip that's between them. Rounding never turns its pins away, if those
+    pieces and the settings are the same. Two things limit this:
     - A placement with a scale below 1e-30 is outside the usual limits, and so is a bad pin. It takes
       numbers near those limits to get one, such as importances of 1e-30 and 1e30 in one job.
     - Pieces that are left without a pin aren't sure of room, since they're packed afresh. They may
@@ -70,9 +69,13 @@
   from the corners, so twins with the same corners, joined in another order, report 0.
 - A pinned piece comes back with exactly its pin's numbers. For every other rule it counts as locked
   at that scale.
+- A pin may hold a flip, and one from a layout always does, even if that's `unflipped`. The piece
+  comes back with that flip, twin or not. A twin gets its original's flip on top of its own mark,
+  whether it's locked or has a pin without a flip. Any other piece with such a pin is unflipped.
 - A twin without a pin follows its pinned original, flipped and centered on it, and has to be locked.
   A twin may be pinned if its original is, on the same sheet at the same angle, with their centers
-  within a millionth of a pixel.
+  within a millionth of a pixel. If its pin holds a flip, that has to be the one that it would get
+  anyway. Flipping both ways isn't taken for half a turn.
 - Pins are checked after the rest of a job, shared rotations included, and before any packing. The
   reasons go in the order `bad_pin`, `forbidden_angle`, `parted_twins`, `off_sheet` and `clash`, and
   the first that applies to any piece names the first piece that it applies to. For `off_sheet` and

@@ -80,8 +80,8 @@ dist/knight.svg. NOTES.md has the finer rules.
 
 ## Pinning what you've painted
 Give a piece a `Pin` in place of an importance or a lock, and it comes back with exactly that sheet,
-rotation, scale and place. The rest are packed around it, and in its holes. This second pass extends
-a painted piece, and adds a new one to match. Build it like the first example.
+rotation, scale, flip and place. The rest are packed around it, and in its holes. This second pass
+extends a painted piece, and adds a new one to match. Build it like the first example.
 ```cpp
 #include <cstdio>
 
@@ -119,9 +119,12 @@ int main() {
 }
 ```
 
-- **A pin is plain numbers:** `sheet`, `rotation`, `scale`, a `pivot` in the outline's units, and the
-  `target` on the sheet where that lies. **Save them in full precision,** as with `%.17g`. Pieces lie
-  right up to their padding, so a pin that's been rounded may be refused.
+- **A pin is plain numbers:** `sheet`, `rotation`, `scale`, a `pivot` in the outline's units, the
+  `target` on the sheet where that lies, and a `flip`. **Save them in full precision,** as with
+  `%.17g`. Pieces lie right up to their padding, so a pin that's been rounded may be refused.
+- **Save the `flip` too.** A pin from `pin_of` always has one, and the piece comes back with it, twin
+  or not. Its twins get that flip on top of their own. A pin without one only flips a twin, so a
+  piece that was painted as a twin would come back mirrored once it lost or changed its mark.
 - **Without a maximum detail, new pieces grow to fill what's left.** `layout.detail` is the detail
   that an importance of 1 got, or none if no piece has an importance. Save it with the pins, and pass
   it as both `max_detail` and `min_detail`, so that new pieces match the painted ones.
@@ -138,7 +141,7 @@ int main() {
 |-|-|
 | `bad_pin` | Its pin has a negative sheet, or a number that's outside the limits in NOTES.md. A layout's own pin only does if its scale is below 1e-30. |
 | `forbidden_angle` | It, or one of its twins, doesn't permit its pin's rotation. |
-| `parted_twins` | It's a pinned twin, and its original isn't pinned at the same sheet, angle and center. |
+| `parted_twins` | It's a pinned twin, and its original isn't pinned at the same sheet, angle and center, or its pin's flip isn't its mark on top of its original's flip. |
 | `off_sheet` | It, with its twins, isn't wholly on a sheet that you allow, or reaches into the margin. |
 | `clash` | It, with its twins, overlaps an earlier pinned piece or lacks the padding from it. The message names that one too. |
 
@@ -175,10 +178,10 @@ themselves, those three rules rest on tests too.
   the margin.
 - **Where a piece lies.** Its pixels were drawn from its own outline and holes, at the size, angle and
   place of the transform that you get.
-- **Pins.** A pinned piece has exactly its pin's sheet, rotation, scale, pivot and target, and
-  `pin_of` returns just those of a placement. No corner of it or its twins is more than a billionth
-  of a pixel off the sheet or into the margin. It counts as locked below. A pin holds no flip, so a
-  painted twin only stays put while it keeps its `twin` and the same `mirror`.
+- **Pins.** A pinned piece has exactly its pin's sheet, rotation, scale, pivot, target and any flip.
+  If the pin is `pin_of` a placement from `pack`, each point is just where it was, on the same sheet,
+  however the rest of the job has changed. No corner of it or its twins is more than a billionth of a
+  pixel off the sheet or into the margin. It counts as locked below.
 - **Locks.** A locked piece's `scale` is the one that was locked.
 - **Detail.** Any other piece's `detail` is its importance times `layout.detail`. So equal importance
   gets equal detail, and less importance never gets more. It's never above `max_detail` times the
@@ -186,11 +189,12 @@ themselves, those three rules rest on tests too.
   area, though measuring that is only tested. `layout.detail` is none just when no piece has an
   importance.
 - **Rotations.** Each `rotation` is one that the piece permits.
-- **Transforms.** The axes are those of the reported `scale` and `rotation`, after the flip that you
-  asked for. Unless the piece is pinned, the pivot is the center of its bounding box. `to_sheet`
-  applies just those.
+- **Transforms.** The axes are those of the reported `scale`, `rotation` and `flip`. A piece that
+  isn't a twin is only flipped by its pin. Unless the piece is pinned, the pivot is the center of its
+  bounding box. `to_sheet` applies just those.
 - **Twins.** A twin has its original's sheet and rotation, and their centers go to the same point.
-  A pinned twin has a pinned original, and may differ from it by whole turns and a millionth of a pixel.
+  Their flips differ by just its mark. A pinned twin has a pinned original, and may differ from it by
+  whole turns and a millionth of a pixel.
 - **Mismatch.** No corner of a twin or of its original, as placed, is farther from the other one's
   border than the twin's `mismatch`. Any other piece's is 0. This only covers corners, so a mismatch
   of 0 doesn't prove that twins match.
@@ -219,7 +223,8 @@ a call returns, or how soon.
   (src/stamp.stet), and the same for its twins. The proofs stop there too. A speck or a hairline
   that lies on the line between two pixels isn't in its set, so keeping that clear is only tested.
 - **That rounding never turns a layout's pins away.** The knight and generated jobs are pinned again
-  in whole, in part, in reverse and without twins. They have specks, and twins that don't match.
+  in whole, in part, in reverse and without twins. The generated ones are also pinned without their
+  originals, and have specks, and twins that don't match.
 - That the sheets used end at the last that has a piece.
 - That a turn keeps an axis's length, to one part in 1e14, since that rests on `cos` and `sin`.
 - Measuring flat areas (src/area.stet), which the proofs take as given. So the detail that a piece

@@ -78,7 +78,7 @@ export fn to_sheet(placement: Placement, point: Point) -> Point {
 
 // Returns the pin that keeps a piece just where it was placed.
 export fn pin_of(placement: Placement) -> Pin {
-  claim is_pinned_at(placement, result)
+  claim is_pinned_at(placement, result) and result.flip is not none
 
   Pin {
     sheet: placement.sheet,
@@ -86,6 +86,7 @@ export fn pin_of(placement: Placement) -> Pin {
     scale: placement.scale,
     pivot: placement.transform.pivot,
     target: placement.transform.target,
+    flip: placement.flip,
   }
 }
 
@@ -105,9 +106,8 @@ pub proof fn a_pin_keeps_every_point(
       and later_pieces[j].sizing is :pinned(pin)
       and identical(pin, pin_of(first.placements[i])) {
     (was, now) = (first.placements[i], second.placements[j])
-    now.sheet == was.sheet and every point: Point {
-      identical(to_sheet(now, point), to_sheet(was, point))
-    }
+    now.sheet == was.sheet
+      and every point: Point { identical(to_sheet(now, point), to_sheet(was, point)) }
   }
 }
 

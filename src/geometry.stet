@@ -112,6 +112,16 @@ pub table Mirror | x_sign: F64 | y_sign: F64 {
   both           | -1.0        | -1.0
 }
 
+// Returns the one flip that does as much as these two.
+pub fn Mirror.on_top_of(self, other: Mirror) -> Mirror {
+  match (@x_sign == other.x_sign, @y_sign == other.y_sign) {
+    (true, true) => :unflipped
+    (false, true) => :left_right
+    (true, false) => :top_bottom
+    (false, false) => :both
+  }
+}
+
 // Takes a point p to `target + x_axis * (p.x - pivot.x) + y_axis * (p.y - pivot.y)`.
 pub data Transform { pivot: Point, x_axis: Point, y_axis: Point, target: Point }
 

@@ -40,7 +40,7 @@ pub type Sizing =
 // A fixed place for a piece. Keep the numbers in full precision.
 pub data Pin {
   sheet: Int,
-  // In degrees. A twin is flipped before it's turned.
+  // In degrees. A piece is flipped before it's turned.
   rotation: F64,
   // The pixels for each unit of length in its outline.
   scale: F64,
@@ -48,6 +48,8 @@ pub data Pin {
   pivot: Point,
   // Where on the sheet that point lies, in pixels.
   target: Point,
+  // How the piece is flipped, twin or not. Without this, only a twin is, to lie on its original.
+  flip: Mirror? = none,
 }
 
 // The sheets that may be used.
@@ -131,7 +133,8 @@ Problem is Shown {
       :forbidden_angle(piece) =>
         "piece {piece} is pinned at an angle that it or one of its twins doesn't permit"
       :parted_twins(piece) =>
-        "piece {piece} is pinned, so its original has to be, at the same sheet, angle and center"
+        "piece {piece} is pinned, so its original has to be, at the same sheet, angle and center, "
+          + "and with a flip that agrees with their mark"
       :off_sheet(piece) =>
         "piece {piece} is pinned where it or a twin isn't wholly on a sheet, or is in its margin"
       :clash(piece, earlier) =>

@@ -2,7 +2,7 @@
 
 import ./atlas { Atlas, Placed }
 import ./border { Border, mismatch_between }
-import ./geometry { Point, Shape, Transform }
+import ./geometry { Mirror, Point, Shape, Transform }
 import ./job {
   Piece, Settings, are_flat_areas_of, is_pinned, is_valid_job, is_valid_piece, original_of,
 }
@@ -22,7 +22,7 @@ import ./stack {
 pub data Placement {
   // The sheets are numbered from 0.
   sheet: Int,
-  // One of the piece's permitted angles, in degrees. A twin is flipped before it's turned.
+  // One of the piece's permitted angles, in degrees. It's flipped before it's turned.
   rotation: F64,
   // The pixels for each unit of length in its outline.
   scale: F64,
@@ -33,6 +33,8 @@ pub data Placement {
   // For a twin, the farthest that a corner of it or of its original lies from the other one's
   // border, in pixels. It's 0 for any other piece.
   mismatch: F64,
+  // The flip that's part of the transform. Only a twin or a pinned piece can have one.
+  flip: Mirror,
 }
 
 pub data Layout {
@@ -289,6 +291,7 @@ fn placement_at(position: Position, piece: Piece, flat_area: F64, base: F64) -> 
       target: position.center,
     },
     mismatch: 0.0,
+    flip: piece.mirror(),
   }
 }
 

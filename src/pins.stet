@@ -1,7 +1,7 @@
 // Checks the pins of a job, and puts the pinned pieces and their twins on their sheets.
 
 import ./atlas { Atlas, Placed }
-import ./geometry { Point, Shape, Transform }
+import ./geometry { Mirror, Point, Shape, Transform }
 import ./job {
   Piece, Pin, Problem, Settings, are_flat_areas_of, has_originals, has_valid_pins, is_amount,
   is_in_range, is_pinned, is_valid_job, is_valid_piece, original_of,
@@ -245,8 +245,14 @@ fn placements_of(pieces: [Piece], flat_areas: [F64], settings: Settings) -> List
   claim follow_pins(result, pieces)
 
   List.filled_by(pieces.size, index => {
-    pin_for(pieces, index).map(pin => placement_by(pin, pieces[index], flat_areas[index]))
+    flip = flip_of(pieces[index], pieces[original_of(pieces, index)])
+    pin_for(pieces, index).map(pin => placement_by(pin, flip, pieces[index], flat_areas[index]))
   })
+}
+
+// A twin gets its original's flip on top of its own. Any other piece is its own original.
+fn flip_of(piece: Piece, original: Piece) -> Mirror {
+  (original.pin()?.flip else :unflipped).on_top_of(piece.mirror())
 }
 
 // Returns a piece's own pin, or else one that centers it on its pinned original.
@@ -255,17 +261,19 @@ fn pin_for(pieces: [Piece], index: Int) -> Pin? {
   :locked_scale(scale) = piece.sizing else return piece.pin()
   original = pieces[try piece.twin?.original]
   pin = try original.pin()
-  Pin { ..pin, scale, pivot: piece.bounds().center(), target: center_of(original, pin) }
+  target = center_of(original, pin, flip_of(original, original))
+  Pin { sheet: pin.sheet, rotation: pin.rotation, scale, pivot: piece.bounds().center(), target }
 }
 
-fn placement_by(pin: Pin, piece: Piece, flat_area: F64) -> Placement {
+fn placement_by(pin: Pin, flip: Mirror, piece: Piece, flat_area: F64) -> Placement {
   Placement {
     sheet: pin.sheet,
     rotation: pin.rotation,
     scale: pin.scale,
     detail: locked_detail(piece, flat_area, pin.scale),
-    transform: transform_of(piece, pin),
+    transform: transform_of(pin, flip),
     mismatch: 0.0,
+    flip,
   }
 }
 
@@ -341,22 +349,21 @@ fn forbids_pin_of(piece: Piece, holder: Piece) -> Bool {
 fn is_parted(twin: Piece, original: Piece) -> Bool {
   own = twin.pin() else return false
   other = original.pin() else return true
-  (a, b) = (center_of(twin, own), center_of(original, other))
+  flip = flip_of(twin, original)
+  (a, b) = (center_of(twin, own, flip), center_of(original, other, flip_of(original, original)))
   own.sheet != other.sheet
+    or (own.flip else flip) != flip
     or own.rotation.floor_mod(360.0) != other.rotation.floor_mod(360.0)
     or not (a.x - b.x).hypot(a.y - b.y) <= max_twin_gap
 }
 
-fn transform_of(piece: Piece, pin: Pin) -> Transform {
-  Transform {
-    ..Transform.about(pin.pivot, pin.scale, pin.rotation, piece.mirror()),
-    target: pin.target,
-  }
+fn transform_of(pin: Pin, flip: Mirror) -> Transform {
+  Transform { ..Transform.about(pin.pivot, pin.scale, pin.rotation, flip), target: pin.target }
 }
 
 // Returns where a pin puts the center of a piece's bounding box.
-fn center_of(piece: Piece, pin: Pin) -> Point {
-  claim if is_valid_piece(piece) { is_center(piece, transform_of(piece, pin), result) }
+fn center_of(piece: Piece, pin: Pin, flip: Mirror) -> Point {
+  claim if is_valid_piece(piece) { is_center(piece, transform_of(pin, flip), result) }
 
-  transform_of(piece, pin).apply(piece.bounds().center())
+  transform_of(pin, flip).apply(piece.bounds().center())
 }

@@ -2,7 +2,7 @@
 
 import ./atlas { Placed, is_on_sheet, keep_apart }
 import ./border { stays_near }
-import ./geometry { Bounds, Point, Shape, Transform, has_axes, is_center_of }
+import ./geometry { Bounds, Mirror, Point, Shape, Transform, has_axes, is_center_of }
 import ./job { Piece, Pin, Settings, is_box_of, is_pinned, is_valid_job }
 import ./layout { Layout, Placement }
 import ./mask { Span }
@@ -31,6 +31,7 @@ pub spec fn is_placed_as_asked(piece: Piece, placement: Placement) -> Bool {
   has_its_size(piece, placement)
     and may_turn(piece, placement.rotation)
     and moves_as_reported(piece, placement)
+    and (if piece.twin is none and piece.pin()?.flip is none { placement.flip == :unflipped })
     and if piece.sizing is :pinned(pin) { is_pinned_at(placement, pin) }
 }
 
@@ -194,13 +195,11 @@ spec fn is_same_angle(a: F64, b: F64) -> Bool {
   identical(a, b) or a.floor_mod(360.0) == b.floor_mod(360.0)
 }
 
-// The transform is what the caller applies, so it has to have the reported scale and rotation, and
-// the flip that she asked for. Unless a piece is pinned, it turns it about its center, which is
-// what lines twins up.
+// The transform is what the caller applies, so it has to have the reported scale, rotation and
+// flip. Unless a piece is pinned, it turns it about its center, which is what lines twins up.
 pub spec fn moves_as_reported(piece: Piece, placement: Placement) -> Bool {
   opaque
-  mirror = piece.twin?.mirror else :unflipped
-  has_axes(placement.transform, placement.scale, placement.rotation, mirror)
+  has_axes(placement.transform, placement.scale, placement.rotation, placement.flip)
     and (piece.sizing is :pinned(_) or is_middle_of(piece, placement.transform.pivot))
 }
 
@@ -216,11 +215,13 @@ pub spec fn is_pinned_at(placement: Placement, pin: Pin) -> Bool {
     and identical(placement.scale, pin.scale)
     and identical(placement.transform.pivot, pin.pivot)
     and identical(placement.transform.target, pin.target)
+    and if pin.flip is some(flip) { placement.flip == flip }
 }
 
 // **Twins.**
 pub spec fn are_stacked(twin: Piece, a: Placement, original: Piece, b: Placement) -> Bool {
   a.sheet == b.sheet
+    and differ_by(a.flip, b.flip, twin.twin?.mirror else :unflipped)
     and if twin.sizing is :pinned(_) {
       original.sizing is :pinned(_)
         and is_same_angle(a.rotation, b.rotation)
@@ -230,6 +231,12 @@ pub spec fn are_stacked(twin: Piece, a: Placement, original: Piece, b: Placement
     } else {
       identical(a.rotation, b.rotation) and identical(a.transform.target, b.transform.target)
     }
+}
+
+// Whether two flips differ along just the axes that a twin's mark names.
+spec fn differ_by(a: Mirror, b: Mirror, mark: Mirror) -> Bool {
+  (a.x_sign != b.x_sign) == (mark is :left_right | :both)
+    and (a.y_sign != b.y_sign) == (mark is :top_bottom | :both)
 }
 
 pub spec fn have_close_centers(a: Piece, a_moved: Transform, b: Piece, b_moved: Transform) -> Bool {

@@ -3,7 +3,7 @@
 
 import /sheet_packer { pin_of, to_sheet }
 import /src/geometry { Point, Ring }
-import /src/job { Piece, Settings }
+import /src/job { Piece, Pin, Settings }
 import /src/layout { Layout, Placement }
 import ./coverage { covered_pixels, edges, is_inside, painted_area }
 
@@ -18,7 +18,7 @@ pub fn expect_rules(pieces: [Piece], settings: Settings, layout: Layout) {
 
   placed = List.filled_by(pieces.size, i => placed_rings(pieces[i], placements[i]))
   for i, piece in pieces {
-    expect_placed_as_reported(piece, placements[i])
+    expect_placed_as_reported(piece, pieces[piece.twin?.original else i], placements[i])
     expect 0 <= placements[i].sheet < layout.sheets_used
     expect_clear_of_margin(placed[i], settings, pieces[piece.twin?.original else i])
     if piece.twin is some(twin) {
@@ -110,19 +110,25 @@ fn placed_center(piece: Piece, placement: Placement) -> Point {
   to_sheet(placement, Point { x: (xs[0] + xs[last]) / 2.0, y: (ys[0] + ys[last]) / 2.0 })
 }
 
-fn expect_placed_as_reported(piece: Piece, placement: Placement) {
+fn expect_placed_as_reported(piece: Piece, original: Piece, placement: Placement) {
   expect piece.rotations.any(angle => (angle - placement.rotation).floor_mod(360.0) == 0.0)
     or (piece.rotations.is_empty() and placement.rotation.floor_mod(360.0) == 0.0)
 
   scale = placement.scale
   if piece.sizing is :locked_scale(locked) { expect scale == locked }
-  if piece.sizing is :pinned(pin) { expect pin_of(placement) == pin }
+  if piece.sizing is :pinned(pin) {
+    expect pin_of(placement) == Pin { ..pin, flip: pin.flip else placement.flip }
+  }
 
   (cos, sin) = (placement.rotation.to_radians().cos(), placement.rotation.to_radians().sin())
   (x_axis, y_axis) = (placement.transform.x_axis, placement.transform.y_axis)
-  mirror = piece.twin?.mirror else :unflipped
-  x_scale = if mirror is :left_right | :both { -scale } else { scale }
-  y_scale = if mirror is :top_bottom | :both { -scale } else { scale }
+  var x_scale = scale, y_scale = scale
+  for mirror in [piece.twin?.mirror, original.pin()?.flip] {
+    if mirror is some(:left_right | :both) { x_scale = -x_scale }
+    if mirror is some(:top_bottom | :both) { y_scale = -y_scale }
+  }
+
+  expect (placement.flip.x_sign * scale, placement.flip.y_sign * scale) == (x_scale, y_scale)
   expect distance(x_axis, Point { x: x_scale * cos, y: x_scale * sin }) <= scale * 1e-12
   expect distance(y_axis, Point { x: -y_scale * sin, y: y_scale * cos }) <= scale * 1e-12
 

@@ -19,7 +19,6 @@ namespace sheet_packer {
 
 using Point = sheet_packer_Point;
 using Placement = sheet_packer_Placement;
-using Pin = sheet_packer_Pin;  // {sheet, rotation, scale, pivot, target}
 using Ring = std::vector<Point>;
 
 struct Importance { double weight; };
@@ -35,6 +34,14 @@ enum class Mirror : sheet_packer_Mirror {
 struct Twin {
   std::int64_t original;
   Mirror mirror = Mirror::left_right;
+};
+
+struct Pin {
+  std::int64_t sheet;
+  double rotation, scale;
+  Point pivot, target;
+  std::optional<Mirror> flip = {};
+  char unused[6] = {};  // This leaves no padding, so pins from a layout can be compared as bytes.
 };
 
 struct Piece {
@@ -109,7 +116,8 @@ inline sheet_packer_Piece borrow(const Piece &piece, std::vector<sheet_packer_Po
     raw.sizing.locked_scale = locked->pixels_per_unit;
   } else if (const auto *pin = std::get_if<Pin>(&piece.sizing)) {
     raw.sizing.kind = sheet_packer_Sizing_pinned;
-    raw.sizing.pinned = *pin;
+    raw.sizing.pinned = {pin->sheet, pin->rotation, pin->scale, pin->pivot, pin->target, {}};
+    if (pin->flip) raw.sizing.pinned.flip = {true, static_cast<sheet_packer_Mirror>(*pin->flip)};
   } else {
     raw.sizing.kind = sheet_packer_Sizing_importance;
     raw.sizing.importance = std::get<Importance>(piece.sizing).weight;
@@ -172,6 +180,9 @@ inline Point to_sheet(const Placement &placement, Point point) {
 }
 
 // Returns the pin that keeps a piece just where it was placed.
-inline Pin pin_of(const Placement &placement) { return sheet_packer_pin_of(&placement); }
+inline Pin pin_of(const Placement &placement) {
+  sheet_packer_Pin raw = sheet_packer_pin_of(&placement);
+  return {raw.sheet, raw.rotation, raw.scale, raw.pivot, raw.target, Mirror{raw.flip.value}};
+}
 
 }  // namespace sheet_packer

@@ -51,6 +51,21 @@ static void test_the_knight(const Settings &settings) {
   }
 }
 
+static void test_a_flip() {
+  Piece left{{{0, 0}, {2, 0}, {0, 4}}, 4}, right{{{0, 0}, {-2, 0}, {0, 4}}, 4};
+  right.twin = Twin{0, Mirror::left_right};
+  Settings settings{1024, 1, 8, 10000, 10000};
+  Layout first = pack({left, right}, settings);
+  assert(pin_of(first.placements[0]).flip == Mirror::unflipped);
+  assert(pin_of(first.placements[1]).flip == Mirror::left_right);
+
+  right.twin.reset();
+  right.sizing = pin_of(first.placements[1]);
+  assert(to_sheet(pack({right}, settings).placements[0], {0, 0}).x == 0);
+  right.sizing = Pin{0, 0, 100, {-1, 2}, {100, 200}};
+  assert(to_sheet(pack({right}, settings).placements[0], {0, 0}).x == 200);
+}
+
 static Piece square(Pin pin, std::optional<Twin> twin = {}) {
   return {{{0, 0}, {10, 0}, {10, 10}, {0, 10}}, 100, pin, {}, twin};
 }
@@ -81,6 +96,7 @@ int main() {
 
   // Rounding is coarsest on the largest sheet. The knight spans it at this detail, with no search.
   test_the_knight({65536, 1, 0, 150000});
+  test_a_flip();
   test_refusals();
   std::puts("test_pins: passed");
 }
