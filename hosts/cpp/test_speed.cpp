@@ -1,6 +1,7 @@
 // Times jobs of thin, hollow and tall pieces on one sheet of 8,192, and checks their layouts.
 #include <cstdio>
 #include <ctime>
+#include <random>
 #include <string>
 
 #include "measure.hpp"
@@ -99,7 +100,29 @@ static void test_known_jobs() {
   check("upright cards, with all but 50 pinned", cards, 4, 10);
 }
 
+// A few dozen pieces take seconds, whatever their shapes, sizes and angles. Each kind of shape gets
+// a job, and then they're mixed.
+static void test_drawn_jobs(bool is_slanted) {
+  std::mt19937 generator(is_slanted);
+  auto between = [&](double low, double high) { return low + (high - low) * generator() / 0x1p32; };
+  const std::vector<std::string> kinds{"strips", "frames", "L shapes", "cards", "arcs", "of all kinds"};
+  for (int kind = 0; kind < 6; kind++) {
+    std::vector<Piece> pieces = pieces_of(between(10, 40), [&](int i) {
+      double width = between(20, 100), height = between(20, 100), thickness = between(0.5, 3);
+      Piece shapes[]{strip(thickness, height), frame(width, height, thickness),
+                     ell(width, height, thickness), card(thickness, height),
+                     arc(width, height / 40, thickness)};
+      return slanted(shapes[kind < 5 ? kind : i % 5], is_slanted ? between(0, 2 * M_PI) : 0);
+    });
+
+    std::string name = kinds[kind] + (is_slanted ? ", drawn at any angle" : ", drawn upright");
+    check(name, pieces, between(1, 17), 10);
+  }
+}
+
 int main() {
   test_known_jobs();
+  test_drawn_jobs(false);
+  test_drawn_jobs(true);
   return has_failed;
 }
