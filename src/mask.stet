@@ -29,6 +29,34 @@ pub fn Mask.of(shapes: [Shape], width: Int, height: Int) -> Mask {
   Mask { width, rows: cuts.map(row => row.map(cut => Span { left: cut.left, right: cut.right })) }
 }
 
+// Returns the index of the row that has the most pixels, which is the hardest to find room for.
+pub fn Mask.fullest_row(self) -> Int {
+  @rows.find_max_by(row => row.sum(span => span.right - span.left)) else panic("a mask has a row")
+}
+
+// Returns ever shorter masks, down to a few rows. A row of the first has the pixels that two rows
+// of this one share, a row of the next has those that four share, and so on.
+pub fn Mask.cores(self) -> List<Mask> {
+  var cores = List<Mask>()
+  loop {
+    rows = if cores.last() is some(core) { core.rows[..] } else { @rows[..] }
+    if rows.size < 8 { return cores }
+    halved = List.filled_by(rows.size / 2, y => shared_by(rows[2 * y], rows[2 * y + 1]))
+    cores.push(Mask { width: @width, rows: halved })
+  }
+}
+
+fn shared_by(first: [Span], second: [Span]) -> List<Span> {
+  var spans = List<Span>(), i = 0, j = 0
+  while first.get(i) is some(a) and second.get(j) is some(b) {
+    both = Span { left: max(a.left, b.left), right: min(a.right, b.right) }
+    if both.left < both.right { spans.push(both) }
+    if a.right < b.right { i += 1 } else { j += 1 }
+  }
+
+  spans
+}
+
 // Traces a ring in the direction that has the shape's inside on the left of each edge.
 fn trace_ring(edit cuts: [List<Cut>], ring: [Point], backward: Bool, width: Int) {
   var previous = ring.last() else return

@@ -57,18 +57,49 @@ pub fn Sheet.has_room_at(self, mask: Mask, offset: Offset) -> Bool {
   require @margin <= offset.y <= @far_edge() - mask.rows.size
   claim if result { @fits(mask, offset) }
 
-  @slide_rows(mask, offset.x, offset.y, 1) == offset.x
+  @slide_rows(mask, offset, 1, 1) == offset.x
 }
 
 // Returns the lowest offset at which all of a mask's pixels are free, and of those the leftmost.
 pub fn Sheet.find_room(self, mask: Mask) -> Offset? {
   claim if result is some(offset) { @fits(mask, offset) }
 
-  for y in @margin..=@far_edge() - mask.rows.size {
-    if @leftmost_room(mask, y) is some(x) { return Offset { x, y } }
+  @find_room_between(mask, @margin, @far_edge() - mask.rows.size)
+}
+
+// Trying each y in turn would be slow for a tall mask, so whole bands of them are ruled out at
+// once.
+fn Sheet.find_room_between(self, mask: Mask, first: Int, last: Int) -> Offset? {
+  require @margin <= first, last <= @far_edge() - mask.rows.size
+  claim if result is some(offset) { @fits(mask, offset) }
+
+  cores = mask.cores()
+  var y = first
+  while y <= last {
+    if @search_band(mask, cores, Offset { x: @margin, y }, last) is some(offset) { return offset }
+    y += 1 << cores.size
   }
 
   none
+}
+
+// Searches as many values of y as the last core has joined rows, starting at `from` and stopping
+// after `last`. There's known to be no room to the left of `from`.
+fn Sheet.search_band(self, mask: Mask, cores: [Mask], from: Offset, last: Int) -> Offset? {
+  require @margin <= from.y, last <= @far_edge() - mask.rows.size
+  claim if result is some(offset) { @fits(mask, offset) }
+
+  if from.y > last { return none }
+  core = cores.last()
+    else return Offset { x: try @leftmost_room(mask, mask.rows.size / 2, from), y: from.y }
+
+  // Wherever in the band the mask lies, it covers the core's rows at these rows of the sheet.
+  band = 1 << cores.size
+  x = try @leftmost_room(core, core.rows.size / 2, Offset { ..from, y: from.y + band - 1 }, band)
+
+  finer = cores[..cores.size - 1]
+  @search_band(mask, finer, Offset { x, y: from.y }, last)
+    else @search_band(mask, finer, Offset { x, y: from.y + band / 2 }, last)
 }
 
 // How many offsets a quick search tries in the height of the mask.
@@ -85,71 +116,80 @@ pub fn Sheet.find_room_quickly(
 ) -> Offset? {
   claim if result is some(offset) { @fits(mask, offset) }
 
-  step = if is_close { 1 } else { mask.rows.size / tries_per_height + 1 }
   (first, last) = (max(lowest, @margin), min(highest, @far_edge() - mask.rows.size))
   if first > last { return none }
+  if is_close { return @find_room_between(mask, first, last) }
 
+  (step, lead) = (mask.rows.size / tries_per_height + 1, mask.fullest_row())
   var y = first
   loop {
-    if @leftmost_room(mask, y) is some(x) { return @settle(mask, Offset { x, y }, step) }
+    if @leftmost_room(mask, lead, Offset { x: @margin, y }) is some(x) {
+      return @settle(mask, lead, Offset { x, y }, step)
+    }
+
     if y == last { return none }
     y = min(y + step, last)
   }
 }
 
 // Lowers a mask into the `skipped` rows below an offset where it fits.
-fn Sheet.settle(self, mask: Mask, offset: Offset, skipped: Int) -> Offset {
+fn Sheet.settle(self, mask: Mask, lead: Int, offset: Offset, skipped: Int) -> Offset {
   claim if @fits(mask, offset) { @fits(mask, result) }
 
   var best = offset, drop = skipped
   while drop > 1 {
     drop = (drop + 1) / 2
     y = best.y - drop
-    if y >= @margin and @leftmost_room(mask, y) is some(x) { best = Offset { x, y } }
+    if y >= @margin and @leftmost_room(mask, lead, Offset { x: @margin, y }) is some(x) {
+      best = Offset { x, y }
+    }
   }
 
   best
 }
 
-// How many of a mask's rows are tried before the rest.
+// How many of a mask's rows are tried first, and how many times as many each later pass tries.
 const sample_rows = 6
+const sample_growth = 16
 
-fn Sheet.leftmost_room(self, mask: Mask, y: Int) -> Int? {
-  require @margin <= y <= @far_edge() - mask.rows.size
-  claim if result is some(x) { @fits(mask, Offset { x, y }) }
+// Slides a mask right from an offset until it fits, with its rows `spacing` apart. Its row `lead`
+// is tried before the others, which only affects the time that it takes.
+fn Sheet.leftmost_room(self, mask: Mask, lead: Int, from: Offset, spacing: Int = 1) -> Int? {
+  claim if result is some(x)
+      and spacing == 1
+      and @margin <= from.y <= @far_edge() - mask.rows.size {
+    @fits(mask, Offset { x, y: from.y })
+  }
 
-  height = mask.rows.size
-  step = height / sample_rows + 1
-  var x: Int = @margin
+  // Neighboring rows are much alike, so a few that are far apart rule out most offsets.
+  widest_step = mask.rows.size / sample_rows + 1
+  var x = from.x, step = widest_step
   loop {
-    // Neighboring rows are much alike, so a few that are far apart rule out most offsets.
-    start = x
-    x = try slide(@rows[y + height / 2], mask.rows[height / 2], x)
-    x = try @slide_rows(mask, x, y, step)
-    if x > start { continue }
+    start = try slide(@rows[from.y + lead * spacing], mask.rows[lead], x)
+    if start + mask.width > @far_edge() { return none }
 
-    x = try @slide_rows(mask, x, y, 1)
-    if x + mask.width > @far_edge() { return none }
-    if x == start { return x }
+    x = try @slide_rows(mask, Offset { x: start, y: from.y }, step, spacing)
+    if x == start and step == 1 { return x }
+    step = if x == start { max(step / sample_growth, 1) } else { widest_step }
   }
 }
 
-// Slides a mask by every `step`th row.
-fn Sheet.slide_rows(self, mask: Mask, start: Int, y: Int, step: Int) -> Int? {
-  claim if result is some(x) { x >= start }
-  claim if result == start and step == 1 {
+// Tries every `step`th row of a mask, and slides it by the first that doesn't fit.
+fn Sheet.slide_rows(self, mask: Mask, from: Offset, step: Int, spacing: Int) -> Int? {
+  claim if result == from.x and step == 1 and spacing == 1 {
     every at in 0..mask.rows.size {
-      0 <= y + at < @rows.size and spans_fit(@rows[y + at], mask.rows[at], start)
+      0 <= from.y + at < @rows.size and spans_fit(@rows[from.y + at], mask.rows[at], from.x)
     }
   }
 
-  var x = start, at = 0
+  var at = 0
   while at < mask.rows.size {
-    x = try slide(@rows[y + at], mask.rows[at], x)
+    x = try slide(@rows[from.y + at * spacing], mask.rows[at], from.x)
+    if x != from.x { return x }
     at += step
   }
 
-  x
+  from.x
 }
 
 // Moves one row of a mask right from `start`, past offsets where it can't be. The answer is `start`

@@ -1,4 +1,4 @@
-import /tests/pixels { Bits, Pixel, lowest_room, mask_of, pixels_of, solid_mask }
+import /tests/pixels { Bits, Pixel, lowest_room, mask_of, pixels_of, solid_mask, stretched }
 
 test "a mask may fill the sheet, since the edges need no padding" {
   expect Sheet.new(8).find_room(solid_mask(8, 8)) == Offset { x: 0, y: 0 }
@@ -43,5 +43,54 @@ test "a sheet finds the same room as the plain model" (patterns: List<Bits>, pad
     offset = found else continue
     sheet.occupy(mask, offset, padding)
     taken.append(pixels_of(mask, offset.x, offset.y))
+  }
+}
+
+type Stretch = Int where 1 <= it <= 13
+type Lean = Int where 0 <= it <= 6
+
+// Moves each row of a mask right, by up to `lean` pixels at its top.
+fn leaning(mask: Mask, lean: Int) -> Mask {
+  rows = List.filled_by(mask.rows.size, y => {
+    shift = y * lean / mask.rows.size
+    mask.rows[y].map(span => Span { left: span.left + shift, right: span.right + shift })
+  })
+
+  Mask { rows, width: rows.flatten().map(span => span.right).max() else panic("it has a pixel") }
+}
+
+// Tries every offset, against a grid of the pixels that are taken or in the padding.
+fn lowest_on_grid(is_taken: [List<Bool>], mask: Mask, lowest: Int, highest: Int) -> Offset? {
+  pixels = pixels_of(mask, 0, 0)
+  for y in lowest..=min(highest, is_taken.size - mask.rows.size) {
+    for x in 0..=is_taken.size - mask.width {
+      if not pixels.any(((u, v)) => is_taken[y + v][x + u]) { return Offset { x, y } }
+    }
+  }
+
+  none
+}
+
+test "ruling out bands of rows misses no room for a tall, slanted or hollow mask" (
+  patterns: List<(Bits, Stretch, Lean, Stretch)>,
+  padding: Padding,
+) {
+  set_time_limit(120s)
+  size = 44
+  var sheet = Sheet.new(size), is_taken = List.filled(size, List.filled(size, false))
+  for (bits, stretch, lean, lowest) in patterns {
+    mask = leaning(stretched(mask_of(bits), stretch), lean)
+    expect sheet.find_room(mask) == lowest_on_grid(is_taken, mask, 0, size)
+
+    found = sheet.find_room_quickly(mask, lowest, 2 * lowest, true)
+    expect found == lowest_on_grid(is_taken, mask, lowest, 2 * lowest)
+
+    offset = found else continue
+    sheet.occupy(mask, offset, padding)
+    for (x, y) in pixels_of(mask, offset.x, offset.y) {
+      for v in max(y - padding, 0)..min(y + padding + 1, size) {
+        is_taken[v][max(x - padding, 0)..min(x + padding + 1, size)].fill(true)
+      }
+    }
   }
 }
