@@ -1,10 +1,14 @@
 type Column = Int where -3 <= it <= 22
 type Width = Int where 1 <= it <= 6
+type Hint = Int where 0 <= it <= 12
 
-test "a row finds the same room as a list of pixels does" (blocked: List<(Column, Width)>) {
+test "a row finds the same room as a list of pixels does, wherever it looks first" (
+  blocked: List<(Column, Width, Hint)>,
+) {
   var row = Row.new(20), free = [true; 20]
-  for (left, width) in blocked {
-    row.block(Span { left, right: left + width })
+  for (left, width, hint) in blocked {
+    var near: Size = hint
+    row.block(Span { left, right: left + width }, edit near)
     for x in max(left, 0)..min(left + width, 20) { free[x] = false }
 
     for from in 0..=20 {
@@ -13,8 +17,18 @@ test "a row finds the same room as a list of pixels does" (blocked: List<(Column
           .filled_by(21 - wanted, x => x)
           .first_where(x => { x >= from and free[x..x + wanted].all(pixel => pixel) })
 
-        expect row.next_room(from, wanted) == expected
+        near = hint
+        expect row.next_room(from, wanted, edit near) == expected
       }
     }
   }
+}
+
+test "a row finds a gap that's far from where it looks first" {
+  var row = Row.new(60), near: Size = 0
+  for i in 0..30 { row.block(Span { left: 2 * i, right: 2 * i + 1 }, edit near) }
+
+  near = each(0..=31)
+  from = each(0..60)
+  expect row.next_room(from, 1, edit near) == from / 2 * 2 + 1
 }

@@ -57,7 +57,7 @@ pub fn Sheet.has_room_at(self, mask: Mask, offset: Offset) -> Bool {
   require @margin <= offset.y <= @far_edge() - mask.rows.size
   claim if result { @fits(mask, offset) }
 
-  @slide_rows(mask, offset, 1, 1) == offset.x
+  @slide_rows(mask, offset, 1, 1, 0) == offset.x
 }
 
 // Returns the lowest offset at which all of a mask's pixels are free, and of those the leftmost.
@@ -163,28 +163,35 @@ fn Sheet.leftmost_room(self, mask: Mask, lead: Int, from: Offset, spacing: Int =
 
   // Neighboring rows are much alike, so a few that are far apart rule out most offsets.
   widest_step = mask.rows.size / sample_rows + 1
-  var x = from.x, step = widest_step
+  var x = from.x, step = widest_step, near: Size = 0
   loop {
-    start = try slide(@rows[from.y + lead * spacing], mask.rows[lead], x)
+    start = try slide(@rows[from.y + lead * spacing], mask.rows[lead], x, edit near)
     if start + mask.width > @far_edge() { return none }
 
-    x = try @slide_rows(mask, Offset { x: start, y: from.y }, step, spacing)
+    x = try @slide_rows(mask, Offset { x: start, y: from.y }, step, spacing, near)
     if x == start and step == 1 { return x }
     step = if x == start { max(step / sample_growth, 1) } else { widest_step }
   }
 }
 
 // Tries every `step`th row of a mask, and slides it by the first that doesn't fit.
-fn Sheet.slide_rows(self, mask: Mask, from: Offset, step: Int, spacing: Int) -> Int? {
+fn Sheet.slide_rows(
+  self,
+  mask: Mask,
+  from: Offset,
+  step: Int,
+  spacing: Int,
+  first_near: Size,
+) -> Int? {
   claim if result == from.x and step == 1 and spacing == 1 {
     every at in 0..mask.rows.size {
       0 <= from.y + at < @rows.size and spans_fit(@rows[from.y + at], mask.rows[at], from.x)
     }
   }
 
-  var at = 0
+  var at = 0, near = first_near
   while at < mask.rows.size {
-    x = try slide(@rows[from.y + at * spacing], mask.rows[at], from.x)
+    x = try slide(@rows[from.y + at * spacing], mask.rows[at], from.x, edit near)
     if x != from.x { return x }
     at += step
   }
@@ -194,13 +201,13 @@ fn Sheet.slide_rows(self, mask: Mask, from: Offset, step: Int, spacing: Int) -> 
 
 // Moves one row of a mask right from `start`, past offsets where it can't be. The answer is `start`
 // only if it fits there.
-fn slide(row: Row, spans: [Span], start: Int) -> Int? {
+inline fn slide(row: Row, spans: [Span], start: Int, edit near: Size) -> Int? {
   claim if result is some(x) { x >= start }
   claim if result == start { spans_fit(row, spans, start) }
 
   var x = start
   for span in spans {
-    x = (try row.next_room(x + span.left, span.right - span.left)) - span.left
+    x = (try row.next_room(x + span.left, span.right - span.left, edit near)) - span.left
   }
 
   x
@@ -215,15 +222,16 @@ pub fn Sheet.occupy(edit self, mask: Mask, offset: Offset, padding: Size) {
   }
 
   height = mask.rows.size
+  var near: Size = 0
   for y in max(offset.y - padding, 0)..min(offset.y + height + padding, @rows.size) {
     nearby = mask.rows[max(y - offset.y - padding, 0)..min(y - offset.y + padding + 1, height)]
-    block_padded(edit @rows[y], nearby, offset.x, padding)
+    block_padded(edit @rows[y], nearby, offset.x, padding, edit near)
   }
 }
 
 // Takes the spans of several rows of a mask from one row of the sheet. Most of them overlap the one
 // before, so they're joined first.
-fn block_padded(edit row: Row, nearby: [List<Span>], shift: Int, padding: Size) {
+fn block_padded(edit row: Row, nearby: [List<Span>], shift: Int, padding: Size, edit near: Size) {
   claim every x: Int {
     if row.is_free(x) {
       (old row).is_free(x) and every spans in nearby { not spans_reach(spans, shift, padding, x) }
@@ -251,11 +259,11 @@ fn block_padded(edit row: Row, nearby: [List<Span>], shift: Int, padding: Size) 
           right: max(joined.right, padded.right),
         }
       } else {
-        row.block(joined)
+        row.block(joined, edit near)
         joined = padded
       }
     }
   }
 
-  row.block(joined)
+  row.block(joined, edit near)
 }
