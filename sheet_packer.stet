@@ -227,7 +227,7 @@ fn lay_out_at_least_detail(
     fails :too_large(piece) | :too_crowded(piece) and not is_pinned(pieces, piece)
   }
 
-  match take lay_out(pieces, flat_areas, pinned.searched_closely(), stacks, settings, least) {
+  match take lay_out(pieces, flat_areas, pinned.searched_closely(), stacks, settings, least, true) {
     :done(layout) => layout
     :stuck_at(stuck) => {
       too_large = stacks.filter(stack => not stack.fits_alone(pieces, flat_areas, least, settings))

@@ -80,6 +80,7 @@ const max_retries = 12
 const max_retried_masks = 3000
 
 // Packs the stacks around what's pinned, in whichever order it finds room for them.
+// `is_last_try` says that the job will be refused if they don't fit, and not just shrunk.
 pub fn lay_out(
   pieces: [Piece],
   flat_areas: [F64],
@@ -87,6 +88,7 @@ pub fn lay_out(
   stacks: [Stack],
   settings: Settings,
   base: F64,
+  is_last_try: Bool = false,
 ) -> Attempt {
   proved require is_valid_job(pieces, settings), are_stacks_of(stacks, pieces)
   proved require are_flat_areas_of(flat_areas, pieces), is_allowed_base(pieces, settings, base)
@@ -97,14 +99,22 @@ pub fn lay_out(
 
   // A strap or a frame has little area, but wouldn't fit in the gaps that are left at the end.
   by_length = stacks.sorted_by(stack => packing_order(stack, pieces, flat_areas, base, length_of))
-  attempt = lay_out_with_retries(pieces, flat_areas, pinned, by_length, settings, base)
+  attempt = lay_out_with_retries(pieces, flat_areas, pinned, by_length, settings, base, is_last_try)
   if not (attempt is :stuck_at(stuck) and pieces[stuck].is_locked()) { return attempt }
 
   // Shrinking won't help a locked piece, and another order may.
   by_area = stacks.sorted_by(stack => packing_order(stack, pieces, flat_areas, base, pixel_area_of))
-  second = lay_out_with_retries(pieces, flat_areas, pinned, by_area, settings, base)
+  second = lay_out_with_retries(pieces, flat_areas, pinned, by_area, settings, base, is_last_try)
   if second is :done(_) or pinned.is_empty() { return second }
-  lay_out_with_retries(pieces, flat_areas, pinned.searched_closely(), by_length, settings, base)
+  lay_out_with_retries(
+    pieces,
+    flat_areas,
+    pinned.searched_closely(),
+    by_length,
+    settings,
+    base,
+    is_last_try,
+  )
 }
 
 // When a stack finds no room, this starts again with that one first.
@@ -115,6 +125,7 @@ fn lay_out_with_retries(
   stacks: [Stack],
   settings: Settings,
   base: F64,
+  is_last_try: Bool,
 ) -> Attempt {
   proved require is_valid_job(pieces, settings), are_stacks_of(stacks, pieces)
   proved require are_flat_areas_of(flat_areas, pieces), is_allowed_base(pieces, settings, base)
@@ -126,6 +137,10 @@ fn lay_out_with_retries(
   var order = copy stacks
   first_attempt = lay_out_in_order(pieces, flat_areas, pinned, order, settings, base)
   :stuck_at(first_stuck) = first_attempt else return first_attempt
+  may_shrink = not (is_last_try or pieces[first_stuck].is_locked())
+  if may_shrink and are_fine_and_dense(pieces, flat_areas, stacks, settings, base) {
+    return first_attempt
+  }
 
   var stuck = first_stuck
   mask_count = stacks.sum(stack => stack.rotations.size)
@@ -142,6 +157,24 @@ fn lay_out_with_retries(
 
   // In a later attempt, a locked piece may only be stuck because another was put ahead of it.
   :stuck_at(first_stuck)
+}
+
+// Whether the stacks that can shrink would cover most of the sheets, and 200 of them would fit side
+// by side, as with hundreds of hair cards. Trying other orders then doubles the time, for about 1%
+// of the detail. With wider or sparser stacks, it can gain a third.
+fn are_fine_and_dense(
+  pieces: [Piece],
+  flat_areas: [F64],
+  stacks: [Stack],
+  settings: Settings,
+  base: F64,
+) -> Bool {
+  shrinking = stacks.map(stack => stack.original).filter(i => not pieces[i].is_locked())
+  area = shrinking.sum(i => pixel_area_of(pieces[i], flat_areas[i], base))
+  length = shrinking.sum(i => length_of(pieces[i], flat_areas[i], base))
+  side = F64(settings.inner_size())
+  area < length * side / 200.0
+    and area + length * F64(settings.padding) > 0.7 * F64(settings.max_sheets) * side * side
 }
 
 fn lay_out_in_order(

@@ -78,13 +78,14 @@ static Layout check(const std::string &name, const std::vector<Piece> &pieces, i
   return layout;
 }
 
+static Piece nth_card(int i) { return card(1 + i % 7 / 6.0, 20 + 37 * i % 80); }
+
 // Each least detail is 97% of what the job got when it took minutes.
 static void test_known_jobs() {
   auto nth_strip = [](int i) { return slanted(strip(50 + i % 50, 0.5), i); };
   auto nth_arc = [](int i) { return slanted(arc(30 + i % 50, 1.5, 0.5), i); };
   auto nth_frame = [](int i) { return frame(20 + 37 * i % 80, 20 + 53 * i % 80, 1); };
   auto nth_ell = [](int i) { return ell(20 + 37 * i % 80, 20 + 53 * i % 80, 1); };
-  auto nth_card = [](int i) { return card(1 + i % 7 / 6.0, 20 + 37 * i % 80); };
   check("slanted strips", pieces_of(30, nth_strip), 8, 10, 10226);
   check("slanted strips", pieces_of(300, nth_strip), 8, 20, 1241);
   check("arcs", pieces_of(300, nth_arc), 8, 20, 1289);
@@ -98,6 +99,13 @@ static void test_known_jobs() {
   }
 
   check("upright cards, with all but 50 pinned", cards, 4, 10);
+}
+
+// The search skips the other orders that these cards need at this detail, but a refusal mustn't.
+static void test_a_least_detail_gets_every_order() {
+  Settings settings{8192, 1, 4};
+  settings.max_detail = settings.min_detail = 2140.55278557598;
+  assert(pack(pieces_of(500, nth_card), settings).detail == settings.min_detail);
 }
 
 // A few dozen pieces take seconds, whatever their shapes, sizes and angles. Each kind of shape gets
@@ -122,6 +130,7 @@ static void test_drawn_jobs(bool is_slanted) {
 
 int main() {
   test_known_jobs();
+  test_a_least_detail_gets_every_order();
   test_drawn_jobs(false);
   test_drawn_jobs(true);
   return has_failed;
