@@ -1,7 +1,8 @@
 // Adds pieces that can shrink to locked ones that fit, which must never get those blamed.
 
-import /sheet_packer { pack }
-import /src/job { Piece, Settings }
+import /sheet_packer { pack, piece_at_fault }
+import /src/geometry { Point }
+import /src/job { Piece, Pin, Settings }
 import ./rules { expect_pixels_apart }
 import ./shapes { rectangle }
 
@@ -45,4 +46,65 @@ test "a square is blamed when there's no room for it at the least detail" {
   set_time_limit(120s)
   pieces = rectangles_and_squares(each(40, 750))
   expect pack(pieces, Settings { ..sheet, min_detail: 256.0 }) fails :too_crowded(3..=752)
+}
+
+type Length = Int where 1 <= it <= 14
+type Place = Int where 0 <= it <= 19
+type Count = Int where 1 <= it <= 40
+
+// Keeps each tile that still gets a layout, which makes for a tight fit. The first may be pinned.
+fn jigsaw(
+  tiles: [(Length, Length, Bool)],
+  pin_at: (Place, Place)?,
+  settings: Settings,
+) -> List<Piece> {
+  var pieces = List<Piece>()
+  for i, (width, height, may_turn) in tiles {
+    var piece = Piece {
+      ..locked(width, height),
+      rotations: if may_turn { [0.0, 90.0] } else { [] },
+    }
+
+    if i == 0 and pin_at is some((x, y)) {
+      (pivot, target) = (Point { x: 0.0, y: 0.0 }, Point { x: F64(x), y: F64(y) })
+      piece.sizing = :pinned(Pin { sheet: 0, rotation: 0.0, scale: 1.0, pivot, target })
+    }
+
+    _ = pack(pieces + [piece], settings) catch _ { continue }
+    pieces.push(piece)
+  }
+
+  pieces
+}
+
+test "locked pieces that fit by themselves are never blamed for pieces that can shrink" (
+  tiles: [(Length, Length, Bool); 8],
+  pin_at: (Place, Place)?,
+  count: Count,
+  is_padded: Bool,
+  has_many_angles: Bool,
+  least: Count?,
+) {
+  set_time_limit(120s)
+  settings = Settings { sheet_size: 20, padding: Int(is_padded) }
+  fixed = jigsaw(tiles, pin_at, settings)
+
+  // A piece with thousands of angles is as much work as thousands of pieces.
+  var added = List.filled(count, block(1, 1))
+  if has_many_angles { added[0].rotations = List.filled(3000, 0.0) }
+  pieces = added[..count / 2] + fixed + added[count / 2..]
+
+  detail = least.map(each => F64(each))
+  _ = pack(pieces, Settings {
+    ..settings,
+    min_detail: detail,
+    max_detail: detail else 1.0,
+  }) catch e {
+    expect piece_at_fault(e) is some(blamed) and not pieces[blamed].is_locked()
+
+    // Without padding, any pixel that's left will do for a piece.
+    spare = 400.0 - fixed.sum(piece => piece.surface_area)
+    expect if e is :no_room(_) { is_padded or F64(count) > spare } else { least is not none }
+    return
+  }
 }
