@@ -28,6 +28,8 @@ None.
 12. **Pins excuse nothing:** no overlap, too little padding, forbidden angle or place in the margin.
     For pinned pieces and their twins alone, a billionth of a pixel may be put down to rounding.
 13. **Margin.** No part of any piece lies in the margin, along any edge of any sheet.
+14. **Locked pieces aren't blamed for the rest.** If the locked and pinned pieces get a layout by
+    themselves, adding pieces that can shrink never gets a locked one blamed for lack of room.
 
 ## Other rules
 - A piece has just one of an importance, a lock and a pin. Importance is by area, so twice as much
@@ -48,13 +50,14 @@ None.
 - The same job always gets the same layout. It's a good one, and seldom the best, so locked pieces
   may be refused though some arrangement of them would fit.
 - A job is refused for lack of room (`no_room`) only when it still doesn't fit with every piece that
-  isn't locked shrunk to one pixel.
+  isn't locked shrunk to one pixel. It names a locked piece only if the locked and pinned ones, in
+  the same order, would be refused by themselves.
 - A least detail changes nothing for a job that gets enough without it, or is refused without it.
   Any other job is tried at exactly the least detail, and gets that layout if it fits.
 - If it doesn't fit, it's `too_large` when some piece, with its twins, doesn't fit inside the margin
   of an empty sheet at any angle that they permit. That names the first such piece in the list, where
   a twin counts at its own place. Otherwise it's `too_crowded`, which names a piece that found no
-  room, and that may be locked.
+  room, and that isn't locked.
 - Each of those three refusals names the original, even if it's a twin of it that's too large. None
   of them names a pinned piece.
 - A piece may have several twins, but a twin can't be an original. They have to permit a common

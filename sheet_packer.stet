@@ -227,7 +227,15 @@ fn lay_out_at_least_detail(
     fails :too_large(piece) | :too_crowded(piece) and not is_pinned(pieces, piece)
   }
 
-  match take lay_out(pieces, flat_areas, pinned.searched_closely(), stacks, settings, least, true) {
+  var attempt =
+    lay_out(pieces, flat_areas, pinned.searched_closely(), stacks, settings, least, true)
+
+  // The locked pieces are known to fit the usual search, but a close one puts them elsewhere.
+  if attempt.blames_a_lock(pieces) {
+    attempt = lay_out(pieces, flat_areas, pinned, stacks, settings, least, true)
+  }
+
+  match take attempt {
     :done(layout) => layout
     :stuck_at(stuck) => {
       too_large = stacks.filter(stack => not stack.fits_alone(pieces, flat_areas, least, settings))

@@ -86,13 +86,15 @@ pub type Problem =
   | bad_original(Int)
   | sized_unlike_original(Int)
   | no_shared_rotation(Int)
-  // No room was found for this piece, even with all but the locked ones shrunk to a pixel.
+  // No room was found for this piece, even with all but the locked ones shrunk to a pixel. It's
+  // only a locked one if those get no layout by themselves.
   | no_room(Int)
   | bad_min_detail
   // At the least detail, this piece and its twins don't fit inside the margin of an empty sheet, at
   // any angle that they permit.
   | too_large(Int)
-  // At the least detail each piece would fit alone, but no room was found for this one.
+  // At the least detail each piece would fit alone, but no room was found for this one, which isn't
+  // locked.
   | too_crowded(Int)
   | bad_pin(Int)
   // This piece, or one of its twins, doesn't permit its pin's rotation.

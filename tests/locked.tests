@@ -14,6 +14,11 @@ fn locked(width: Int, height: Int) -> Piece {
   Piece { ..block(width, height), sizing: :locked_scale(1.0) }
 }
 
+fn pinned(piece: Piece, x: Int, y: Int) -> Piece {
+  (pivot, target) = (Point { x: 0.0, y: 0.0 }, Point { x: F64(x), y: F64(y) })
+  Piece { ..piece, sizing: :pinned(Pin { sheet: 0, rotation: 0.0, scale: 1.0, pivot, target }) }
+}
+
 const quarter_turns: List<F64> = [0.0, 90.0, 180.0, 270.0]
 const sheet = Settings { sheet_size: 256 }
 
@@ -48,6 +53,13 @@ test "a square is blamed when there's no room for it at the least detail" {
   expect pack(pieces, Settings { ..sheet, min_detail: 256.0 }) fails :too_crowded(3..=752)
 }
 
+test "locked pieces aren't blamed when only the usual search around a pin fits them" {
+  pieces = [pinned(locked(19, 4), 15, 2)]
+    + [(13, 24), (19, 20), (27, 33), (26, 34), (38, 16)].map(((w, h)) => locked(w, h))
+    + [block(1, 1)]
+  expect pack(pieces, Settings { sheet_size: 64, min_detail: 3600.0 }) fails :too_crowded(6)
+}
+
 type Length = Int where 1 <= it <= 14
 type Place = Int where 0 <= it <= 19
 type Count = Int where 1 <= it <= 40
@@ -65,11 +77,7 @@ fn jigsaw(
       rotations: if may_turn { [0.0, 90.0] } else { [] },
     }
 
-    if i == 0 and pin_at is some((x, y)) {
-      (pivot, target) = (Point { x: 0.0, y: 0.0 }, Point { x: F64(x), y: F64(y) })
-      piece.sizing = :pinned(Pin { sheet: 0, rotation: 0.0, scale: 1.0, pivot, target })
-    }
-
+    if i == 0 and pin_at is some((x, y)) { piece = pinned(piece, x, y) }
     _ = pack(pieces + [piece], settings) catch _ { continue }
     pieces.push(piece)
   }
