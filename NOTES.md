@@ -49,6 +49,8 @@ None.
   piece, even if an earlier one is empty.
 - The same job always gets the same layout. It's a good one, and seldom the best, so locked pieces
   may be refused though some arrangement of them would fit.
+- Hundreds of narrow pieces that nearly fill their sheets are tried in just one order, which saves
+  time and costs about 1% of their detail. The try at a least detail still gets the other orders.
 - A job is refused for lack of room (`no_room`) only when it still doesn't fit with every piece that
   isn't locked shrunk to one pixel. It names a locked piece only if the locked and pinned ones, in
   the same order, would be refused by themselves.

@@ -56,6 +56,8 @@ dist/example
   job is refused. Then `refusal.kind` is `sheet_packer_Problem_too_large` if `refusal.piece` doesn't
   fit inside the margin of an empty sheet at that detail, or `sheet_packer_Problem_too_crowded` if
   each piece would fit alone.
+- **A refusal only blames a locked piece for lack of room** if the locked and pinned pieces get no
+  layout by themselves. Otherwise it names one of those that can shrink.
 - **`settings.margin`** is the pixels to leave empty along all four edges of every sheet, and is 0
   unless you set it. When a texture repeats, paint at one edge bleeds into pieces at the opposite one,
   and shows as a seam. Half the padding, rounded up, is a good choice for such a texture, since two
@@ -150,10 +152,30 @@ These are generated models of blobs, strips and triangles, with up to four rotat
 
 | Pieces | Sheets | Padding | Filled | Time |
 |-:|-|-:|-:|-:|
-| 200 | 1 of 2048 | 4 | 83% | 0.3 s |
-| 2,000 | 2 of 4096 | 8 | 79% | 2 s |
-| 10,000 | 4 of 8192 | 8 | 82% | 23 s, in 33 MB |
-| 100,000 | 1 of 4096 | 1 | 69% | 60 s |
+| 200 | 1 of 2048 | 4 | 83% | 0.2 s |
+| 2,000 | 2 of 4096 | 8 | 79% | 1 s |
+| 10,000 | 4 of 8192 | 8 | 82% | 10 s, in 35 MB |
+| 100,000 | 1 of 4096 | 1 | 69% | 30 s |
+
+Thin, hollow and tall pieces take longer. These are each on one sheet of 8192.
+
+| Pieces | Padding | Time |
+|-|-:|-:|
+| 30 slanted strips | 8 | 1.5 s |
+| 300 slanted strips | 8 | 5 s |
+| 300 thin arcs | 8 | 7 s |
+| 30 window frames | 8 | 2 s |
+| 100 L shapes | 8 | 4 s |
+| 500 upright hair cards | 4 | 4 s |
+| The same, with all but 50 pinned | 4 | 2 s |
+
+**Some shapes are still slow** on such a sheet.
+- Slanted hairlines that come out about a pixel wide: 30 take 13 s, or two minutes with no padding.
+- Pieces with many teeth or spikes: 30 combs take 12 s, and 60 thin stars take 14 s.
+- Arcs that curl halfway round: 300 take 12 s.
+- Thousands of thin pieces: 3,000 hair cards take 9 s, and 10,000 loose triangles take 30 s.
+
+On a sheet of 65,536, the 30 strips take 12 s, the frames 26 s and the cards 83 s.
 
 The time also grows with the number of rotations, and with the padding. Thousands of pixels of
 padding on the largest sheet take minutes. Measuring a piece takes time for each of its corners and
@@ -161,7 +183,7 @@ each edge that's level with it, so a jagged outline of a million corners takes h
 Measuring a twin's mismatch takes about a tenth of a second for 50,000 corners, and 3 s for a
 million. A least detail costs one more try at packing, and only if the job falls short of it.
 
-With all but ten pieces pinned, the three larger models take 0.1 s, 0.9 s (in 210 MB) and 1.5 s.
+With all but ten pieces pinned, the three larger models take 0.1 s, 0.7 s (in 210 MB) and 1.3 s.
 Before a job with pins is refused for lack of room, it's searched more closely, which takes several
 times as long. A pinned piece with a part that's thinner than a billionth of a pixel may be compared
 with every other, so 100,000 such specks take 20 s.
@@ -240,6 +262,10 @@ a call returns, or how soon.
   as it was before there were margins.
 - That a piece that's alone grows to span its sheet, that thin straps don't shrink the rest, and
   that a detail is never 0 or NaN. The detail isn't always the most that could fit.
+- **That locked pieces which fit by themselves aren't blamed for lack of room** when pieces that can
+  shrink are added. It's tested on tight, generated jobs, with pins and a least detail.
+- That skipping bands of rows misses no room. The search is compared with trying every place.
+- That thin, hollow and tall pieces take seconds, which `test/speed.sh` times.
 - That a job gets a layout if it has room to spare and its twins share a rotation. Also how well the
   sheets are filled, and which reason and piece a refusal gives.
 - That a call ends without a panic. Indexes and sums are checked as it runs, as is that no piece was
