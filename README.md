@@ -124,6 +124,9 @@ int main() {
 - **A pin is plain numbers:** `sheet`, `rotation`, `scale`, a `pivot` in the outline's units, the
   `target` on the sheet where that lies, and a `flip`. **Save them in full precision,** as with
   `%.17g`. Pieces lie right up to their padding, so a pin that's been rounded may be refused.
+- **Outlines and holes need the same care.** Pass the second pass just the numbers that the first one
+  got. If they've been rounded in between, as by a mesh file in single precision, the pins are
+  likely to be refused. So do any rounding before the first pass.
 - **Save the `flip` too.** A pin from `pin_of` always has one, and the piece comes back with it, twin
   or not. Its twins get that flip on top of their own. A pin without one only flips a twin, so a
   piece that was painted as a twin would come back mirrored once it lost or changed its mark.

@@ -51,6 +51,30 @@ static void test_the_knight(const Settings &settings) {
   }
 }
 
+// It's volatile because a compiler may otherwise skip the rounding.
+static double to_single(double number) {
+  volatile float single = number;
+  return single;
+}
+
+static void test_rounded_outlines() {
+  Settings settings{1024, 2, 8};
+  std::vector<Piece> exact = knight().pieces, rounded = exact;
+  std::vector<std::int64_t> all;
+  for (Piece &piece : rounded) {
+    for (Point &p : piece.outline) p = {to_single(p.x), to_single(p.y)};
+    all.push_back(all.size());
+  }
+
+  check_pins_stay(rounded, settings, pack(rounded, settings), all);
+  try {
+    check_pins_stay(rounded, settings, pack(exact, settings), all);
+    assert(false);
+  } catch (const Refusal &refusal) {
+    assert(refusal.kind == sheet_packer_Problem_clash);
+  }
+}
+
 static void test_a_flip() {
   Piece left{{{0, 0}, {2, 0}, {0, 4}}, 4}, right{{{0, 0}, {-2, 0}, {0, 4}}, 4};
   right.twin = Twin{0, Mirror::left_right};
@@ -96,6 +120,7 @@ int main() {
 
   // Rounding is coarsest on the largest sheet. The knight spans it at this detail, with no search.
   test_the_knight({65536, 1, 0, 150000});
+  test_rounded_outlines();
   test_a_flip();
   test_refusals();
   std::puts("test_pins: passed");
