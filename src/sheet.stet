@@ -183,6 +183,7 @@ fn Sheet.slide_rows(
   spacing: Int,
   first_near: Size,
 ) -> Int? {
+  claim if result is some(x) { x >= from.x }
   claim if result == from.x and step == 1 and spacing == 1 {
     every at in 0..mask.rows.size {
       0 <= from.y + at < @rows.size and spans_fit(@rows[from.y + at], mask.rows[at], from.x)
