@@ -1,18 +1,7 @@
 import ./src/geometry { Mirror }
-import ./src/job { Twin }
-import ./tests/rules { distance, expect_rules, placed_rings }
+import ./tests/pieces { block, locked, twin_of }
+import ./tests/rules { distance, packed, placed_rings }
 import ./tests/shapes { rectangle, ring }
-
-// Packs the pieces, and checks every rule.
-fn packed(pieces: [Piece], settings: Settings) -> Layout {
-  layout = pack(pieces, settings)
-  expect_rules(pieces, settings, layout)
-  layout
-}
-
-fn block(width: Int, height: Int) -> Piece {
-  Piece { outline: rectangle(0, 0, width, height), surface_area: F64(width * height) }
-}
 
 test "no pieces need no sheets" {
   expect packed([], Settings { sheet_size: 64 })
@@ -78,44 +67,36 @@ test "a refusal names a piece just when its message does" (problem: Problem) {
   }
 }
 
-fn locked(width: Int, height: Int) -> Piece {
-  Piece { ..block(width, height), sizing: :locked_scale(1.0) }
-}
-
 test "a locked piece keeps its size while the others shrink" {
-  layout = packed([block(1, 1), locked(64, 40)], Settings { sheet_size: 64, padding: 4 })
+  layout = packed([block(1, 1), locked(block(64, 40))], Settings { sheet_size: 64, padding: 4 })
   expect 19.9 < layout.placements[0].scale <= 20.0
   expect layout.placements[1].scale == 1.0 and layout.placements[1].detail == 1.0
 }
 
 test "a locked piece isn't grown, nor held to the maximum detail" {
   settings = Settings { sheet_size: 64, max_detail: each(none, some(0.01)) }
-  expect packed([locked(8, 8)], settings).placements[0].scale == 1.0
+  expect packed([locked(block(8, 8))], settings).placements[0].scale == 1.0
 }
 
 test "locked pieces may fill a sheet exactly" {
-  expect packed(List.filled(16, locked(13, 13)), Settings {
+  expect packed(List.filled(16, locked(block(13, 13))), Settings {
     sheet_size: 64,
     padding: 4,
   }).sheets_used == 1
 }
 
 test "a locked piece that only fits on the diagonal is turned, if it may be" {
-  pole = locked(80, 2)
+  pole = locked(block(80, 2))
   settings = Settings { sheet_size: 64 }
   expect pack([block(1, 1), pole], settings) fails :no_room(1)
   expect packed([Piece { ..pole, rotations: [0.0, 45.0] }], settings).placements[0].rotation == 45.0
 }
 
 test "locked pieces that don't fit are refused, and not shrunk" {
-  pieces = [locked(32, 64), block(1, 1), locked(32, 64)]
+  pieces = [locked(block(32, 64)), block(1, 1), locked(block(32, 64))]
   expect pack(pieces, Settings { sheet_size: 64, padding: 1 }) fails :no_room(2)
   expect pack(pieces, Settings { sheet_size: 64 }) fails :no_room(1)
   expect packed(pieces, Settings { sheet_size: 64, max_sheets: 2 }).sheets_used == 2
-}
-
-fn twin_of(original: Int, piece: Piece, mirror: Mirror = :left_right) -> Piece {
-  Piece { ..piece, twin: Twin { original, mirror } }
 }
 
 test "a mirrored twin lands on its original, corner for corner, and costs no detail" {
@@ -144,27 +125,30 @@ test "a mirrored twin lands on its original, corner for corner, and costs no det
 }
 
 test "other pieces keep clear of both twins, if those don't match" {
-  pieces = [locked(20, 4), twin_of(0, locked(4, 20))] + List.filled(12, block(1, 1))
+  pieces = [locked(block(20, 4)), twin_of(0, locked(block(4, 20)), :left_right)]
+    + List.filled(12, block(1, 1))
   expect packed(pieces, Settings { sheet_size: 24, padding: 1 }).sheets_used == 1
 }
 
 test "other pieces keep clear of a twin that's a mere point in its original's hole" {
-  frame = Piece { ..locked(9, 9), holes: [rectangle(3, 3, 3, 3)] }
-  point = twin_of(0, Piece { ..block(1, 1), sizing: :locked_scale(1e-30) })
+  frame = Piece { ..locked(block(9, 9)), holes: [rectangle(3, 3, 3, 3)] }
+  point = twin_of(0, locked(block(1, 1), 1e-30), :left_right)
   settings = Settings { sheet_size: 9, max_sheets: 2 }
-  expect packed([frame, point, locked(3, 3)], settings).sheets_used == 2
+  expect packed([frame, point, locked(block(3, 3))], settings).sheets_used == 2
 }
 
 test "twins are turned by an angle that both permit" {
   settings = Settings { sheet_size: 64 }
   original = Piece { ..block(2, 1), rotations: [0.0, 270.0] }
-  twin = twin_of(0, Piece { ..original, rotations: [-90.0, 180.0] })
+  twin = twin_of(0, Piece { ..original, rotations: [-90.0, 180.0] }, :left_right)
   expect packed([original, twin], settings).placements.map(each => each.rotation) == [270.0, 270.0]
-  expect pack([original, twin, twin_of(0, block(2, 1))], settings) fails :no_shared_rotation(2)
+
+  unturned = twin_of(0, block(2, 1), :left_right)
+  expect pack([original, twin, unturned], settings) fails :no_shared_rotation(2)
 }
 
 test "pieces that don't fit with the largest first are tried in another order" {
-  pieces = [locked(6, 6), locked(10, 3), locked(4, 7)]
+  pieces = [locked(block(6, 6)), locked(block(10, 3)), locked(block(4, 7))]
   expect packed(pieces, Settings { sheet_size: 10 }).sheets_used == 1
 }
 
@@ -199,8 +183,8 @@ test "one thin strap doesn't cost a large model its detail" {
 }
 
 test "locked pieces that don't fit with the longest first are tried by their area" {
-  pieces = [locked(68, 45), locked(84, 24), locked(86, 39), locked(54, 68)].map(piece => Piece {
-    ..piece,
+  pieces = [block(68, 45), block(84, 24), block(86, 39), block(54, 68)].map(piece => Piece {
+    ..locked(piece),
     rotations: [0.0, 90.0],
   })
 
@@ -245,7 +229,7 @@ test "the least detail goes by importance, and doesn't apply to a locked piece" 
   pieces = [
     Piece { ..block(10, 10), sizing: :importance(0.25) },
     Piece { ..block(10, 10), sizing: :importance(4.0) },
-    Piece { ..block(1, 1), sizing: :locked_scale(2.0) },
+    locked(block(1, 1), 2.0),
   ]
 
   settings = Settings { sheet_size: 1000, max_detail: 100.0, min_detail: 100.0 }
@@ -255,16 +239,17 @@ test "the least detail goes by importance, and doesn't apply to a locked piece" 
     min_detail: each(101.0, 0.0, F64.nan()),
   }) fails :bad_min_detail
 
-  expect packed([locked(8, 8)], Settings { sheet_size: 8, min_detail: 1e30 }).sheets_used == 1
+  expect packed([locked(block(8, 8))], Settings { sheet_size: 8, min_detail: 1e30 }).sheets_used
+    == 1
 }
 
 test "a job that's refused without a least detail keeps that refusal" {
-  pieces = [block(1, 1), Piece { ..block(1, 1), sizing: :locked_scale(2000.0) }]
+  pieces = [block(1, 1), locked(block(1, 1), 2000.0)]
   expect pack(pieces, Settings { sheet_size: 1024, min_detail: each(1.0, 1e30) }) fails :no_room(1)
 }
 
 test "the first piece that's too large is named, and not the largest or one that's crowded out" {
-  pieces = [locked(60, 60), locked(1, 1), block(60, 60), block(65, 1), block(99, 99)]
+  pieces = [locked(block(60, 60)), locked(block(1, 1)), block(60, 60), block(65, 1), block(99, 99)]
   expect pack(pieces, Settings { sheet_size: 64, min_detail: 1.0 }) fails :too_large(3)
 }
 
@@ -272,14 +257,14 @@ test "a piece isn't too large if it fits at an angle that it and its twins permi
   settings = Settings { sheet_size: 64, min_detail: 1.0 }
   pole = Piece { ..block(80, 2), rotations: [0.0, 45.0] }
   expect pack([pole, block(60, 60)], settings) fails :too_crowded(0)
-  expect pack([pole, twin_of(0, block(80, 2))], settings) fails :too_large(0)
+  expect pack([pole, twin_of(0, block(80, 2), :left_right)], settings) fails :too_large(0)
 }
 
 test "twins that are too large are named by their original, from wherever the first is listed" {
   settings = Settings { sheet_size: 64, min_detail: 1.0 }
   (small, long) = (block(1, 1), block(65, 1))
-  expect pack([small, small, twin_of(1, long)], settings) fails :too_large(1)
-  expect pack([twin_of(2, long), long, long], settings) fails :too_large(2)
+  expect pack([small, small, twin_of(1, long, :left_right)], settings) fails :too_large(1)
+  expect pack([twin_of(2, long, :left_right), long, long], settings) fails :too_large(2)
 }
 
 fn mismatches(pieces: [Piece]) -> List<F64> {
@@ -299,20 +284,21 @@ test "a twin that's marked with the wrong flip says how far off it is" {
 }
 
 test "a mismatch counts a missing hole and another size, but not an extra corner" {
-  solid = Piece { ..block(10, 10), sizing: :locked_scale(10.0) }
+  solid = locked(block(10, 10), 10.0)
   original = Piece { ..solid, holes: [rectangle(4, 4, 2, 2)], surface_area: 96.0 }
+  with_extra_corner = ring([(0, 0), (5, 0), (10, 0), (10, 10), (0, 10)])
   found = mismatches([
     original,
-    twin_of(0, Piece { ..original, outline: ring([(0, 0), (5, 0), (10, 0), (10, 10), (0, 10)]) }),
-    twin_of(0, solid),
-    twin_of(0, Piece { ..original, sizing: :locked_scale(10.6) }),
+    twin_of(0, Piece { ..original, outline: with_extra_corner }, :left_right),
+    twin_of(0, solid, :left_right),
+    twin_of(0, locked(original, 10.6), :left_right),
   ])
 
   expect every i, wanted in [0.0, 0.0, 40.0, 4.242641] { found[i].is_near(wanted, 1e-6) }
 }
 
 test "a twin isn't turned to match, and is measured in the layout at the least detail" {
-  pieces = [block(1000, 1), twin_of(0, block(1, 1000)), block(10, 10)]
+  pieces = [block(1000, 1), twin_of(0, block(1, 1000), :left_right), block(10, 10)]
   layout = packed(pieces, Settings { sheet_size: 1000, min_detail: 1.0 })
   expect layout.placements.map(placement => placement.mismatch) == [0.0, 499.5, 0.0]
 }
@@ -321,5 +307,5 @@ test "a layout reports the detail of an importance of 1, if any piece has an imp
   settings = Settings { sheet_size: 1024 }
   layout = packed(List.filled(4, Piece { ..block(1, 1), sizing: :importance(4.0) }), settings)
   expect layout.placements.all(placement => placement.scale == 512.0) and layout.detail == 65_536.0
-  expect packed([locked(8, 8)], settings).detail is none
+  expect packed([locked(block(8, 8))], settings).detail is none
 }

@@ -1,3 +1,4 @@
+import /tests/pieces { twin_of }
 import /tests/shapes { rectangle, ring }
 
 const settings = Settings { sheet_size: 64 }
@@ -72,24 +73,21 @@ test "a bad surface area, importance, locked scale or rotation is refused" {
   expect check_second(Piece { ..square(), rotations: [0.0, F64.nan()] }) fails :bad_rotation(1)
 }
 
-fn twin_of(original: Int) -> Piece {
-  Piece { ..square(), twin: Twin { original, mirror: :left_right } }
-}
-
 test "a twin has to name a piece that isn't a twin" {
-  check_job([twin_of(1), square(), twin_of(1)], settings)
-  expect check_second(twin_of(each(-1, 1, 2))) fails :bad_original(1)
-  expect check_job([square(), twin_of(0), twin_of(1)], settings) fails :bad_original(2)
+  twin = twin_of(1, square(), :left_right)
+  check_job([twin, square(), twin], settings)
+  expect check_second(twin_of(each(-1, 1, 2), square(), :left_right)) fails :bad_original(1)
+
+  chain = [square(), twin_of(0, square(), :left_right), twin]
+  expect check_job(chain, settings) fails :bad_original(2)
 }
 
 test "twins have to be sized alike" {
   sizing = each(Sizing.importance(2.0), Sizing.locked_scale(1.0))
-  expect check_second(Piece { ..twin_of(0), sizing }) fails :sized_unlike_original(1)
-  expect check_job(
-    [Piece { ..square(), sizing }, twin_of(0)],
-    settings,
-  ) fails :sized_unlike_original(1)
-  check_job([Piece { ..square(), sizing }, Piece { ..twin_of(0), sizing }], settings)
+  (sized, twin) = (Piece { ..square(), sizing }, twin_of(0, square(), :left_right))
+  expect check_second(Piece { ..twin, sizing }) fails :sized_unlike_original(1)
+  expect check_job([sized, twin], settings) fails :sized_unlike_original(1)
+  check_job([sized, Piece { ..twin, sizing }], settings)
 }
 
 expect "{Problem.flat_outline(3)}" == "piece 3 has no area inside its outline"

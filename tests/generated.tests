@@ -6,14 +6,12 @@ import /src/job { Piece, Settings, Sizing, Twin }
 import /src/layout { Layout }
 import ./coverage { covered_pixels, edges }
 import ./forms { Coordinate, Form, Hole, hole_at, shape_of }
+import ./generators { Degrees, Design, Level, Padding, Radius, Side, with_and_without_margin }
+import ./pieces { block, locked }
 import ./rules {
-  distance, expect_pixels_apart, expect_rules, placed_rings, plain_mismatch, rounding,
+  distance, expect_pixels_apart, expect_rules, packed, placed_rings, plain_mismatch, rounding,
 }
 import ./shapes { rectangle }
-
-type Radius = Int where 2 <= it <= 9
-pub type Level = Int where 1 <= it <= 3
-type Degrees = Int where -360 <= it <= 360
 
 // A star with a corner at each radius. If it has a mirror, it's a twin of the last original.
 data Star {
@@ -58,15 +56,7 @@ fn pieces_of(stars: [Star]) -> List<Piece> {
   pieces
 }
 
-pub type Side = Int where 8 <= it <= 90
-pub type Padding = Int where 0 <= it <= 5
 type Stars = List<Star> where it.size <= 12
-
-// Tries some settings as they are, and with a margin added around the same room.
-pub fn with_and_without_margin(settings: Settings) -> Settings {
-  margin = each(0, 3)
-  Settings { ..settings, sheet_size: settings.sheet_size + 2 * margin, margin }
-}
 
 test "every layout keeps the rules" (
   stars: Stars,
@@ -92,39 +82,6 @@ fn packed_if_room(pieces: [Piece], settings: Settings) -> Layout? {
 
   expect_rules(pieces, settings, layout)
   layout
-}
-
-// Half of the angles are quarter turns, which put edges just on the lines between pixels.
-type Quarters = Int where 0 <= it <= 3
-pub type Angle = quarters(Quarters) | degrees(Degrees)
-
-fn Angle.in_degrees(self) -> F64 {
-  match self {
-    :quarters(quarters) => F64(quarters * 90)
-    :degrees(degrees) => F64(degrees)
-  }
-}
-
-// A piece with an awkward outline.
-pub data Design {
-  form: Form,
-  runs_backward: Bool,
-  surface: Radius,
-  level: Level,
-  is_locked: Bool,
-  rotations: [Angle; 2],
-}
-
-pub fn Design.piece(self) -> Piece {
-  shape = shape_of(@form)
-  Piece {
-    outline: if @runs_backward { shape.outline.reversed() } else { shape.outline },
-    holes: shape.holes,
-    // Some are small enough to go in the others' holes and hollows.
-    surface_area: F64(@surface).powi(3),
-    sizing: if @is_locked { :locked_scale(F64(@level) / 3.0) } else { :importance(F64(@level)) },
-    rotations: @rotations.map(angle => angle.in_degrees()),
-  }
 }
 
 type Designs = List<Design> where it.size <= 10
@@ -173,8 +130,7 @@ test "detail is in proportion to any importance, and reaches the maximum if ther
   // With a sheet for each piece, only one that's larger than a sheet can hold the others back.
   max_detail = amount(wanted) / 100.0
   settings = Settings { sheet_size, max_sheets: pieces.size + 1, padding, max_detail }
-  layout = pack(pieces, settings)
-  expect_rules(pieces, settings, layout)
+  layout = packed(pieces, settings)
 
   wanted_details = weighted.map(((_, weight)) => max_detail * amount(weight))
   details = layout.placements.map(placement => placement.detail)
@@ -289,7 +245,7 @@ test "straps and tiles that were cut from a sheet go back on it at their full si
 // A job seldom puts anything in a given gap. Here every pixel that's thought to be free gets a
 // speck.
 fn expect_specks_keep_clear(stack: [Piece], padding: Int) -> Layout {
-  speck = Piece { outline: rectangle(0, 0, 1, 1), surface_area: 1.0, sizing: :locked_scale(0.01) }
+  speck = locked(block(1, 1), 0.01)
   pieces = stack + List.filled((19 + padding).ceil_div(padding + 1).pow(2), speck)
   settings = Settings { sheet_size: 19, max_sheets: 3, padding }
   layout = pack(pieces, settings)
@@ -299,13 +255,13 @@ fn expect_specks_keep_clear(stack: [Piece], padding: Int) -> Layout {
 
 test "specks keep off a piece, wherever they're let in" (design: Design) {
   set_time_limit(120s)
-  piece = Piece { ..design.piece(), sizing: :locked_scale(F64(design.level + 2) / 5.0) }
+  piece = locked(design.piece(), F64(design.level + 2) / 5.0)
   _ = expect_specks_keep_clear([piece], each(0, 1))
 }
 
 test "specks fill every hole and hollow" (design: Design) {
   set_time_limit(120s)
-  piece = Piece { ..design.piece(), sizing: :locked_scale(1.0) }
+  piece = locked(design.piece())
   placements = expect_specks_keep_clear([piece], 0).placements
 
   // What's left of a hole that crosses itself, or that's in a backward lobe, needn't be used.
@@ -330,7 +286,7 @@ fn Likeness.of_ring(self, ring: Ring) -> Ring {
   if @runs_backward { moved.reversed() } else { moved }
 }
 
-fn Likeness.twin_of(self, piece: Piece, original: Int) -> Piece {
+fn Likeness.of_piece(self, piece: Piece, original: Int) -> Piece {
   Piece {
     outline: @of_ring(piece.outline),
     holes: piece.holes.map(hole => @of_ring(hole)),
@@ -359,10 +315,10 @@ test "true twins meet at every corner of their outlines and holes" (
   var pieces = List<Piece>(), twins = List<(Int, Int, Likeness)>()
   for (design, first, second) in pairs {
     (piece, original) = (design.piece(), pieces.size + 1)
-    pieces.extend([first.twin_of(piece, original), piece])
+    pieces.extend([first.of_piece(piece, original), piece])
     twins.push((original - 1, original, first))
     likeness = second else continue
-    pieces.push(likeness.twin_of(piece, original))
+    pieces.push(likeness.of_piece(piece, original))
     twins.push((original + 1, original, likeness))
   }
 
@@ -383,7 +339,7 @@ test "specks keep off both twins, however little those match" (
   mirror: Mirror,
 ) {
   set_time_limit(120s)
-  original = Piece { ..first.piece(), sizing: :locked_scale(F64(first.level) / 3.0) }
+  original = locked(first.piece(), F64(first.level) / 3.0)
   twin = Piece {
     ..second.piece(),
     sizing: :locked_scale(each(F64(second.level) / 3.0, 1e-30)),
@@ -400,7 +356,7 @@ test "twins report how far off they are, however little they match" (
   mirror: Mirror,
 ) {
   set_time_limit(120s)
-  original = Piece { ..first.piece(), sizing: :locked_scale(each(30.0, 1e-30)) }
+  original = locked(first.piece(), each(30.0, 1e-30))
   twin = Piece {
     ..second.piece(),
     sizing: :locked_scale(each(F64(second.level) * 10.0, 1e-30)),
@@ -471,5 +427,5 @@ test "numbers at their limits still give a layout" {
     max_detail: each(none, some(1e-30), some(1e30)),
   }
 
-  expect_rules([odd, plain], settings, pack([odd, plain], settings))
+  _ = packed([odd, plain], settings)
 }

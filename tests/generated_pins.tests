@@ -5,10 +5,10 @@ import /src/geometry { Mirror, Point, Ring }
 import /src/job { Piece, Pin, Settings, Twin, original_of }
 import /src/layout { Layout, Placement }
 import ./coverage { covered_pixels }
-import ./generated { Design, Level, Padding, Side, with_and_without_margin }
+import ./generators { Design, Level, Padding, Side, with_and_without_margin }
+import ./pieces { block, locked, pinned }
 import ./pixels { are_apart }
 import ./rules { expect_pixels_apart, expect_rules, placed_rings, rounding }
-import ./shapes { rectangle }
 
 // A speck is far smaller than a pixel, and may be smaller than the rounding of its place.
 table Shrinkage | factor: F64 {
@@ -49,10 +49,6 @@ fn pieces_of(parts: [Part]) -> List<Piece> {
   pieces
 }
 
-fn pinned(piece: Piece, placement: Placement) -> Piece {
-  Piece { ..piece, sizing: :pinned(pin_of(placement)) }
-}
-
 // A pinned piece's detail is worked back from its scale, as a locked one's is, and so is rounded.
 fn expect_unmoved(placement: Placement, before: Placement) {
   expect placement == Placement { ..before, detail: placement.detail }
@@ -69,7 +65,7 @@ fn expect_pins_stay(pieces: [Piece], settings: Settings, layout: Layout, kept: [
       else panic("it was kept itself")
     twin = Twin { original: heir, mirror: mirror_between(pieces[index], pieces[kept[heir]]) }
     Piece {
-      ..pinned(pieces[index], layout.placements[index]),
+      ..pinned(pieces[index], pin_of(layout.placements[index])),
       twin: if kept[heir] == index { none } else { some(twin) },
     }
   })
@@ -120,7 +116,7 @@ test "pinned pieces stay under their paint however they're marked, or else are p
   mirror: Mirror,
 ) {
   set_time_limit(120s)
-  original = Piece { ..first.piece(), sizing: :locked_scale(1.0) }
+  original = locked(first.piece())
   twin = Piece {
     ..second.piece(),
     sizing: :locked_scale(1.0),
@@ -133,7 +129,7 @@ test "pinned pieces stay under their paint however they're marked, or else are p
 
   // Either may now be the original, and the other's mark may be anything.
   (order, mark) = (each([0, 1], [1, 0]), each(Mirror.all))
-  var again = order.map(i => Piece { ..pinned(pieces[i], painted[i]), twin: none })
+  var again = order.map(i => Piece { ..pinned(pieces[i], pin_of(painted[i])), twin: none })
   again[1].twin = Twin { original: 0, mirror: mark }
   layout = pack(again, settings) catch e {
     expect e == :parted_twins(1) and mark != mirror
@@ -165,8 +161,8 @@ test "the rest are packed around a layout that's pinned in part, which can be pi
   is_held = indexes(pieces).map(i => parts[original_of(pieces, i)].is_chosen)
   again = List.filled_by(pieces.size, i => {
     if not is_held[i] { return pieces[i] }
-    if parts[i].is_chosen { return pinned(pieces[i], first.placements[i]) }
-    Piece { ..pieces[i], sizing: :locked_scale(first.placements[i].scale) }
+    if parts[i].is_chosen { return pinned(pieces[i], pin_of(first.placements[i])) }
+    locked(pieces[i], first.placements[i].scale)
   })
 
   second = pack(again, settings)
@@ -189,7 +185,7 @@ test "a piece and the specks that crowd it can be pinned, with its twin or eithe
     Part { ..first, design: Design { ..first.design, is_locked: true } },
     Part { ..second, mirror },
   ])
-  speck = Piece { outline: rectangle(0, 0, 1, 1), surface_area: 1.0, sizing: :locked_scale(1e-30) }
+  speck = locked(block(1, 1), 1e-30)
   padding = each(0, 1)
   pieces = stack + List.filled((19 + padding).ceil_div(padding + 1).pow(2), speck)
   settings = with_and_without_margin(Settings { sheet_size: 19, max_sheets: 3, padding })
@@ -200,8 +196,10 @@ test "a piece and the specks that crowd it can be pinned, with its twin or eithe
   }
 
   // New specks may come nearer to the pinned pieces, but not into their pixels.
-  again = [pinned(stack[0], layout.placements[0]), pinned(stack[1], layout.placements[1])]
-    + List.filled(pieces.size - 2, Piece { ..speck, sizing: :locked_scale(0.01) })
+  again = [
+    pinned(stack[0], pin_of(layout.placements[0])),
+    pinned(stack[1], pin_of(layout.placements[1])),
+  ] + List.filled(pieces.size - 2, locked(speck, 0.01))
   crowded = pack(again, settings)
   expect_pixels_apart(again, settings, crowded)
   expect_pins_stay(again, settings, crowded, indexes(again))
@@ -233,7 +231,7 @@ test "pins that are put anywhere keep the rules, or are refused for a true reaso
   // Each is placed alone and farther in, just to find where its pin puts it.
   rings = pieces.map(piece => {
     :pinned(pin) = piece.sizing else panic("it's pinned")
-    inside = Piece { ..piece, sizing: :pinned(Pin { ..pin, target: Point { x: 20.0, y: 20.0 } }) }
+    inside = pinned(piece, Pin { ..pin, target: Point { x: 20.0, y: 20.0 } })
     var placement = pack([inside], Settings { sheet_size: 40 }).placements[0]
     placement.transform.target = pin.target
     placed_rings(piece, placement)

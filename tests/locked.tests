@@ -1,30 +1,16 @@
 // Adds pieces that can shrink to locked ones that fit, which must never get those blamed.
 
 import /sheet_packer { pack, piece_at_fault }
-import /src/geometry { Point }
-import /src/job { Piece, Pin, Settings }
+import /src/job { Piece, Settings }
+import ./pieces { block, locked, pin_at, pinned }
 import ./rules { expect_pixels_apart }
-import ./shapes { rectangle }
-
-fn block(width: Int, height: Int) -> Piece {
-  Piece { outline: rectangle(0, 0, width, height), surface_area: F64(width * height) }
-}
-
-fn locked(width: Int, height: Int) -> Piece {
-  Piece { ..block(width, height), sizing: :locked_scale(1.0) }
-}
-
-fn pinned(piece: Piece, x: Int, y: Int) -> Piece {
-  (pivot, target) = (Point { x: 0.0, y: 0.0 }, Point { x: F64(x), y: F64(y) })
-  Piece { ..piece, sizing: :pinned(Pin { sheet: 0, rotation: 0.0, scale: 1.0, pivot, target }) }
-}
 
 const quarter_turns: List<F64> = [0.0, 90.0, 180.0, 270.0]
 const sheet = Settings { sheet_size: 256 }
 
 // The rectangles don't fit with the longest first, and leave 8,192 pixels.
 fn rectangles_and_squares(count: Size, rotations: [F64] = quarter_turns) -> List<Piece> {
-  [locked(192, 64), locked(160, 192), locked(64, 224)]
+  [locked(block(192, 64)), locked(block(160, 192)), locked(block(64, 224))]
     + List.filled(count, Piece { ..block(1, 1), rotations })
 }
 
@@ -54,8 +40,8 @@ test "a square is blamed when there's no room for it at the least detail" {
 }
 
 test "locked pieces aren't blamed when only the usual search around a pin fits them" {
-  pieces = [pinned(locked(19, 4), 15, 2)]
-    + [(13, 24), (19, 20), (27, 33), (26, 34), (38, 16)].map(((w, h)) => locked(w, h))
+  pieces = [pinned(locked(block(19, 4)), pin_at(15.0, 2.0))]
+    + [(13, 24), (19, 20), (27, 33), (26, 34), (38, 16)].map(((w, h)) => locked(block(w, h)))
     + [block(1, 1)]
   expect pack(pieces, Settings { sheet_size: 64, min_detail: 3600.0 }) fails :too_crowded(6)
 }
@@ -67,17 +53,17 @@ type Count = Int where 1 <= it <= 40
 // Keeps each tile that still gets a layout, which makes for a tight fit. The first may be pinned.
 fn jigsaw(
   tiles: [(Length, Length, Bool)],
-  pin_at: (Place, Place)?,
+  pin_place: (Place, Place)?,
   settings: Settings,
 ) -> List<Piece> {
   var pieces = List<Piece>()
   for i, (width, height, may_turn) in tiles {
     var piece = Piece {
-      ..locked(width, height),
+      ..locked(block(width, height)),
       rotations: if may_turn { [0.0, 90.0] } else { [] },
     }
 
-    if i == 0 and pin_at is some((x, y)) { piece = pinned(piece, x, y) }
+    if i == 0 and pin_place is some((x, y)) { piece = pinned(piece, pin_at(F64(x), F64(y))) }
     _ = pack(pieces + [piece], settings) catch _ { continue }
     pieces.push(piece)
   }
@@ -87,7 +73,7 @@ fn jigsaw(
 
 test "locked pieces that fit by themselves are never blamed for pieces that can shrink" (
   tiles: [(Length, Length, Bool); 8],
-  pin_at: (Place, Place)?,
+  pin_place: (Place, Place)?,
   count: Count,
   is_padded: Bool,
   has_many_angles: Bool,
@@ -95,7 +81,7 @@ test "locked pieces that fit by themselves are never blamed for pieces that can 
 ) {
   set_time_limit(120s)
   settings = Settings { sheet_size: 20, padding: Int(is_padded) }
-  fixed = jigsaw(tiles, pin_at, settings)
+  fixed = jigsaw(tiles, pin_place, settings)
 
   // A piece with thousands of angles is as much work as thousands of pieces.
   var added = List.filled(count, block(1, 1))

@@ -4,20 +4,10 @@ import /sheet_packer { pack, piece_at_fault }
 import /src/geometry { Point }
 import /src/job { Piece, Settings, Twin }
 import /src/layout { Layout, Placement }
-import ./generated { Design, Side }
-import ./rules { expect_rules, placed_rings }
+import ./generators { Design, Side }
+import ./pieces { block, locked, twin_of }
+import ./rules { packed, placed_rings }
 import ./shapes { rectangle }
-
-fn block(width: Int, height: Int) -> Piece {
-  Piece { outline: rectangle(0, 0, width, height), surface_area: F64(width * height) }
-}
-
-// Packs the pieces, and checks every rule.
-fn packed(pieces: [Piece], settings: Settings) -> Layout {
-  layout = pack(pieces, settings)
-  expect_rules(pieces, settings, layout)
-  layout
-}
 
 fn at_detail(settings: Settings, detail: F64) -> Settings {
   Settings { ..settings, max_detail: detail, min_detail: detail }
@@ -54,12 +44,9 @@ test "the padding isn't added to the margin, and every sheet has one" {
 
 const small = Settings { sheet_size: 100, margin: 10 }
 
-fn twin_of(original: Int, piece: Piece) -> Piece {
-  Piece { ..piece, twin: Twin { original, mirror: :unflipped } }
-}
-
 test "a twin stays out of the margin too" {
-  (square, twin, settings) = (block(20, 20), twin_of(0, block(80, 20)), at_detail(small, 1.0))
+  (square, settings) = (block(20, 20), at_detail(small, 1.0))
+  twin = twin_of(0, block(80, 20))
   placements = packed([square, twin], settings).placements
   expect placed_rings(square, placements[0]) == [rectangle(40, 10, 20, 20)]
   expect placed_rings(twin, placements[1]) == [rectangle(10, 10, 80, 20)]
@@ -74,7 +61,7 @@ test "a piece is turned to fit inside the margin" {
 }
 
 test "a locked piece isn't shrunk to make way for the margin" {
-  piece = Piece { ..block(81, 1), sizing: :locked_scale(1.0) }
+  piece = locked(block(81, 1))
   expect pack([block(1, 1), piece], small) fails :no_room(1)
 }
 
@@ -102,7 +89,7 @@ test "not even rounding puts a corner in the margin" (design: Design, inner: Sid
 }
 
 test "a tile lies against the margin and not in it, however its size is rounded" {
-  tile = Piece { ..block(1, 1), sizing: :locked_scale(F64(each(1..=100)) / 7.0) }
+  tile = locked(block(1, 1), F64(each(1..=100)) / 7.0)
   placement = packed([tile], small).placements[0]
   expect 10.0 <= placed_rings(tile, placement)[0][0].x <= 10.0 + 1e-10
 }

@@ -4,38 +4,13 @@ import /sheet_packer { describe, pack, pin_of, to_sheet }
 import /src/geometry { Mirror, Point }
 import /src/job { Piece, Pin, Settings, Sizing, Twin }
 import /src/layout { Layout }
-import ./rules { expect_rules, placed_rings }
+import ./pieces { block, locked, pin_at, pinned, twin_of }
+import ./rules { packed, placed_rings }
 import ./shapes { rectangle, ring }
 
 fn point(x: F64, y: F64) -> Point { Point { x, y } }
 
-// Packs the pieces, and checks every rule.
-fn packed(pieces: [Piece], settings: Settings) -> Layout {
-  layout = pack(pieces, settings)
-  expect_rules(pieces, settings, layout)
-  layout
-}
-
-fn block(width: Int, height: Int) -> Piece {
-  Piece { outline: rectangle(0, 0, width, height), surface_area: F64(width * height) }
-}
-
-// Puts the outline's point (0, 0) at (x, y).
-fn pin_at(x: F64, y: F64, scale: F64 = 1.0, sheet: Int = 0, rotation: F64 = 0.0) -> Pin {
-  Pin { sheet, rotation, scale, pivot: point(0.0, 0.0), target: point(x, y) }
-}
-
-fn pinned(piece: Piece, pin: Pin) -> Piece { Piece { ..piece, sizing: :pinned(pin) } }
-
-fn locked(piece: Piece, scale: F64 = 1.0) -> Piece {
-  Piece { ..piece, sizing: :locked_scale(scale) }
-}
-
 fn square_at(x: F64, y: F64) -> Piece { pinned(block(10, 10), pin_at(x, y)) }
-
-fn twin_of(original: Int, piece: Piece, mirror: Mirror = :unflipped) -> Piece {
-  Piece { ..piece, twin: Twin { original, mirror } }
-}
 
 const small = Settings { sheet_size: 100, padding: 4 }
 const large = Settings { sheet_size: 1024 }

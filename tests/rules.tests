@@ -1,7 +1,7 @@
 // Checks a layout against the rules in NOTES.md. It measures the placed outlines themselves, and
 // uses none of the library's pixels, areas or scales.
 
-import /sheet_packer { pin_of, to_sheet }
+import /sheet_packer { pack, pin_of, to_sheet }
 import /src/geometry { Point, Ring }
 import /src/job { Piece, Pin, Settings }
 import /src/layout { Layout, Placement }
@@ -9,6 +9,13 @@ import ./coverage { covered_pixels, edges, is_inside, painted_area }
 
 // How far a point may be from its true place through rounding, in pixels.
 pub const rounding = 1e-9
+
+// Packs the pieces, and checks every rule.
+pub fn packed(pieces: [Piece], settings: Settings) -> Layout {
+  layout = pack(pieces, settings)
+  expect_rules(pieces, settings, layout)
+  layout
+}
 
 pub fn expect_rules(pieces: [Piece], settings: Settings, layout: Layout) {
   placements = layout.placements
