@@ -73,6 +73,20 @@ test "a locked piece keeps its size while the others shrink" {
   expect layout.placements[1].scale == 1.0 and layout.placements[1].detail == 1.0
 }
 
+test "a locked piece goes first, though it's shorter and listed later" {
+  pieces = [block(80, 10), locked(block(10, 10))]
+  placements = packed(pieces, Settings { sheet_size: 100, max_detail: 1.0 }).placements
+  expect placed_rings(pieces[1], placements[1]) == [rectangle(0, 0, 10, 10)]
+  expect placed_rings(pieces[0], placements[0]) == [rectangle(10, 0, 80, 10)]
+}
+
+test "a locked piece may not overhang, even by rounding" {
+  outline = rectangle(0, 0, 1, 1).map(corner => Point { x: corner.x * 7.55, y: corner.y * 7.55 })
+  tile = locked(Piece { outline, surface_area: 7.55 * 7.55 }, 500.0 / 7.55)
+  expect pack([tile], Settings { sheet_size: 500 }) fails :no_room(0)
+  expect packed([tile], Settings { sheet_size: 501 }).sheets_used == 1
+}
+
 test "a locked piece isn't grown, nor held to the maximum detail" {
   settings = Settings { sheet_size: 64, max_detail: each(none, some(0.01)) }
   expect packed([locked(block(8, 8))], settings).placements[0].scale == 1.0
@@ -145,6 +159,20 @@ test "twins are turned by an angle that both permit" {
 
   unturned = twin_of(0, block(2, 1), :left_right)
   expect pack([original, twin, unturned], settings) fails :no_shared_rotation(2)
+}
+
+fn twins_that_permit(angle: F64, twin_angle: F64) -> List<Piece> {
+  [
+    Piece { ..block(1, 1), rotations: [angle] },
+    twin_of(0, Piece { ..block(1, 1), rotations: [twin_angle] }),
+  ]
+}
+
+test "angles that are a whole turn apart are the same, unless rounding parts them" {
+  settings = Settings { sheet_size: 100 }
+  placements = packed(twins_that_permit(0.5, -359.5), settings).placements
+  expect placements.map(placement => placement.rotation) == [0.5, 0.5]
+  expect pack(twins_that_permit(0.1, -359.9), settings) fails :no_shared_rotation(1)
 }
 
 test "pieces that don't fit with the largest first are tried in another order" {

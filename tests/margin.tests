@@ -93,3 +93,12 @@ test "a tile lies against the margin and not in it, however its size is rounded"
   placement = packed([tile], small).placements[0]
   expect 10.0 <= placed_rings(tile, placement)[0][0].x <= 10.0 + 1e-10
 }
+
+test "with a margin, a tile that only fits to within rounding takes one more pixel" {
+  corners = [(0.59, 0.78), (0.69, 0.78), (0.69, 0.88), (0.59, 0.88)]
+  outline = corners.map(((x, y)) => Point { x, y })
+  tile = locked(Piece { outline, surface_area: 0.01, rotations: [180.0] }, 10_000.0)
+  expect packed([tile], Settings { sheet_size: 1000 }).sheets_used == 1
+  expect pack([tile], Settings { sheet_size: 1024, margin: 12 }) fails :no_room(0)
+  expect packed([tile], Settings { sheet_size: 1025, margin: 12 }).sheets_used == 1
+}

@@ -80,6 +80,13 @@ test "a twin lies on its pinned original, whether it's locked or pinned" {
   expect to_sheet(placement, point(-4.0, 0.0)) == point(500.0, 100.0) and placement.mismatch == 0.0
 }
 
+test "a locked twin follows the center of a pinned original that was extended" {
+  pieces = [pinned(block(14, 10), pin_at(20.0, 20.0)), twin_of(0, locked(block(10, 10)))]
+  placement = packed(pieces, Settings { sheet_size: 100 }).placements[1]
+  expect placed_rings(pieces[1], placement) == [rectangle(22, 20, 10, 10)]
+  expect placement.mismatch == 2.0
+}
+
 test "a pinned twin keeps its own numbers, if they're near enough to its original's" {
   twin = twin_of(0, pinned(block(10, 10), pin_at(5.000_000_9, 5.0, rotation: 360.0)))
   expect packed([square_at(5.0, 5.0), twin], small).placements[1].mismatch.is_near(9e-7, 1e-9)
@@ -104,6 +111,14 @@ test "what was painted stays put when an outline is extended" {
 
 test "a pin may be just the padding from another, or just at the sheet's edge" {
   _ = packed(three_squares(pin_at(each(14.0, 90.0) + each(0.0, -1e-10, 1e-10), 0.0)), small)
+}
+
+test "the padding is whole rows or columns, even across a diagonal" {
+  pieces = [square_at(0.0, 0.0), square_at(14.0, 13.0)]
+  placements = packed(pieces, small).placements
+  expect placed_rings(pieces[0], placements[0]) == [rectangle(0, 0, 10, 10)]
+  expect placed_rings(pieces[1], placements[1]) == [rectangle(14, 13, 10, 10)]
+  expect pack([square_at(0.0, 0.0), square_at(13.0, 13.0)], small) fails :clash(1, 0)
 }
 
 test "a pin that's off the sheet is refused" {
@@ -294,4 +309,31 @@ test "the twin of a flipped original lies on it" {
   (left_pin, right_pin) = ear_pins()
   left = each(locked(left_ear(), 100.0), pinned(left_ear(), left_pin))
   _ = expect_ears_on_their_paint([pinned(right_ear(), right_pin), twin_of(0, left, :left_right)])
+}
+
+test "a twin gets its original's flip on top of its own, before they're turned" {
+  pin = Pin { ..pin_at(100.0, 100.0, scale: 100.0, rotation: 90.0), flip: Mirror.top_bottom }
+  ears = [pinned(left_ear(), pin), twin_of(0, locked(right_ear(), 100.0), :left_right)].map(
+    ear => Piece { ..ear, rotations: [90.0] }
+  )
+
+  placements = packed(ears, large).placements
+  expect placements[1].flip == :both and placements[1].mismatch == 0.0
+  for i, ear in ears {
+    expect placed_rings(ear, placements[i]) == [ring([(100, 100), (100, 300), (500, 100)])]
+  }
+}
+
+test "flipping both ways isn't taken for half a turn" {
+  pin = Pin { ..pin_at(100.0, 100.0, scale: 100.0), flip: Mirror.unflipped }
+  original = Piece { ..pinned(left_ear(), pin), rotations: [0.0, 180.0] }
+  twin = twin_of(0, Piece { ..original, outline: ring([(0, 0), (-2, 0), (0, -4)]) }, :both)
+
+  ears = [original, pinned(twin, Pin { ..pin, flip: Mirror.both })]
+  for i, placement in packed(ears, large).placements {
+    expect placed_rings(ears[i], placement) == [ring([(100, 100), (300, 100), (100, 500)])]
+  }
+
+  turned = pinned(twin, Pin { ..pin, rotation: 180.0 })
+  expect pack([original, turned], large) fails :parted_twins(1)
 }
