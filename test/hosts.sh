@@ -2,14 +2,8 @@
 set -eu
 # Builds the library, and runs each C++ program against it. It runs in the package's folder.
 
-stet build --lib c sheet_packer.stet -o dist/c
-(cd dist/c && cc -O2 -c sheet_packer_rt.c sheet_packer_try.c)
-
-# The source is in hosts/cpp, unless another folder is given.
-build() {
-  c++ -std=c++17 -O2 -Wall -Wextra -Werror -Idist/c -Ihosts/cpp "${2:-hosts/cpp}/$1.cpp" \
-    dist/c/*.o dist/c/libsheet_packer.a -pthread -o "dist/$1"
-}
+out=dist
+. hosts/cpp/build.sh
 
 # The examples in README.md have to run as they're written.
 awk '/^```/ { file = /cpp/ ? "dist/example" ++count ".cpp" : ""; next } file { print > file }' README.md
@@ -20,17 +14,10 @@ test "$(dist/example2)" = "\
 the face's corner was at (0, 0), and is at (0, 0)
 the patch has a detail of 10000, like the 10000 of the belt"
 
-build test_interface
-dist/test_interface
-
-build test_long_twins
-dist/test_long_twins
-
-build test_pins
-dist/test_pins
-
-build test_margin
-dist/test_margin
+for name in test_interface test_long_twins test_pins test_margin test_recorded; do
+  build "$name"
+  "dist/$name"
+done
 
 build export_knight
 dist/export_knight dist/knight.svg > dist/knight.txt 2> dist/warnings.txt

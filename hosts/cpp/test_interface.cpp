@@ -5,29 +5,11 @@
 #include <future>
 
 #include "sheet_packer.hpp"
+#include "testing.hpp"
 
 using namespace sheet_packer;
 
-static Ring rectangle(double left, double bottom, double width, double height) {
-  double right = left + width, top = bottom + height;
-  return {{left, bottom}, {right, bottom}, {right, top}, {left, top}};
-}
-
-static Piece block(double width, double height) {
-  return {rectangle(0, 0, width, height), width * height};
-}
-
 static bool is_at(Point point, double x, double y) { return point.x == x && point.y == y; }
-
-static Refusal refusal_of(const std::vector<Piece> &pieces, const Settings &settings) {
-  try {
-    pack(pieces, settings);
-  } catch (const Refusal &refusal) {
-    return refusal;
-  }
-
-  throw std::logic_error("the job wasn't refused");
-}
 
 static void test_sizes_and_settings() {
   std::vector<Piece> pieces{block(1, 1), block(1, 1), block(64, 64)};

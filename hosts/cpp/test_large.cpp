@@ -5,12 +5,12 @@
 #include <cmath>
 #include <cstdio>
 #include <cstring>
-#include <ctime>
 #include <map>
 #include <random>
 
 #include "measure.hpp"
 #include "sheet_packer.hpp"
+#include "testing.hpp"
 
 using namespace sheet_packer;
 
@@ -97,22 +97,15 @@ static double check(const std::vector<Piece> &pieces, const Settings &settings, 
   return covered;
 }
 
-// This is the processor's time, so that a busy machine doesn't count against either pass.
-static double seconds_since(std::clock_t start) {
-  return static_cast<double>(std::clock() - start) / CLOCKS_PER_SEC;
-}
-
 // Pins all but ten pieces that have no twins, packs again, and returns the time that took.
 static double second_pass(std::vector<Piece> pieces, const Settings &settings, const Layout &first) {
   for (std::size_t i = 0; i < pieces.size(); i++) {
     if (i >= 20 || i % 10 >= 5) pieces[i].sizing = pin_of(first.placements[i]);
   }
 
-  std::clock_t start = std::clock();
-  Layout layout = pack(pieces, settings);
-  double taken = seconds_since(start);
-  check(pieces, settings, layout);
-  return taken;
+  Timed second = timed_pack(pieces, settings);
+  check(pieces, settings, second.layout);
+  return second.processor_seconds;
 }
 
 int main(int argc, char **argv) {
@@ -125,16 +118,15 @@ int main(int argc, char **argv) {
   std::vector<Piece> pieces = generate(std::stoi(argv[1]), argc >= 7 ? std::stoi(argv[6]) : 1);
   Settings settings{std::stoi(argv[2]), std::stoi(argv[3]), std::stoi(argv[4])};
   if (argc == 8) settings.margin = std::stoi(argv[7]);
-  std::clock_t start = std::clock();
-  Layout layout = pack(pieces, settings);
-  double taken = seconds_since(start);
+  Timed first = timed_pack(pieces, settings);
+  double taken = first.processor_seconds;
 
   double room = std::pow(settings.sheet_size - 2 * settings.margin, 2) * settings.max_sheets;
-  double percent = 100 * check(pieces, settings, layout) / room;
+  double percent = 100 * check(pieces, settings, first.layout) / room;
   std::printf("%s pieces on %s of %s pixels, padded by %s: %.1f%% filled in %.2f s\n", argv[1],
               argv[3], argv[2], argv[4], percent, taken);
 
-  double taken_again = second_pass(pieces, settings, layout);
+  double taken_again = second_pass(pieces, settings, first.layout);
   std::printf("  and with all but ten pinned, in %.2f s\n", taken_again);
 
   // In a small model, the ten that are packed afresh are much of the work.

@@ -1,10 +1,10 @@
 // Tests that twins of 50,000 corners are measured rightly and in time, whether or not they match.
 #include <cassert>
-#include <chrono>
 #include <cmath>
 #include <cstdio>
 
 #include "sheet_packer.hpp"
+#include "testing.hpp"
 
 using namespace sheet_packer;
 
@@ -28,14 +28,13 @@ static Piece locked(Piece piece, double scale) {
 
 static void check(const char *name, const Piece &original, Piece twin, double mismatch) {
   twin.twin = Twin{0, Mirror::left_right};
-  auto start = std::chrono::steady_clock::now();
-  Layout layout = pack({original, twin}, {2048});
-  std::chrono::duration<double> taken = std::chrono::steady_clock::now() - start;
+  Timed timed = timed_pack({original, twin}, {2048});
+  const std::vector<Placement> &placements = timed.layout.placements;
 
-  std::printf("%s: %.6f pixels off, in %.2f s\n", name, layout.placements[1].mismatch, taken.count());
-  assert(layout.placements[0].mismatch == 0);
-  assert(std::abs(layout.placements[1].mismatch - mismatch) <= 1e-6);
-  assert(taken.count() <= 2);
+  std::printf("%s: %.6f pixels off, in %.2f s\n", name, placements[1].mismatch, timed.elapsed_seconds);
+  assert(placements[0].mismatch == 0);
+  assert(std::abs(placements[1].mismatch - mismatch) <= 1e-6);
+  assert(timed.elapsed_seconds <= 2);
 }
 
 int main() {

@@ -6,6 +6,7 @@
 
 #include "knight.hpp"
 #include "sheet_packer.hpp"
+#include "testing.hpp"
 
 using namespace sheet_packer;
 
@@ -15,9 +16,9 @@ static bool is_unmoved(const Placement &now, const Placement &before) {
          std::memcmp(&now.transform, &before.transform, sizeof now.transform) == 0;
 }
 
-// Packs just the pieces that have these indexes, in that order, each with the pin from a layout.
-static void check_pins_stay(const std::vector<Piece> &pieces, const Settings &settings,
-                            const Layout &layout, const std::vector<std::int64_t> &kept) {
+// Returns just the pieces that have these indexes, in that order, each with the pin from a layout.
+static std::vector<Piece> pinned_from(const std::vector<Piece> &pieces, const Layout &layout,
+                                      const std::vector<std::int64_t> &kept) {
   std::vector<Piece> again;
   for (std::int64_t index : kept) {
     Piece piece = pieces[index];
@@ -29,7 +30,12 @@ static void check_pins_stay(const std::vector<Piece> &pieces, const Settings &se
     again.push_back(piece);
   }
 
-  Layout second = pack(again, settings);
+  return again;
+}
+
+static void check_pins_stay(const std::vector<Piece> &pieces, const Settings &settings,
+                            const Layout &layout, const std::vector<std::int64_t> &kept) {
+  Layout second = pack(pinned_from(pieces, layout, kept), settings);
   assert(!second.detail);
   for (std::size_t i = 0; i < kept.size(); i++) {
     assert(is_unmoved(second.placements[i], layout.placements[kept[i]]));
@@ -67,12 +73,8 @@ static void test_rounded_outlines() {
   }
 
   check_pins_stay(rounded, settings, pack(rounded, settings), all);
-  try {
-    check_pins_stay(rounded, settings, pack(exact, settings), all);
-    assert(false);
-  } catch (const Refusal &refusal) {
-    assert(refusal.kind == sheet_packer_Problem_clash);
-  }
+  Refusal refusal = refusal_of(pinned_from(rounded, pack(exact, settings), all), settings);
+  assert(refusal.kind == sheet_packer_Problem_clash);
 }
 
 static void test_a_flip() {
@@ -91,18 +93,14 @@ static void test_a_flip() {
 }
 
 static Piece square(Pin pin, std::optional<Twin> twin = {}) {
-  return {{{0, 0}, {10, 0}, {10, 10}, {0, 10}}, 100, pin, {}, twin};
+  return {rectangle(0, 0, 10, 10), 100, pin, {}, twin};
 }
 
 static std::string message_for(const Piece &third, int kind) {
-  try {
-    pack({square({0, 0, 1, {0, 0}, {0, 0}}), square({0, 0, 1, {0, 0}, {50, 0}}), third}, {100, 1, 4});
-  } catch (const Refusal &refusal) {
-    assert(refusal.kind == kind && refusal.piece == 2);
-    return refusal.what();
-  }
-
-  throw std::logic_error("the job wasn't refused");
+  Piece first = square({0, 0, 1, {0, 0}, {0, 0}}), second = square({0, 0, 1, {0, 0}, {50, 0}});
+  Refusal refusal = refusal_of({first, second, third}, {100, 1, 4});
+  assert(refusal.kind == kind && refusal.piece == 2);
+  return refusal.what();
 }
 
 static void test_refusals() {

@@ -1,11 +1,11 @@
 // Times jobs of thin, hollow and tall pieces on one sheet of 8,192, and checks their layouts.
 #include <cstdio>
-#include <ctime>
 #include <random>
 #include <string>
 
 #include "measure.hpp"
 #include "sheet_packer.hpp"
+#include "testing.hpp"
 
 using namespace sheet_packer;
 
@@ -15,19 +15,15 @@ static Ring turned(Ring ring, double radians) {
   return ring;
 }
 
-static Ring box(double left, double bottom, double right, double top) {
-  return {{left, bottom}, {right, bottom}, {right, top}, {left, top}};
-}
-
 static const std::vector<double> quarter_turns{0, 90, 180, 270};
 
 static Piece strip(double length, double width) {
-  return {box(0, 0, length, width), length * width, Importance{1}, quarter_turns};
+  return {rectangle(0, 0, length, width), length * width, Importance{1}, quarter_turns};
 }
 
 static Piece frame(double width, double height, double border) {
   Piece piece = strip(width, height);
-  piece.holes = {box(border, border, width - border, height - border)};
+  piece.holes = {rectangle(border, border, width - 2 * border, height - 2 * border)};
   piece.surface_area -= (width - 2 * border) * (height - 2 * border);
   return piece;
 }
@@ -66,9 +62,9 @@ static bool has_failed = false;
 // The limit is on the processor's time, so that a busy machine doesn't count against a job.
 static Layout check(const std::string &name, const std::vector<Piece> &pieces, int padding,
                     double most_seconds, double least_detail = 0) {
-  std::clock_t start = std::clock();
-  Layout layout = pack(pieces, {8192, 1, padding});
-  double taken = static_cast<double>(std::clock() - start) / CLOCKS_PER_SEC;
+  Timed timed = timed_pack(pieces, {8192, 1, padding});
+  const Layout &layout = timed.layout;
+  double taken = timed.processor_seconds;
   check_apart(placed_pieces(pieces, layout), padding);
 
   bool is_good = taken <= most_seconds && *layout.detail >= least_detail;
