@@ -46,6 +46,20 @@ test "locked pieces aren't blamed when only the usual search around a pin fits t
   expect pack(pieces, Settings { sheet_size: 64, min_detail: 3600.0 }) fails :too_crowded(6)
 }
 
+// In these two jobs, the locked pieces fit in several orders, and each crowds out another piece.
+test "the piece that's crowded out with the largest first is blamed, over that with the longest" {
+  fixed = [block(15, 14), block(10, 15), block(15, 21), block(20, 10), block(13, 2)]
+  pieces = [block(16, 2)] + fixed.map(piece => locked(piece)) + [block(4, 9), block(2, 9)]
+  expect pack(pieces, Settings { sheet_size: 32, min_detail: 1.0 }) fails :too_crowded(6)
+}
+
+test "around a pin, the piece that's crowded out with the longest first is blamed" {
+  fixed = [block(16, 5), block(13, 13), block(18, 9), block(9, 12), block(4, 12)]
+  pieces = [pinned(block(3, 1), pin_at(9.0, 3.0)), block(7, 9), block(8, 6)]
+    + fixed.map(piece => locked(piece))
+  expect pack(pieces, Settings { sheet_size: 28, min_detail: 1.0 }) fails :too_crowded(2)
+}
+
 type Length = Int where 1 <= it <= 14
 type Place = Int where 0 <= it <= 19
 type Count = Int where 1 <= it <= 40
