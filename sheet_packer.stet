@@ -238,7 +238,8 @@ fn lay_out_at_least_detail(
   match take attempt {
     :done(layout) => layout
     :stuck_at(stuck) => {
-      too_large = stacks.filter(stack => not stack.fits_alone(pieces, flat_areas, least, settings))
+      usable = pinned.atlas.measures.usable
+      too_large = stacks.filter(stack => not stack.fits_alone(pieces, flat_areas, least, usable))
 
       // A twin may be listed before its original.
       first = too_large.min_by(stack => stack.members.min() else panic("it has its original"))

@@ -1,16 +1,14 @@
 // Puts masks on a limited number of sheets, one after another.
 
 import ./mask { Mask, Span }
+import ./measures { Measures, is_usable }
 import ./sheet { Offset, Sheet, covers, is_near }
 
 // Which of the masks that were offered was placed, and where.
 pub data Spot { choice: Size, sheet: Int, offset: Offset }
 
 pub type Atlas {
-  pub readonly size: Size,
-  pub readonly max_sheets: Int,
-  pub readonly padding: Size,
-  pub readonly margin: Size,
+  pub readonly measures: Measures,
   // They run up to the last that has a mask, even if an earlier one is empty.
   pub readonly sheets_used: Int = 0,
   // Only those that have a mask, by number and in the order that they were begun. A caller may
@@ -26,18 +24,18 @@ pub type Atlas {
 }
   // **No overlap,** and **Padding.**
   claim every j in 0..@placed.size {
-    every i in 0..j { keep_apart(@placed[i], @placed[j], @padding) }
+    every i in 0..j { keep_apart(@placed[i], @placed[j], @measures.padding) }
   }
   // **Nothing is lost,** and **Margin.** Each mask is inside the margin of a sheet that's allowed.
-  claim @sheets_used <= max(@max_sheets, 0)
+  claim @sheets_used <= max(@measures.max_sheets, 0)
   claim every number, _ in @sheets { 0 <= number < @sheets_used }
   claim every each in @placed {
-    0 <= each.sheet < @sheets_used and is_on_sheet(each, @size, @margin)
+    0 <= each.sheet < @sheets_used and covers_only_usable(each, @measures.usable)
   }
   // Those stay true because only free pixels are given out.
-  claim every _, sheet in @sheets { is_within(sheet, @size, @margin) }
+  claim every _, sheet in @sheets { offers_only_usable(sheet, @measures.usable) }
   claim every each in @placed {
-    @sheets.has(each.sheet) and is_fenced(each, @sheets[each.sheet], @padding)
+    @sheets.has(each.sheet) and is_fenced(each, @sheets[each.sheet], @measures.padding)
   }
 
 pub spec data Placed { mask: Mask, sheet: Int, offset: Offset }
@@ -51,21 +49,16 @@ pub spec fn keep_apart(a: Placed, b: Placed, padding: Int) -> Bool {
   }
 }
 
-pub spec fn is_on_sheet(placed: Placed, size: Int, margin: Int) -> Bool {
+spec fn covers_only_usable(placed: Placed, usable: Span) -> Bool {
   every x: Int, y: Int {
-    if covers(placed.mask, placed.offset, x, y) { is_inside(x, y, size, margin) }
+    if covers(placed.mask, placed.offset, x, y) { is_usable(x, y, usable) }
   }
 }
 
-spec fn is_within(sheet: Sheet, size: Int, margin: Int) -> Bool {
+spec fn offers_only_usable(sheet: Sheet, usable: Span) -> Bool {
   every x: Int, y: Int {
-    if sheet.is_free(x, y) { is_inside(x, y, size, margin) }
+    if sheet.is_free(x, y) { is_usable(x, y, usable) }
   }
-}
-
-// Whether a pixel is on a sheet, and not in its margin.
-spec fn is_inside(x: Int, y: Int, size: Int, margin: Int) -> Bool {
-  margin <= x < size - margin and margin <= y < size - margin
 }
 
 spec fn is_fenced(placed: Placed, sheet: Sheet, padding: Int) -> Bool {
@@ -74,7 +67,7 @@ spec fn is_fenced(placed: Placed, sheet: Sheet, padding: Int) -> Bool {
   }
 }
 
-spec fn has_room(sheet: Sheet, choices: [Mask], spot: Spot) -> Bool {
+spec fn fits_at(sheet: Sheet, choices: [Mask], spot: Spot) -> Bool {
   spot.choice < choices.size and sheet.fits(choices[spot.choice], spot.offset)
 }
 
@@ -84,9 +77,7 @@ data Kind { width: Int, height: Int, area: Int, choices: Int }
 // `position` is a sheet's place in the order that they were begun.
 data Start { position: Size, y: Size }
 
-pub fn Atlas.new(size: Size, max_sheets: Int, padding: Size, margin: Size = 0) -> Atlas {
-  Atlas { size, max_sheets, padding, margin }
-}
+pub fn Atlas.new(measures: Measures) -> Atlas { Atlas { measures } }
 
 // Places one of `choices`, which are the ways that a piece may be turned, low on an early sheet.
 // Returns none only if no sheet has room for any of them.
@@ -102,14 +93,13 @@ pub fn Atlas.add(edit self, choices: [Mask]) -> Spot? {
   }
 
   claim @sheets_used >= old @sheets_used
-  claim @size == old @size and @max_sheets == old @max_sheets and @padding == old @padding
-  claim @margin == old @margin
+  claim @measures == old @measures
 
   kind = kind_of(try choices.first(), choices.size)
   var found = @find_quickly(choices, @starts.get(kind) else Start { position: 0, y: 0 })
   if found is none { found = @find_anywhere(choices) }
   if found is none and @first_empty_sheet() is some(number) {
-    fresh = Sheet.new(@size, @margin)
+    fresh = Sheet.new(@measures.usable)
     found = lowest_spot(fresh, number, choices, 0, @is_close)
     if found is not none { @begin(number, fresh) }
   }
@@ -123,16 +113,15 @@ pub fn Atlas.add(edit self, choices: [Mask]) -> Spot? {
 
 // Places a mask just where it's wanted. Returns false if another mask or its padding is in the way.
 pub fn Atlas.add_at(edit self, mask: Mask, sheet: Int, offset: Offset) -> Bool {
-  require 0 <= sheet < @max_sheets
+  require 0 <= sheet < @measures.max_sheets
   claim if result {
     sheet < @sheets_used and @placed == old @placed + [Placed { mask, sheet, offset }]
   }
 
   claim @sheets_used >= old @sheets_used
-  claim @size == old @size and @max_sheets == old @max_sheets and @padding == old @padding
-  claim @margin == old @margin
+  claim @measures == old @measures
 
-  if not @sheets.has(sheet) { @begin(sheet, Sheet.new(@size, @margin)) }
+  if not @sheets.has(sheet) { @begin(sheet, Sheet.new(@measures.usable)) }
   if not @sheets[sheet].has_room_at(mask, offset) { return false }
   @put(mask, sheet, offset)
   true
@@ -142,16 +131,15 @@ pub fn Atlas.add_at(edit self, mask: Mask, sheet: Int, offset: Offset) -> Bool {
 // any is. The sheet has to have been begun.
 pub fn Atlas.reserve_one_of(edit self, pixels: [Offset], sheet: Int) {
   claim @placed == old @placed and @sheets_used == old @sheets_used
-  claim @size == old @size and @max_sheets == old @max_sheets and @padding == old @padding
-  claim @margin == old @margin
+  claim @measures == old @measures
 
   dot = Mask { width: 1, rows: [[Span { left: 0, right: 1 }]] }
   pixel = pixels.first_where(each => @sheets[sheet].has_room_at(dot, each)) else pixels[0]
-  @sheets[sheet].occupy(dot, pixel, @padding)
+  @sheets[sheet].occupy(dot, pixel, @measures.padding)
 }
 
 fn Atlas.first_empty_sheet(self) -> Int? {
-  for number in 0..@max_sheets {
+  for number in 0..@measures.max_sheets {
     if not @sheets.has(number) { return number }
   }
 
@@ -159,9 +147,9 @@ fn Atlas.first_empty_sheet(self) -> Int? {
 }
 
 fn Atlas.begin(edit self, number: Int, take fresh: Sheet) {
-  proved require 0 <= number < @max_sheets,
+  proved require 0 <= number < @measures.max_sheets,
     not @sheets.has(number),
-    is_within(fresh, @size, @margin)
+    offers_only_usable(fresh, @measures.usable)
 
   @sheets[number] = fresh
   @sheets_used = max(@sheets_used, number + 1)
@@ -170,13 +158,13 @@ fn Atlas.begin(edit self, number: Int, take fresh: Sheet) {
 fn Atlas.put(edit self, mask: Mask, sheet: Int, offset: Offset) {
   proved require @sheets.has(sheet), @sheets[sheet].fits(mask, offset)
 
-  @sheets[sheet].occupy(mask, offset, @padding)
+  @sheets[sheet].occupy(mask, offset, @measures.padding)
   @placed = proof_only(@placed + [Placed { mask, sheet, offset }])
 }
 
 fn Atlas.find_quickly(self, choices: [Mask], start: Start) -> Spot? {
   claim if result is some(spot) {
-    @sheets.has(spot.sheet) and has_room(@sheets[spot.sheet], choices, spot)
+    @sheets.has(spot.sheet) and fits_at(@sheets[spot.sheet], choices, spot)
   }
 
   for at in start.position..@sheets.size {
@@ -190,7 +178,7 @@ fn Atlas.find_quickly(self, choices: [Mask], start: Start) -> Spot? {
 
 // Looks for the choice whose top is lowest, which leaves the most of the sheet in one piece.
 fn lowest_spot(sheet: Sheet, number: Int, choices: [Mask], lowest: Size, is_close: Bool) -> Spot? {
-  claim if result is some(spot) { spot.sheet == number and has_room(sheet, choices, spot) }
+  claim if result is some(spot) { spot.sheet == number and fits_at(sheet, choices, spot) }
 
   var best: Spot? = none, best_top = Int.max_value()
   for choice, mask in choices {
@@ -204,7 +192,7 @@ fn lowest_spot(sheet: Sheet, number: Int, choices: [Mask], lowest: Size, is_clos
 
 fn Atlas.find_anywhere(self, choices: [Mask]) -> Spot? {
   claim if result is some(spot) {
-    @sheets.has(spot.sheet) and has_room(@sheets[spot.sheet], choices, spot)
+    @sheets.has(spot.sheet) and fits_at(@sheets[spot.sheet], choices, spot)
   }
 
   for number, sheet in @sheets {
@@ -217,7 +205,7 @@ fn Atlas.find_anywhere(self, choices: [Mask]) -> Spot? {
 }
 
 fn kind_of(mask: Mask, choices: Int) -> Kind {
-  area = mask.rows.sum(row => row.sum(span => span.right - span.left))
+  area = mask.rows.sum(row => row.sum(span => span.length()))
   Kind { width: rounded(mask.width), height: rounded(mask.rows.size), area: rounded(area), choices }
 }
 

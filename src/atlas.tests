@@ -3,13 +3,17 @@ import /tests/pixels {
   Bits, Pixel, are_apart, lowest_room, mask_of, pixels_of, solid_mask, stretched,
 }
 
+fn empty_atlas(size: Int, max_sheets: Int, padding: Size, margin: Int = 0) -> Atlas {
+  Atlas.new(Measures { usable: Span { left: margin, right: size - margin }, padding, max_sheets })
+}
+
 test "a long piece is laid flat" {
-  var atlas = Atlas.new(10, 1, 0)
+  var atlas = empty_atlas(10, 1, 0)
   expect atlas.add([solid_mask(2, 8), solid_mask(8, 2)])?.choice == 1
 }
 
 test "a new sheet is only begun for what doesn't fit on the others" {
-  var atlas = Atlas.new(10, 2, 1)
+  var atlas = empty_atlas(10, 2, 1)
   sheets = [7, 11, 7, 2, 7].map(side => atlas.add([solid_mask(side, side)])?.sheet)
   expect sheets == [0, none, 1, 0, none]
 }
@@ -22,14 +26,14 @@ test "a tight fit that the quick search skips is still found" {
     rows: solid_mask(64, 3).rows + List.filled(32, [side]) + solid_mask(64, 29).rows,
   }
 
-  var atlas = Atlas.new(64, 2, 0)
+  var atlas = empty_atlas(64, 2, 0)
   _ = atlas.add([frame])
   expect atlas.add([solid_mask(32, 32)])
     == Spot { choice: 0, sheet: 0, offset: Offset { x: 32, y: 3 } }
 }
 
 test "a mask goes where it's wanted only if it keeps the padding" {
-  var atlas = Atlas.new(10, 1, 2)
+  var atlas = empty_atlas(10, 1, 2)
   expect atlas.add_at(solid_mask(3, 3), 0, Offset { x: 0, y: 4 })
   expect not atlas.add_at(solid_mask(3, 3), 0, Offset { x: 4, y: 0 })
   expect atlas.add_at(solid_mask(3, 3), 0, Offset { x: 5, y: 0 })
@@ -37,7 +41,7 @@ test "a mask goes where it's wanted only if it keeps the padding" {
 
 test "a far sheet costs nothing, and is filled before the lowest empty one is begun" {
   last = Int.max_value() - 1
-  var atlas = Atlas.new(10, last + 1, 0)
+  var atlas = empty_atlas(10, last + 1, 0)
   expect atlas.add_at(solid_mask(10, 5), last, Offset { x: 0, y: 0 })
   expect atlas.add_at(solid_mask(10, 10), 1, Offset { x: 0, y: 0 })
   expect [5, 10, 10].map(side => atlas.add([solid_mask(side, side)])?.sheet) == [last, 0, 2]
@@ -45,7 +49,7 @@ test "a far sheet costs nothing, and is filled before the lowest empty one is be
 }
 
 test "of several pixels, the first that's free is reserved" {
-  var atlas = Atlas.new(2, 1, 0)
+  var atlas = empty_atlas(2, 1, 0)
   expect atlas.add_at(solid_mask(1, 2), 0, Offset { x: 1, y: 0 })
   atlas.reserve_one_of([Offset { x: 1, y: 0 }, Offset { x: 0, y: 0 }, Offset { x: 0, y: 1 }], 0)
   expect atlas.add([solid_mask(1, 1)])?.offset == Offset { x: 0, y: 1 }
@@ -59,7 +63,7 @@ test "pieces stay apart, and one is refused only if the plain model has no room 
   padding: Padding,
 ) {
   size = each(9, 14)
-  var atlas = Atlas.new(size, 2, padding), taken = List.filled(2, List<Pixel>())
+  var atlas = empty_atlas(size, 2, padding), taken = List.filled(2, List<Pixel>())
   for (first, second, stretch) in pieces {
     choices = [stretched(mask_of(first), stretch), mask_of(second)]
     spot = atlas.add(choices) else {
@@ -81,7 +85,7 @@ test "a margin leaves the places of a smaller sheet, moved in" (
   padding: Padding,
 ) {
   margin = each(1, 5)
-  var plain = Atlas.new(14, 2, padding), framed = Atlas.new(14 + 2 * margin, 2, padding, margin)
+  var plain = empty_atlas(14, 2, padding), framed = empty_atlas(14 + 2 * margin, 2, padding, margin)
   for (first, second, stretch) in pieces {
     choices = [stretched(mask_of(first), stretch), mask_of(second)]
     moved = plain.add(choices).map(spot => {

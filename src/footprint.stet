@@ -1,8 +1,7 @@
 // Finds the pixels that some shapes take, when they lie on top of each other around the origin.
 
 import ./geometry { Bounds, Point, Shape }
-import ./job { Settings }
-import ./mask { Mask }
+import ./mask { Mask, Span }
 
 // `center` is where the shapes' origin is among the pixels.
 pub data Footprint { mask: Mask, center: Point }
@@ -43,19 +42,17 @@ spec fn is_shifted_ring(shifted: [Point], ring: [Point], shift: Point) -> Bool {
   }
 }
 
-// Returns none if the shapes wouldn't fit inside a sheet's margin.
-pub fn Footprint.of(take shapes: List<Shape>, settings: Settings) -> Footprint? {
+// Returns none if the shapes wouldn't fit on a sheet's usable pixels.
+pub fn Footprint.of(take shapes: List<Shape>, usable: Span) -> Footprint? {
   claim if result is some(footprint) {
     every shape in old shapes { is_drawn(footprint.mask, shape, footprint.center) }
   }
 
-  // If the center were rounded as it's moved into place, a corner could end up a hair into the
-  // margin. Without a margin, layouts are left as they've always been.
-  bounds = if settings.margin > 0 { aligned_bounds_of(shapes) } else { bounds_of(shapes) }
+  bounds = if needs_exact_center(usable) { aligned_bounds_of(shapes) } else { bounds_of(shapes) }
 
   // A piece that's too thin for a float to tell its sides apart still takes a pixel.
-  width = max(try bounds.width().ceil().to_int(0, settings.inner_size()), 1)
-  height = max(try bounds.height().ceil().to_int(0, settings.inner_size()), 1)
+  width = max(try bounds.width().ceil().to_int(0, usable.length()), 1)
+  height = max(try bounds.height().ceil().to_int(0, usable.length()), 1)
   prove bounds.has_no_nan()
   prove every shape in shapes { shape.is_within(bounds) }
   prove bounds.width() <= F64(width) and bounds.height() <= F64(height)
@@ -69,6 +66,12 @@ pub fn Footprint.of(take shapes: List<Shape>, settings: Settings) -> Footprint? 
   prove is_mask_of(mask, shapes, width, height)
   Footprint { mask, center }
 }
+
+// Moving the center into place can round it, which could put a corner a hair into a margin.
+// Aligning the bounds prevents that, but can cost a pixel to a piece that only fits to within
+// rounding, such as a tile that's locked to span the sheet. So a sheet with no margin to guard
+// keeps that fit.
+fn needs_exact_center(usable: Span) -> Bool { usable.left > 0 }
 
 proof fn lands_in_box(shape: Shape, moved: Shape, bounds: Bounds, width: Int, height: Int) {
   require shape.is_within(bounds),

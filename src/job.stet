@@ -69,9 +69,6 @@ pub data Settings {
   margin: Int = 0,
 }
 
-// Returns the side of the square that's left inside the margin, in pixels.
-pub fn Settings.inner_size(self) -> Int { @sheet_size - 2 * @margin }
-
 // Why a job was refused. Where a case has a number, it's the index of the piece at fault.
 pub type Problem =
   | bad_sheet_size

@@ -7,6 +7,7 @@ import ./job {
   Piece, Settings, are_flat_areas_of, is_pinned, is_valid_job, is_valid_piece, original_of,
 }
 import ./mask { Mask }
+import ./measures { Measures }
 import ./pins { Pinned }
 import ./promises {
   are_placed_alike, follow_importance, has_room, have_own_rooms, is_at, keeps_promises,
@@ -217,7 +218,7 @@ fn are_fine_and_dense(
   shrinking = stacks.map(stack => stack.original).filter(i => not pieces[i].is_locked())
   area = shrinking.sum(i => pixel_area_of(pieces[i], flat_areas[i], base))
   length = shrinking.sum(i => length_of(pieces[i], flat_areas[i], base))
-  side = F64(settings.inner_size())
+  side = F64(Measures.of(settings).usable.length())
   area < length * side / 200.0
     and area + length * F64(settings.padding) > 0.7 * F64(settings.max_sheets) * side * side
 }
@@ -243,8 +244,7 @@ fn lay_out_in_order(
   // For each original that has a position, which of the atlas's masks is its own.
   spec var slots = pieces.map(_ => 0)
   for stack in stacks {
-    invariant atlas.size == settings.sheet_size and atlas.padding == settings.padding
-    invariant atlas.margin == settings.margin
+    invariant atlas.measures == pinned.atlas.measures
     invariant slots.size == pieces.size and pinned.atlas.placed.is_prefix_of(atlas.placed)
     invariant every original, each in positions {
       if each is some(position) {
@@ -265,8 +265,8 @@ fn lay_out_in_order(
       }
     }
 
-    positions[stack.original] = add_stack(edit atlas, pieces, flat_areas, stack, settings, base)
-      else return :stuck_at(stack.original)
+    positions[stack.original] =
+      add_stack(edit atlas, pieces, flat_areas, stack, base) else return :stuck_at(stack.original)
     spec slots = slots.with_item_at(stack.original, atlas.placed.size - 1)
   }
 
@@ -315,18 +315,15 @@ fn add_stack(
   pieces: [Piece],
   flat_areas: [F64],
   stack: Stack,
-  settings: Settings,
   base: F64,
 ) -> Position? {
   proved require are_flat_areas_of(flat_areas, pieces)
-  claim atlas.max_sheets == old atlas.max_sheets and atlas.sheets_used >= old atlas.sheets_used
+  claim atlas.measures == old atlas.measures and atlas.sheets_used >= old atlas.sheets_used
   claim if result is some(position) {
     0 <= position.sheet < atlas.sheets_used
       and any angle in stack.rotations { identical(angle, position.rotation) }
   }
 
-  claim atlas.size == old atlas.size and atlas.padding == old atlas.padding
-  claim atlas.margin == old atlas.margin
   claim if result is some(position) and stack.is_complete(pieces) {
     atlas.placed.size == (old atlas.placed).size + 1
       and (old atlas.placed).is_prefix_of(atlas.placed)
@@ -342,7 +339,8 @@ fn add_stack(
       }
     }
 
-    footprint = stack.footprint(pieces, flat_areas, base, rotation, settings) else continue
+    footprint =
+      stack.footprint(pieces, flat_areas, base, rotation, atlas.measures.usable) else continue
     turns.push((rotation, footprint.center))
     masks.push(footprint.mask)
   }

@@ -2,8 +2,10 @@
 
 import ./geometry { Point, Shape, signed_area, x_at }
 
-// The pixels of one row from `left` up to, but not including, `right`.
+// The pixels along one axis from `left` up to, but not including, `right`.
 pub data Span { left: Int, right: Int }
+
+pub fn Span.length(self) -> Int { @right - @left }
 
 // A set of pixels, as the spans of each row from y = 0 up.
 pub data Mask { width: Int, rows: List<List<Span>> }
@@ -31,7 +33,7 @@ pub fn Mask.of(shapes: [Shape], width: Int, height: Int) -> Mask {
 
 // Returns the index of the row that has the most pixels, which is the hardest to find room for.
 pub fn Mask.fullest_row(self) -> Int {
-  @rows.find_max_by(row => row.sum(span => span.right - span.left)) else panic("a mask has a row")
+  @rows.find_max_by(row => row.sum(span => span.length())) else panic("a mask has a row")
 }
 
 // Returns ever shorter masks, down to a few rows. A row of the first has the pixels that two rows

@@ -7,9 +7,9 @@ import ./job {
   is_in_range, is_pinned, is_valid_job, is_valid_piece, original_of,
 }
 import ./layout { Placement }
-import ./mask { Span }
+import ./measures { Measures }
 import ./promises {
-  are_stacked, has_room, is_center, is_placed_as_asked, is_within_sheet, may_turn,
+  are_stacked, has_room, is_center, is_placed_as_asked, has_corners_inside_margin, may_turn,
 }
 import ./sizing { locked_detail }
 import ./stack { Stack, are_stacks_of, is_transformed, leave_none_out, transformed }
@@ -27,17 +27,20 @@ pub data Pinned {
 
 // Whether it has each pinned piece and its twins where they were asked for, in a room of their own.
 pub spec fn Pinned.is_of(self, pieces: [Piece], settings: Settings) -> Bool {
-  @atlas.size == settings.sheet_size
-    and @atlas.max_sheets == settings.max_sheets
-    and @atlas.padding == settings.padding
-    and @atlas.margin == settings.margin
+  @atlas.measures.are_of(settings)
     and follow_pins(@placements, pieces)
     and @slots.size == pieces.size
     and (every i, piece in pieces {
       original = piece.twin?.original else i
       if is_pinned(pieces, original) {
         0 <= @slots[original] < @atlas.placed.size
-          and holds_stack(@atlas.placed[@slots[original]], original, pieces, @placements, settings)
+          and holds_pinned_stack(
+            @atlas.placed[@slots[original]],
+            original,
+            pieces,
+            @placements,
+            settings,
+          )
       }
     })
     and every a, first in pieces {
@@ -67,7 +70,7 @@ pub spec fn follow_pins(placements: [Placement?], pieces: [Piece]) -> Bool {
   }
 }
 
-pub spec fn holds_stack(
+pub spec fn holds_pinned_stack(
   room: Placed,
   original: Int,
   pieces: [Piece],
@@ -98,7 +101,7 @@ pub fn Pinned.of(pieces: [Piece], flat_areas: [F64], stacks: [Stack], settings: 
   for stack in held {
     is_allowed = sheet_of(stack, pieces) < settings.max_sheets
     shapes = shapes_of(stack, pieces, placements)
-    if not (is_allowed and shapes.all(shape => is_on_sheet(shape, settings))) {
+    if not (is_allowed and shapes.all(shape => is_inside_margin(shape, settings))) {
       fail :off_sheet(stack.original)
     }
   }
@@ -137,35 +140,32 @@ fn atlas_of(stacks: [Stack], pieces: [Piece], placements: [Placement?], settings
   proved require is_valid_job(pieces, settings),
     are_stacks_of(stacks, pieces),
     follow_pins(placements, pieces)
-  proved require every stack in stacks { stays_on_sheet(stack, pieces, placements, settings) }
+  proved require every stack in stacks { stays_inside_margin(stack, pieces, placements, settings) }
 
   claim if succeeds {
-    result.size == settings.sheet_size
-      and result.max_sheets == settings.max_sheets
-      and result.padding == settings.padding
-      and result.margin == settings.margin
+    result.measures.are_of(settings)
       and result.placed.size == stacks.size
       and every at, stack in stacks {
-        holds_stack(result.placed[at], stack.original, pieces, placements, settings)
+        holds_pinned_stack(result.placed[at], stack.original, pieces, placements, settings)
       }
   } else {
     not stacks.is_empty() and fails :clash(_, _)
   }
 
-  var atlas = Atlas.new(settings.sheet_size, settings.max_sheets, settings.padding, settings.margin)
-  usable = Span { left: settings.margin, right: settings.sheet_size - settings.margin }
+  var atlas = Atlas.new(Measures.of(settings))
+  usable = atlas.measures.usable
   var done = List<Stamped>(), tied = List<Stamped>()
   for at, stack in stacks {
     // Each stack so far has one mask, in the same order.
     invariant atlas.placed.size == at and every i in 0..at {
-      holds_stack(atlas.placed[i], stacks[i].original, pieces, placements, settings)
+      holds_pinned_stack(atlas.placed[i], stacks[i].original, pieces, placements, settings)
     }
 
     shapes = shapes_of(stack, pieces, placements)
     (stamp, sheet) = (Stamp.of(shapes, usable), sheet_of(stack, pieces))
     mask = stamp.mask()
     prove is_stamp_of(mask, stamp.offset(), shapes, usable)
-    prove holds_stack(
+    prove holds_pinned_stack(
       Placed { mask, sheet, offset: stamp.offset() },
       stack.original,
       pieces,
@@ -214,7 +214,7 @@ fn shapes_of(stack: Stack, pieces: [Piece], placements: [Placement?]) -> List<Sh
   })
 }
 
-spec fn stays_on_sheet(
+spec fn stays_inside_margin(
   stack: Stack,
   pieces: [Piece],
   placements: [Placement?],
@@ -222,16 +222,20 @@ spec fn stays_on_sheet(
 ) -> Bool {
   opaque
   shapes_of(stack, pieces, placements) returns _
-    and every shape in shapes_of(stack, pieces, placements) { is_within_sheet(shape, settings) }
+    and every shape in shapes_of(stack, pieces, placements) {
+      has_corners_inside_margin(shape, settings)
+    }
 }
 
-fn is_on_sheet(shape: Shape, settings: Settings) -> Bool {
+// Whether a shape is on the sheet and out of its margin, give or take rounding.
+fn is_inside_margin(shape: Shape, settings: Settings) -> Bool {
   claim if result and 0 <= 2 * settings.margin < settings.sheet_size <= 65_536 {
-    is_within_sheet(shape, settings)
+    has_corners_inside_margin(shape, settings)
   }
 
-  (near, far) = (F64(settings.margin) - slack, F64(settings.sheet_size - settings.margin) + slack)
-  is_between(shape.outline, near, far) and shape.holes.all(hole => is_between(hole, near, far))
+  usable = Measures.of(settings).usable
+  (low, high) = (F64(usable.left) - slack, F64(usable.right) + slack)
+  is_between(shape.outline, low, high) and shape.holes.all(hole => is_between(hole, low, high))
 }
 
 fn is_between(ring: [Point], low: F64, high: F64) -> Bool {

@@ -1,11 +1,12 @@
 // The rules in NOTES.md, as they apply to a layout, for claims to use.
 
-import ./atlas { Placed, is_on_sheet, keep_apart }
+import ./atlas { Placed, keep_apart }
 import ./border { stays_near }
 import ./geometry { Bounds, Mirror, Point, Shape, Transform, has_axes, is_center_of }
 import ./job { Piece, Pin, Settings, is_box_of, is_pinned, is_valid_job }
 import ./layout { Layout, Placement }
 import ./mask { Span }
+import ./sheet { covers }
 import ./sizing { is_allowed_base }
 import ./stack { holds_piece, is_transformed }
 import ./stamp { is_stamped }
@@ -53,12 +54,21 @@ pub spec fn have_own_rooms(
       rooms[i],
       settings,
     )
-      and is_on_sheet(rooms[i], settings.sheet_size, settings.margin)
+      and has_pixels_inside_margin(rooms[i], settings)
       and every j, other in pieces {
         if (piece.twin?.original else i) != (other.twin?.original else j) {
           keep_apart(rooms[i], rooms[j], settings.padding)
         }
       }
+  }
+}
+
+// Whether all of a room is on the sheet, and none is in its margin. The promises go by the caller's
+// own settings, and not by the `Measures` that are worked out from them.
+spec fn has_pixels_inside_margin(room: Placed, settings: Settings) -> Bool {
+  (low, high) = (settings.margin, settings.sheet_size - settings.margin)
+  every x: Int, y: Int {
+    if covers(room.mask, room.offset, x, y) { low <= x < high and low <= y < high }
   }
 }
 
@@ -85,16 +95,16 @@ pub spec fn is_stamped_in(
   usable = Span { left: settings.margin, right: settings.sheet_size - settings.margin }
   any shape: Shape {
     is_transformed(shape, piece, transform)
-      and is_within_sheet(shape, settings)
+      and has_corners_inside_margin(shape, settings)
       and is_stamped(room.mask, room.offset, shape, usable)
   }
 }
 
 // A billionth of a pixel may be put down to rounding.
-pub spec fn is_within_sheet(shape: Shape, settings: Settings) -> Bool {
+pub spec fn has_corners_inside_margin(shape: Shape, settings: Settings) -> Bool {
   opaque
-  (near, far) = (F64(settings.margin) - 1e-9, F64(settings.sheet_size - settings.margin) + 1e-9)
-  shape.is_within(Bounds { low: Point { x: near, y: near }, high: Point { x: far, y: far } })
+  (low, high) = (F64(settings.margin) - 1e-9, F64(settings.sheet_size - settings.margin) + 1e-9)
+  shape.is_within(Bounds { low: Point { x: low, y: low }, high: Point { x: high, y: high } })
 }
 
 // Whether a placement takes a piece to where it was drawn in its room.

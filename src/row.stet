@@ -13,11 +13,11 @@ pub spec fn Row.is_free(self, x: Int) -> Bool {
   any gap in @gaps { gap.left <= x < gap.right }
 }
 
-pub fn Row.new(width: Size, margin: Size = 0) -> Row {
-  require 2 * margin <= width
-  claim every x: Int { result.is_free(x) == (margin <= x < width - margin) }
+pub fn Row.new(free: Span) -> Row {
+  require free.left <= free.right
+  claim every x: Int { result.is_free(x) == (free.left <= x < free.right) }
 
-  Row { gaps: [Span { left: margin, right: width - margin }] }
+  Row { gaps: [free] }
 }
 
 // How many gaps are tried in turn, before the whole row is searched.

@@ -5,7 +5,7 @@ type Hint = Int where 0 <= it <= 12
 test "a row finds the same room as a list of pixels does, wherever it looks first" (
   blocked: List<(Column, Width, Hint)>,
 ) {
-  var row = Row.new(20), free = [true; 20]
+  var row = Row.new(Span { left: 0, right: 20 }), free = [true; 20]
   for (left, width, hint) in blocked {
     var near: Size = hint
     row.block(Span { left, right: left + width }, edit near)
@@ -25,7 +25,7 @@ test "a row finds the same room as a list of pixels does, wherever it looks firs
 }
 
 test "a row finds a gap that's far from where it looks first" {
-  var row = Row.new(60), near: Size = 0
+  var row = Row.new(Span { left: 0, right: 60 }), near: Size = 0
   for i in 0..30 { row.block(Span { left: 2 * i, right: 2 * i + 1 }, edit near) }
 
   near = each(0..=31)

@@ -1,16 +1,18 @@
 // Finds room for a mask on one square sheet, and takes that room.
 
 import ./mask { Mask, Span }
+import ./measures { is_usable }
 import ./row { Row }
 
 // Where a mask's origin is on a sheet.
 pub data Offset { x: Int, y: Int }
 
-// A pixel is free unless it's in the margin, under a mask or in the padding around one.
-pub type Sheet { rows: List<Row>, margin: Size }
+// A pixel is free unless it's in the margin, under a mask or in the padding around one. The rows
+// stop where the top margin begins.
+pub type Sheet { rows: List<Row>, usable: Span } where 0 <= usable.left, rows.size == usable.right
 
 pub spec fn Sheet.is_free(self, x: Int, y: Int) -> Bool {
-  @margin <= y < @rows.size - @margin and @rows[y].is_free(x)
+  @usable.left <= y < @usable.right and @rows[y].is_free(x)
 }
 
 // Whether a mask at an offset has the sheet's pixel (x, y).
@@ -31,7 +33,7 @@ spec fn spans_reach(spans: [Span], shift: Int, padding: Int, x: Int) -> Bool {
 }
 
 pub spec fn Sheet.fits(self, mask: Mask, offset: Offset) -> Bool {
-  @margin <= offset.y <= @rows.size - @margin - mask.rows.size
+  @usable.left <= offset.y <= @usable.right - mask.rows.size
     and every at in 0..mask.rows.size { spans_fit(@rows[offset.y + at], mask.rows[at], offset.x) }
 }
 
@@ -41,20 +43,15 @@ spec fn spans_fit(row: Row, spans: [Span], shift: Int) -> Bool {
   }
 }
 
-pub fn Sheet.new(size: Size, margin: Size = 0) -> Sheet {
-  claim every x: Int, y: Int {
-    result.is_free(x, y) == (margin <= x < size - margin and margin <= y < size - margin)
-  }
+pub fn Sheet.new(usable: Span) -> Sheet {
+  claim every x: Int, y: Int { result.is_free(x, y) == is_usable(x, y, usable) }
 
-  Sheet { rows: List.filled(size, Row.new(size, margin)), margin }
+  Sheet { rows: List.filled(usable.right, Row.new(usable)), usable }
 }
-
-// Where the margin begins, on the right and at the top.
-fn Sheet.far_edge(self) -> Int { @rows.size - @margin }
 
 // Whether all of a mask's pixels are free, at an offset that keeps its rows out of the margin.
 pub fn Sheet.has_room_at(self, mask: Mask, offset: Offset) -> Bool {
-  require @margin <= offset.y <= @far_edge() - mask.rows.size
+  require @usable.left <= offset.y <= @usable.right - mask.rows.size
   claim if result { @fits(mask, offset) }
 
   @slide_rows(mask, offset, 1, 1, 0) == offset.x
@@ -64,19 +61,22 @@ pub fn Sheet.has_room_at(self, mask: Mask, offset: Offset) -> Bool {
 pub fn Sheet.find_room(self, mask: Mask) -> Offset? {
   claim if result is some(offset) { @fits(mask, offset) }
 
-  @find_room_between(mask, @margin, @far_edge() - mask.rows.size)
+  @find_room_between(mask, @usable.left, @usable.right - mask.rows.size)
 }
 
 // Trying each y in turn would be slow for a tall mask, so whole bands of them are ruled out at
 // once.
 fn Sheet.find_room_between(self, mask: Mask, first: Int, last: Int) -> Offset? {
-  require @margin <= first, last <= @far_edge() - mask.rows.size
+  require @usable.left <= first, last <= @usable.right - mask.rows.size
   claim if result is some(offset) { @fits(mask, offset) }
 
   cores = mask.cores()
   var y = first
   while y <= last {
-    if @search_band(mask, cores, Offset { x: @margin, y }, last) is some(offset) { return offset }
+    if @search_band(mask, cores, Offset { x: @usable.left, y }, last) is some(offset) {
+      return offset
+    }
+
     y += 1 << cores.size
   }
 
@@ -86,7 +86,7 @@ fn Sheet.find_room_between(self, mask: Mask, first: Int, last: Int) -> Offset? {
 // Searches as many values of y as the last core has joined rows, starting at `from` and stopping
 // after `last`. There's known to be no room to the left of `from`.
 fn Sheet.search_band(self, mask: Mask, cores: [Mask], from: Offset, last: Int) -> Offset? {
-  require @margin <= from.y, last <= @far_edge() - mask.rows.size
+  require @usable.left <= from.y, last <= @usable.right - mask.rows.size
   claim if result is some(offset) { @fits(mask, offset) }
 
   if from.y > last { return none }
@@ -116,14 +116,14 @@ pub fn Sheet.find_room_quickly(
 ) -> Offset? {
   claim if result is some(offset) { @fits(mask, offset) }
 
-  (first, last) = (max(lowest, @margin), min(highest, @far_edge() - mask.rows.size))
+  (first, last) = (max(lowest, @usable.left), min(highest, @usable.right - mask.rows.size))
   if first > last { return none }
   if is_close { return @find_room_between(mask, first, last) }
 
   (step, lead) = (mask.rows.size / tries_per_height + 1, mask.fullest_row())
   var y = first
   loop {
-    if @leftmost_room(mask, lead, Offset { x: @margin, y }) is some(x) {
+    if @leftmost_room(mask, lead, Offset { x: @usable.left, y }) is some(x) {
       return @settle(mask, lead, Offset { x, y }, step)
     }
 
@@ -140,7 +140,7 @@ fn Sheet.settle(self, mask: Mask, lead: Int, offset: Offset, skipped: Int) -> Of
   while drop > 1 {
     drop = (drop + 1) / 2
     y = best.y - drop
-    if y >= @margin and @leftmost_room(mask, lead, Offset { x: @margin, y }) is some(x) {
+    if y >= @usable.left and @leftmost_room(mask, lead, Offset { x: @usable.left, y }) is some(x) {
       best = Offset { x, y }
     }
   }
@@ -157,7 +157,7 @@ const sample_growth = 16
 fn Sheet.leftmost_room(self, mask: Mask, lead: Int, from: Offset, spacing: Int = 1) -> Int? {
   claim if result is some(x)
       and spacing == 1
-      and @margin <= from.y <= @far_edge() - mask.rows.size {
+      and @usable.left <= from.y <= @usable.right - mask.rows.size {
     @fits(mask, Offset { x, y: from.y })
   }
 
@@ -166,7 +166,7 @@ fn Sheet.leftmost_room(self, mask: Mask, lead: Int, from: Offset, spacing: Int =
   var x = from.x, step = widest_step, near: Size = 0
   loop {
     start = try slide(@rows[from.y + lead * spacing], mask.rows[lead], x, edit near)
-    if start + mask.width > @far_edge() { return none }
+    if start + mask.width > @usable.right { return none }
 
     x = try @slide_rows(mask, Offset { x: start, y: from.y }, step, spacing, near)
     if x == start and step == 1 { return x }
@@ -208,7 +208,7 @@ inline fn slide(row: Row, spans: [Span], start: Int, edit near: Size) -> Int? {
 
   var x = start
   for span in spans {
-    x = (try row.next_room(x + span.left, span.right - span.left, edit near)) - span.left
+    x = (try row.next_room(x + span.left, span.length(), edit near)) - span.left
   }
 
   x

@@ -1,13 +1,17 @@
 import /tests/pixels { Bits, Pixel, lowest_room, mask_of, pixels_of, solid_mask, stretched }
 
+fn empty_sheet(size: Int, margin: Int = 0) -> Sheet {
+  Sheet.new(Span { left: margin, right: size - margin })
+}
+
 test "a mask may fill the sheet, since the edges need no padding" {
-  expect Sheet.new(8).find_room(solid_mask(8, 8)) == Offset { x: 0, y: 0 }
-  expect Sheet.new(8).find_room(solid_mask(9, 1)) is none
-  expect Sheet.new(8).find_room(solid_mask(1, 9)) is none
+  expect empty_sheet(8).find_room(solid_mask(8, 8)) == Offset { x: 0, y: 0 }
+  expect empty_sheet(8).find_room(solid_mask(9, 1)) is none
+  expect empty_sheet(8).find_room(solid_mask(1, 9)) is none
 }
 
 test "a mask may lie right against the margin, but not in it" {
-  sheet = Sheet.new(12, 2)
+  sheet = empty_sheet(12, 2)
   expect sheet.find_room(solid_mask(8, 8)) == Offset { x: 2, y: 2 }
   expect sheet.find_room_quickly(solid_mask(8, 8), 0, 12) == Offset { x: 2, y: 2 }
 
@@ -16,7 +20,7 @@ test "a mask may lie right against the margin, but not in it" {
 }
 
 test "the next mask is just the padding away" {
-  var sheet = Sheet.new(10)
+  var sheet = empty_sheet(10)
   sheet.occupy(solid_mask(4, 4), Offset { x: 0, y: 0 }, 2)
   expect sheet.find_room(solid_mask(4, 4)) == Offset { x: 6, y: 0 }
   expect sheet.find_room(solid_mask(5, 4)) == Offset { x: 0, y: 6 }
@@ -24,7 +28,7 @@ test "the next mask is just the padding away" {
 }
 
 test "a quick search keeps to its rows, and lowers a mask onto what's below it" {
-  var sheet = Sheet.new(100)
+  var sheet = empty_sheet(100)
   sheet.occupy(solid_mask(100, 13), Offset { x: 0, y: 0 }, 0)
   expect sheet.find_room_quickly(solid_mask(9, 56), 0, 100) == Offset { x: 0, y: 13 }
   expect sheet.find_room_quickly(solid_mask(9, 56), 0, 12) is none
@@ -34,7 +38,7 @@ test "a quick search keeps to its rows, and lowers a mask onto what's below it" 
 type Padding = Int where 0 <= it <= 3
 
 test "a sheet finds the same room as the plain model" (patterns: List<Bits>, padding: Padding) {
-  var sheet = Sheet.new(12), taken = List<Pixel>()
+  var sheet = empty_sheet(12), taken = List<Pixel>()
   for bits in patterns {
     mask = mask_of(bits)
     found = sheet.find_room(mask)
@@ -77,7 +81,7 @@ test "ruling out bands of rows misses no room for a tall, slanted or hollow mask
 ) {
   set_time_limit(120s)
   size = 44
-  var sheet = Sheet.new(size), is_taken = List.filled(size, List.filled(size, false))
+  var sheet = empty_sheet(size), is_taken = List.filled(size, List.filled(size, false))
   for (bits, stretch, lean, lowest) in patterns {
     mask = leaning(stretched(mask_of(bits), stretch), lean)
     expect sheet.find_room(mask) == lowest_on_grid(is_taken, mask, 0, size)

@@ -2,6 +2,7 @@
 // Detail is the number of pixels for each unit of surface area.
 
 import ./job { Piece, Pin, Settings, are_flat_areas_of, is_valid_job }
+import ./measures { Measures }
 
 pub fn detail_of(piece: Piece, flat_area: F64, base: F64) -> F64 {
   match piece.sizing {
@@ -67,7 +68,7 @@ pub fn detail_range(pieces: [Piece], flat_areas: [F64], settings: Settings) -> D
   }
 
   // The longest piece goes from half a pixel to twice the side of what's inside the margin.
-  growth = 4.0 * F64(settings.inner_size())
+  growth = 4.0 * F64(Measures.of(settings).usable.length())
   high = min(low * (growth * growth), settings.max_detail else F64.infinity())
   DetailRange { low: min(low, high), high }
 }
@@ -89,6 +90,7 @@ pub fn first_guess(
     wanted_area += pixel_area_of(piece, flat_areas[i], 1.0)
   }
 
-  room = F64(min(settings.max_sheets, pieces.size)) * F64(settings.inner_size()).powi(2)
+  side = F64(Measures.of(settings).usable.length())
+  room = F64(min(settings.max_sheets, pieces.size)) * side.powi(2)
   min(max(room / wanted_area, range.low), range.high)
 }

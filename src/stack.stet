@@ -2,8 +2,8 @@
 
 import ./footprint { Footprint, is_drawn }
 import ./geometry { Point, Shape, Transform }
-import ./job { Piece, Problem, Settings, is_pinned }
-import ./mask { Mask }
+import ./job { Piece, Problem, is_pinned }
+import ./mask { Mask, Span }
 import ./promises { may_turn }
 import ./sizing { scale_of }
 
@@ -136,7 +136,7 @@ pub fn Stack.footprint(
   flat_areas: [F64],
   base: F64,
   rotation: F64,
-  settings: Settings,
+  usable: Span,
 ) -> Footprint? {
   proved require flat_areas.size == pieces.size
   claim if result is some(footprint) {
@@ -156,18 +156,12 @@ pub fn Stack.footprint(
     transformed(pieces[member], centered(pieces[member], flat_areas[member], base, rotation))
   })
 
-  Footprint.of(shapes, settings)
+  Footprint.of(shapes, usable)
 }
 
 // Whether a stack fits inside the margin of an empty sheet, at one of its angles.
-pub fn Stack.fits_alone(
-  self,
-  pieces: [Piece],
-  flat_areas: [F64],
-  base: F64,
-  settings: Settings,
-) -> Bool {
+pub fn Stack.fits_alone(self, pieces: [Piece], flat_areas: [F64], base: F64, usable: Span) -> Bool {
   proved require flat_areas.size == pieces.size
 
-  @rotations.any(angle => @footprint(pieces, flat_areas, base, angle, settings) is not none)
+  @rotations.any(angle => @footprint(pieces, flat_areas, base, angle, usable) is not none)
 }

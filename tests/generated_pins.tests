@@ -238,8 +238,8 @@ test "pins that are put anywhere keep the rules, or are refused for a true reaso
   })
 
   margin = each(0, 3)
-  (near, far) = (F64(margin) - rounding, F64(48 - margin) + rounding)
-  off = rings.find_where(own => own.flatten().any(p => min(p.x, p.y) < near or max(p.x, p.y) > far))
+  (low, high) = (F64(margin) - rounding, F64(48 - margin) + rounding)
+  off = rings.find_where(own => own.flatten().any(p => min(p.x, p.y) < low or max(p.x, p.y) > high))
 
   all = pieces + [free.piece()]
   settings = Settings { sheet_size: 48, max_sheets: 2, padding, margin }

@@ -81,8 +81,8 @@ pub fn expect_rules(pieces: [Piece], settings: Settings, layout: Layout) {
 // Only a pin lets rounding put a corner in a margin.
 fn expect_clear_of_margin(rings: [Ring], settings: Settings, original: Piece) {
   leeway = if settings.margin == 0 or original.sizing is :pinned(_) { rounding } else { 0.0 }
-  (near, far) = (F64(settings.margin) - leeway, F64(settings.sheet_size - settings.margin) + leeway)
-  expect rings.flatten().all(p => near <= p.x <= far and near <= p.y <= far)
+  (low, high) = (F64(settings.margin) - leeway, F64(settings.sheet_size - settings.margin) + leeway)
+  expect rings.flatten().all(p => low <= p.x <= high and low <= p.y <= high)
 }
 
 // Outlines that are apart could still share a pixel, or have too few whole pixels between them.
