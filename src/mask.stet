@@ -36,13 +36,17 @@ pub fn Mask.fullest_row(self) -> Int {
   @rows.find_max_by(row => row.sum(span => span.length())) else panic("a mask has a row")
 }
 
+// Halving fewer rows would leave a core of three or less. That keeps so little of a mask's shape
+// that trying it saves no time. Any limit finds the same room.
+const min_rows_to_halve = 8
+
 // Returns ever shorter masks, down to a few rows. A row of the first has the pixels that two rows
 // of this one share, a row of the next has those that four share, and so on.
 pub fn Mask.cores(self) -> List<Mask> {
   var cores = List<Mask>()
   loop {
     rows = if cores.last() is some(core) { core.rows[..] } else { @rows[..] }
-    if rows.size < 8 { return cores }
+    if rows.size < min_rows_to_halve { return cores }
     halved = List.filled_by(rows.size / 2, y => shared_by(rows[2 * y], rows[2 * y + 1]))
     cores.push(Mask { width: @width, rows: halved })
   }

@@ -2,6 +2,7 @@
 
 import ./mask { Mask, Span }
 import ./measures { is_usable }
+import ./probe { Probe, fits_rows }
 import ./row { Row }
 
 // Where a mask's origin is on a sheet.
@@ -33,14 +34,7 @@ spec fn spans_reach(spans: [Span], shift: Int, padding: Int, x: Int) -> Bool {
 }
 
 pub spec fn Sheet.fits(self, mask: Mask, offset: Offset) -> Bool {
-  @usable.left <= offset.y <= @usable.right - mask.rows.size
-    and every at in 0..mask.rows.size { spans_fit(@rows[offset.y + at], mask.rows[at], offset.x) }
-}
-
-spec fn spans_fit(row: Row, spans: [Span], shift: Int) -> Bool {
-  every span in spans {
-    every x in shift + span.left..shift + span.right { row.is_free(x) }
-  }
+  @usable.left <= offset.y <= @usable.right - mask.rows.size and fits_rows(@rows, mask, offset)
 }
 
 pub fn Sheet.new(usable: Span) -> Sheet {
@@ -54,7 +48,12 @@ pub fn Sheet.has_room_at(self, mask: Mask, offset: Offset) -> Bool {
   require @usable.left <= offset.y <= @usable.right - mask.rows.size
   claim if result { @fits(mask, offset) }
 
-  @slide_rows(mask, offset, 1, 1, 0) == offset.x
+  var gap_hint: Size = 0
+  for at, spans in mask.rows {
+    if @rows[offset.y + at].slide(spans, offset.x, edit gap_hint) != offset.x { return false }
+  }
+
+  true
 }
 
 // Returns the lowest offset at which all of a mask's pixels are free, and of those the leftmost.
@@ -83,20 +82,21 @@ fn Sheet.find_room_between(self, mask: Mask, first: Int, last: Int) -> Offset? {
   none
 }
 
-// Searches as many values of y as the last core has joined rows, starting at `from` and stopping
-// after `last`. There's known to be no room to the left of `from`.
+// Searches the band that starts at `from`, but not past `last`. The last core rules out the places
+// on its left, and then each half is searched with the finer ones, down to a single y.
 fn Sheet.search_band(self, mask: Mask, cores: [Mask], from: Offset, last: Int) -> Offset? {
   require @usable.left <= from.y, last <= @usable.right - mask.rows.size
   claim if result is some(offset) { @fits(mask, offset) }
+  decreases cores.size
 
   if from.y > last { return none }
-  core = cores.last()
-    else return Offset { x: try @leftmost_room(mask, mask.rows.size / 2, from), y: from.y }
+  core = cores.last() else {
+    whole = Probe.of_mask(mask, lead_row: mask.rows.size / 2)
+    return Offset { x: try @leftmost_room(whole, from), y: from.y }
+  }
 
-  // Wherever in the band the mask lies, it covers the core's rows at these rows of the sheet.
   band = 1 << cores.size
-  x = try @leftmost_room(core, core.rows.size / 2, Offset { ..from, y: from.y + band - 1 }, band)
-
+  x = try @leftmost_room(Probe.of_core(core, band), from)
   finer = cores[..cores.size - 1]
   @search_band(mask, finer, Offset { x, y: from.y }, last)
     else @search_band(mask, finer, Offset { x, y: from.y + band / 2 }, last)
@@ -120,27 +120,28 @@ pub fn Sheet.find_room_quickly(
   if first > last { return none }
   if is_close { return @find_room_between(mask, first, last) }
 
-  (step, lead) = (mask.rows.size / tries_per_height + 1, mask.fullest_row())
+  probe = Probe.of_mask(mask, lead_row: mask.fullest_row())
+  skip = mask.rows.size / tries_per_height + 1
   var y = first
   loop {
-    if @leftmost_room(mask, lead, Offset { x: @usable.left, y }) is some(x) {
-      return @settle(mask, lead, Offset { x, y }, step)
+    if @leftmost_room(probe, Offset { x: @usable.left, y }) is some(x) {
+      return @settle(probe, Offset { x, y }, skip)
     }
 
     if y == last { return none }
-    y = min(y + step, last)
+    y = min(y + skip, last)
   }
 }
 
 // Lowers a mask into the `skipped` rows below an offset where it fits.
-fn Sheet.settle(self, mask: Mask, lead: Int, offset: Offset, skipped: Int) -> Offset {
-  claim if @fits(mask, offset) { @fits(mask, result) }
+fn Sheet.settle(self, probe: Probe, offset: Offset, skipped: Int) -> Offset {
+  claim if probe.band == 1 and @fits(probe.mask, offset) { @fits(probe.mask, result) }
 
   var best = offset, drop = skipped
   while drop > 1 {
     drop = (drop + 1) / 2
     y = best.y - drop
-    if y >= @usable.left and @leftmost_room(mask, lead, Offset { x: @usable.left, y }) is some(x) {
+    if y >= @usable.left and @leftmost_room(probe, Offset { x: @usable.left, y }) is some(x) {
       best = Offset { x, y }
     }
   }
@@ -148,70 +149,14 @@ fn Sheet.settle(self, mask: Mask, lead: Int, offset: Offset, skipped: Int) -> Of
   best
 }
 
-// How many of a mask's rows are tried first, and how many times as many each later pass tries.
-const sample_rows = 6
-const sample_growth = 16
-
-// Slides a mask right from an offset until it fits, with its rows `spacing` apart. Its row `lead`
-// is tried before the others, which only affects the time that it takes.
-fn Sheet.leftmost_room(self, mask: Mask, lead: Int, from: Offset, spacing: Int = 1) -> Int? {
+fn Sheet.leftmost_room(self, probe: Probe, from: Offset) -> Int? {
   claim if result is some(x)
-      and spacing == 1
-      and @usable.left <= from.y <= @usable.right - mask.rows.size {
-    @fits(mask, Offset { x, y: from.y })
+      and probe.band == 1
+      and @usable.left <= from.y <= @usable.right - probe.mask.rows.size {
+    @fits(probe.mask, Offset { x, y: from.y })
   }
 
-  // Neighboring rows are much alike, so a few that are far apart rule out most offsets.
-  widest_step = mask.rows.size / sample_rows + 1
-  var x = from.x, step = widest_step, near: Size = 0
-  loop {
-    start = try slide(@rows[from.y + lead * spacing], mask.rows[lead], x, edit near)
-    if start + mask.width > @usable.right { return none }
-
-    x = try @slide_rows(mask, Offset { x: start, y: from.y }, step, spacing, near)
-    if x == start and step == 1 { return x }
-    step = if x == start { max(step / sample_growth, 1) } else { widest_step }
-  }
-}
-
-// Tries every `step`th row of a mask, and slides it by the first that doesn't fit.
-fn Sheet.slide_rows(
-  self,
-  mask: Mask,
-  from: Offset,
-  step: Int,
-  spacing: Int,
-  first_near: Size,
-) -> Int? {
-  claim if result is some(x) { x >= from.x }
-  claim if result == from.x and step == 1 and spacing == 1 {
-    every at in 0..mask.rows.size {
-      0 <= from.y + at < @rows.size and spans_fit(@rows[from.y + at], mask.rows[at], from.x)
-    }
-  }
-
-  var at = 0, near = first_near
-  while at < mask.rows.size {
-    x = try slide(@rows[from.y + at * spacing], mask.rows[at], from.x, edit near)
-    if x != from.x { return x }
-    at += step
-  }
-
-  from.x
-}
-
-// Moves one row of a mask right from `start`, past offsets where it can't be. The answer is `start`
-// only if it fits there.
-inline fn slide(row: Row, spans: [Span], start: Int, edit near: Size) -> Int? {
-  claim if result is some(x) { x >= start }
-  claim if result == start { spans_fit(row, spans, start) }
-
-  var x = start
-  for span in spans {
-    x = (try row.next_room(x + span.left, span.length(), edit near)) - span.left
-  }
-
-  x
+  probe.slide_to_room(@rows, from, @usable.right)
 }
 
 // Takes a mask's pixels, and all that are within `padding` of one along both axes.
@@ -223,16 +168,22 @@ pub fn Sheet.occupy(edit self, mask: Mask, offset: Offset, padding: Size) {
   }
 
   height = mask.rows.size
-  var near: Size = 0
+  var gap_hint: Size = 0
   for y in max(offset.y - padding, 0)..min(offset.y + height + padding, @rows.size) {
     nearby = mask.rows[max(y - offset.y - padding, 0)..min(y - offset.y + padding + 1, height)]
-    block_padded(edit @rows[y], nearby, offset.x, padding, edit near)
+    block_padded(edit @rows[y], nearby, offset.x, padding, edit gap_hint)
   }
 }
 
 // Takes the spans of several rows of a mask from one row of the sheet. Most of them overlap the one
 // before, so they're joined first.
-fn block_padded(edit row: Row, nearby: [List<Span>], shift: Int, padding: Size, edit near: Size) {
+fn block_padded(
+  edit row: Row,
+  nearby: [List<Span>],
+  shift: Int,
+  padding: Size,
+  edit gap_hint: Size,
+) {
   claim every x: Int {
     if row.is_free(x) {
       (old row).is_free(x) and every spans in nearby { not spans_reach(spans, shift, padding, x) }
@@ -260,11 +211,11 @@ fn block_padded(edit row: Row, nearby: [List<Span>], shift: Int, padding: Size, 
           right: max(joined.right, padded.right),
         }
       } else {
-        row.block(joined, edit near)
+        row.block(joined, edit gap_hint)
         joined = padded
       }
     }
   }
 
-  row.block(joined, edit near)
+  row.block(joined, edit gap_hint)
 }
