@@ -1,0 +1,184 @@
+// Places the stacks in one order, at one base detail.
+
+import ./atlas { Atlas, Placed }
+import ./geometry { Point, Transform }
+import ./job {
+  Piece, Settings, are_flat_areas_of, is_pinned, is_valid_job, is_valid_piece, original_of,
+}
+import ./layout { Layout, Placement }
+import ./mask { Mask }
+import ./pins { Pinned }
+import ./promises {
+  follow_importance, has_room, have_own_rooms, is_at, keeps_promises, moves_as_reported,
+  one_base_is_fair,
+}
+import ./sizing { detail_of, is_allowed_base, scale_of }
+import ./stack { Stack, are_stacks_of, are_unpinned, centered, holds_piece, suits_stack }
+
+pub type Attempt = done(Layout) | stuck_at(Size)
+
+pub fn Attempt.blames_a_lock(self, pieces: [Piece]) -> Bool {
+  self is :stuck_at(piece) and pieces[piece].is_locked()
+}
+
+// Where a stack's center went, and how it was turned.
+data Position { sheet: Int, rotation: F64, center: Point }
+
+// Whether a position puts a piece and all of its twins where they were drawn in a room.
+spec fn Position.is_in(self, room: Placed, pieces: [Piece], original: Int, base: F64) -> Bool {
+  opaque
+  @sheet == room.sheet and any inner: Point {
+    is_at(@center, room, inner) and holds_stack(room.mask, inner, pieces, original, base, @rotation)
+  }
+}
+
+spec fn holds_stack(
+  mask: Mask,
+  center: Point,
+  pieces: [Piece],
+  original: Int,
+  base: F64,
+  rotation: F64,
+) -> Bool {
+  opaque
+  every i, piece in pieces {
+    if (piece.twin?.original else i) == original {
+      holds_piece(mask, piece, centered(piece, piece.flat_area(), base, rotation), center)
+    }
+  }
+}
+
+pub fn lay_out_in_order(
+  pieces: [Piece],
+  flat_areas: [F64],
+  pinned: Pinned,
+  stacks: [Stack],
+  settings: Settings,
+  base: F64,
+) -> Attempt {
+  proved require is_valid_job(pieces, settings), are_stacks_of(stacks, pieces)
+  proved require are_flat_areas_of(flat_areas, pieces), is_allowed_base(pieces, settings, base)
+  proved require pinned.is_of(pieces, settings), are_unpinned(stacks, pieces)
+  claim if result is :stuck_at(piece) { not is_pinned(pieces, piece) }
+  claim if result is :done(layout) { keeps_promises(pieces, settings, layout) }
+  claim if result is :done(layout) { follow_importance(pieces, layout.placements, base) }
+
+  var atlas = copy pinned.atlas
+  var positions = List<Position?>.filled(pieces.size, none)
+
+  // For each original that has a position, which of the atlas's masks is its own.
+  spec var slots = pieces.map(_ => 0)
+  for stack in stacks {
+    invariant atlas.measures == pinned.atlas.measures
+    invariant slots.size == pieces.size and pinned.atlas.placed.is_prefix_of(atlas.placed)
+    invariant every original, each in positions {
+      if each is some(position) {
+        pinned.atlas.placed.size <= slots[original] < atlas.placed.size
+          and position.is_in(atlas.placed[slots[original]], pieces, original, base)
+      }
+    }
+
+    invariant every a, first in positions {
+      every b, second in positions {
+        if first is not none and second is not none and a != b { slots[a] != slots[b] }
+      }
+    }
+
+    invariant every original, each in positions {
+      if each is some(position) {
+        0 <= position.sheet < atlas.sheets_used and suits_stack(pieces, original, position.rotation)
+      }
+    }
+
+    positions[stack.original] =
+      add_stack(edit atlas, pieces, flat_areas, stack, base) else return :stuck_at(stack.original)
+    spec slots = slots.with_item_at(stack.original, atlas.placed.size - 1)
+  }
+
+  placements = List.filled_by(pieces.size, index => {
+    if pinned.placements[index] is some(placement) { return placement }
+    position = positions[original_of(pieces, index)] else panic("every original has a stack")
+    placement_at(position, pieces[index], flat_areas[index], base)
+  })
+
+  spec rooms = range_list(0, pieces.size).map(i => {
+    original = pieces[i].twin?.original else i
+    atlas.placed[if is_pinned(pieces, original) { pinned.slots[original] } else { slots[original] }]
+  })
+
+  prove every i, piece in pieces {
+    has_room(
+      piece,
+      is_pinned(pieces, piece.twin?.original else i),
+      placements[i],
+      rooms[i],
+      settings,
+    )
+  }
+
+  prove have_own_rooms(pieces, settings, placements, rooms)
+  proof one_base_is_fair(pieces, settings, placements, base)
+  detail = if pieces.all(piece => piece.is_locked()) { none } else { some(base) }
+  :done(Layout { placements, sheets_used: atlas.sheets_used, detail })
+}
+
+fn add_stack(
+  edit atlas: Atlas,
+  pieces: [Piece],
+  flat_areas: [F64],
+  stack: Stack,
+  base: F64,
+) -> Position? {
+  proved require are_flat_areas_of(flat_areas, pieces)
+  claim atlas.measures == old atlas.measures and atlas.sheets_used >= old atlas.sheets_used
+  claim if result is some(position) {
+    0 <= position.sheet < atlas.sheets_used
+      and any angle in stack.rotations { identical(angle, position.rotation) }
+  }
+
+  claim if result is some(position) and stack.is_complete(pieces) {
+    atlas.placed.size == (old atlas.placed).size + 1
+      and (old atlas.placed).is_prefix_of(atlas.placed)
+      and position.is_in(atlas.placed[atlas.placed.size - 1], pieces, stack.original, base)
+  }
+
+  var masks = List<Mask>(), turns = List<(F64, Point)>()
+  for rotation in stack.rotations {
+    invariant masks.size == turns.size
+    invariant if stack.is_complete(pieces) {
+      every i, turn in turns {
+        holds_stack(masks[i], turn.1, pieces, stack.original, base, turn.0)
+      }
+    }
+
+    footprint =
+      stack.footprint(pieces, flat_areas, base, rotation, atlas.measures.usable) else continue
+    turns.push((rotation, footprint.center))
+    masks.push(footprint.mask)
+  }
+
+  spot = try atlas.add(masks)
+  (rotation, center) = turns[spot.choice]
+  Position {
+    sheet: spot.sheet,
+    rotation,
+    center: Point { x: F64(spot.offset.x) + center.x, y: F64(spot.offset.y) + center.y },
+  }
+}
+
+fn placement_at(position: Position, piece: Piece, flat_area: F64, base: F64) -> Placement {
+  claim if is_valid_piece(piece) { moves_as_reported(piece, result) }
+
+  Placement {
+    sheet: position.sheet,
+    rotation: position.rotation,
+    scale: scale_of(piece, flat_area, base),
+    detail: detail_of(piece, flat_area, base),
+    transform: Transform {
+      ..centered(piece, flat_area, base, position.rotation),
+      target: position.center,
+    },
+    mismatch: 0.0,
+    flip: piece.mirror(),
+  }
+}
