@@ -2,7 +2,7 @@
 
 import ./mask { Mask, Span }
 import ./measures { Measures, is_usable }
-import ./sheet { Offset, Sheet, covers, is_near }
+import ./sheet { Offset, Search, Sheet, covers, is_near }
 
 // Which of the masks that were offered was placed, and where.
 pub data Spot { choice: Size, sheet: Int, offset: Offset }
@@ -17,9 +17,6 @@ pub type Atlas {
   // Where the last piece of each kind went. The next seldom fits below that, so its search starts
   // there. Otherwise every piece would be tried against all that came before it.
   starts: Map<Kind, Start> = Map(),
-  // Whether a search tries every row. That finds a gap that just fits, but takes several times as
-  // long.
-  pub is_close: Bool = false,
   pub readonly placed: ProofOnly<List<Placed>> = proof_only([]),
 }
   // **No overlap,** and **Padding.**
@@ -80,8 +77,8 @@ data Start { position: Size, y: Size }
 pub fn Atlas.new(measures: Measures) -> Atlas { Atlas { measures } }
 
 // Places one of `choices`, which are the ways that a piece may be turned, low on an early sheet.
-// Returns none only if no sheet has room for any of them.
-pub fn Atlas.add(edit self, choices: [Mask]) -> Spot? {
+// Returns none only if no sheet has room for any of them, whichever search it starts with.
+pub fn Atlas.add(edit self, choices: [Mask], search: Search = :quick) -> Spot? {
   claim if result is some(spot) {
     spot.choice < choices.size
       and 0 <= spot.sheet < @sheets_used
@@ -96,11 +93,12 @@ pub fn Atlas.add(edit self, choices: [Mask]) -> Spot? {
   claim @measures == old @measures
 
   kind = kind_of(try choices.first(), choices.size)
-  var found = @find_quickly(choices, @starts.get(kind) else Start { position: 0, y: 0 })
+  start = @starts.get(kind) else Start { position: 0, y: 0 }
+  var found = @find_from(start, choices, search)
   if found is none { found = @find_anywhere(choices) }
   if found is none and @first_empty_sheet() is some(number) {
     fresh = Sheet.new(@measures.usable)
-    found = lowest_spot(fresh, number, choices, 0, @is_close)
+    found = lowest_spot(fresh, number, choices, 0, search)
     if found is not none { @begin(number, fresh) }
   }
 
@@ -162,14 +160,14 @@ fn Atlas.put(edit self, mask: Mask, sheet: Int, offset: Offset) {
   @placed = proof_only(@placed + [Placed { mask, sheet, offset }])
 }
 
-fn Atlas.find_quickly(self, choices: [Mask], start: Start) -> Spot? {
+fn Atlas.find_from(self, start: Start, choices: [Mask], search: Search) -> Spot? {
   claim if result is some(spot) {
     @sheets.has(spot.sheet) and fits_at(@sheets[spot.sheet], choices, spot)
   }
 
   for at in start.position..@sheets.size {
     lowest = if at == start.position { start.y } else { 0 }
-    found = lowest_spot(@sheets.value_at(at), @sheets.key_at(at), choices, lowest, @is_close)
+    found = lowest_spot(@sheets.value_at(at), @sheets.key_at(at), choices, lowest, search)
     if found is not none { return found }
   }
 
@@ -177,13 +175,13 @@ fn Atlas.find_quickly(self, choices: [Mask], start: Start) -> Spot? {
 }
 
 // Looks for the choice whose top is lowest, which leaves the most of the sheet in one piece.
-fn lowest_spot(sheet: Sheet, number: Int, choices: [Mask], lowest: Size, is_close: Bool) -> Spot? {
+fn lowest_spot(sheet: Sheet, number: Int, choices: [Mask], lowest: Size, search: Search) -> Spot? {
   claim if result is some(spot) { spot.sheet == number and fits_at(sheet, choices, spot) }
 
   var best: Spot? = none, best_top = Int.max_value()
   for choice, mask in choices {
     offset =
-      sheet.find_room_quickly(mask, lowest, best_top - mask.rows.size - 1, is_close) else continue
+      sheet.find_room_between(mask, lowest, best_top - mask.rows.size - 1, search) else continue
     (best, best_top) = (Spot { choice, sheet: number, offset }, offset.y + mask.rows.size)
   }
 

@@ -5,6 +5,7 @@ import ./job { Piece, Problem, Settings, are_flat_areas_of, is_pinned, is_valid_
 import ./layout { Layout }
 import ./pins { Pinned }
 import ./promises { keeps_promises, keeps_to_minimum }
+import ./sheet { Search }
 import ./sizing { DetailRange, first_guess, is_allowed_base, is_allowed_range }
 import ./stack { Stack, are_stacks_of, are_unpinned }
 
@@ -107,12 +108,12 @@ pub fn lay_out_at_least_detail(
     fails :too_large(piece) | :too_crowded(piece) and not is_pinned(pieces, piece)
   }
 
-  var attempt =
-    lay_out(pieces, flat_areas, pinned.searched_closely(), stacks, settings, least, true)
+  search: Search = if pinned.is_empty() { :quick } else { :close }
+  var attempt = lay_out(pieces, flat_areas, pinned, stacks, settings, least, search, true)
 
   // The locked pieces are known to fit the usual search, but a close one puts them elsewhere.
   if attempt.blames_a_lock(pieces) {
-    attempt = lay_out(pieces, flat_areas, pinned, stacks, settings, least, true)
+    attempt = lay_out(pieces, flat_areas, pinned, stacks, settings, least, :quick, true)
   }
 
   match take attempt {

@@ -5,6 +5,7 @@ import ./measures { Measures }
 import ./pins { Pinned }
 import ./placing { Attempt, lay_out_in_order }
 import ./promises { follow_importance, keeps_promises }
+import ./sheet { Search }
 import ./sizing { is_allowed_base, length_of, pixel_area_of }
 import ./stack { Stack, are_stacks_of, are_unpinned }
 
@@ -23,6 +24,7 @@ pub fn lay_out(
   stacks: [Stack],
   settings: Settings,
   base: F64,
+  search: Search = :quick,
   is_last_try: Bool = false,
 ) -> Attempt {
   proved require is_valid_job(pieces, settings), are_stacks_of(stacks, pieces)
@@ -42,6 +44,7 @@ pub fn lay_out(
     by_length,
     settings,
     base,
+    search,
     is_last_try,
     edit crowded_out,
   )
@@ -56,18 +59,20 @@ pub fn lay_out(
     by_area,
     settings,
     base,
+    search,
     is_last_try,
     edit crowded_out,
   )
   if attempt is :stuck_at(_) and not pinned.is_empty() {
-    closely = pinned.searched_closely()
+    // Pins from an earlier layout leave gaps that its other pieces just fit.
     attempt = lay_out_with_retries(
       pieces,
       flat_areas,
-      closely,
+      pinned,
       by_length,
       settings,
       base,
+      :close,
       is_last_try,
       edit crowded_out,
     )
@@ -86,6 +91,7 @@ fn lay_out_with_retries(
   stacks: [Stack],
   settings: Settings,
   base: F64,
+  search: Search,
   is_last_try: Bool,
   edit crowded_out: Size?,
 ) -> Attempt {
@@ -99,7 +105,7 @@ fn lay_out_with_retries(
     or crowded_out is some(piece) and not is_pinned(pieces, piece)
 
   var order = copy stacks
-  first_attempt = lay_out_in_order(pieces, flat_areas, pinned, order, settings, base)
+  first_attempt = lay_out_in_order(pieces, flat_areas, pinned, order, settings, base, search)
   :stuck_at(first_stuck) = first_attempt else return first_attempt
 
   // Until the locked stacks all fit, no other is reached. So they get just the retries that they
@@ -119,7 +125,7 @@ fn lay_out_with_retries(
     retries -= 1
     promoted = order.remove(at)
     order.insert(0, promoted)
-    match take lay_out_in_order(pieces, flat_areas, pinned, order, settings, base) {
+    match take lay_out_in_order(pieces, flat_areas, pinned, order, settings, base, search) {
       :done(layout) => return :done(layout)
       :stuck_at(piece) => stuck = piece
     }

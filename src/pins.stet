@@ -116,14 +116,6 @@ pub fn Pinned.of(pieces: [Piece], flat_areas: [F64], stacks: [Stack], settings: 
 
 pub fn Pinned.is_empty(self) -> Bool { @atlas.sheets_used == 0 }
 
-// Pins from an earlier layout leave gaps that its other pieces just fit, and a quick search skips
-// those. So this is for the last try before a refusal. It changes nothing for a job without pins.
-pub fn Pinned.searched_closely(self) -> Pinned {
-  var closely = copy self
-  closely.atlas.is_close = not @is_empty()
-  closely
-}
-
 spec fn slot_of(original: Int, stacks: [Stack]) -> Int {
   claim if any stack in stacks { stack.original == original } {
     0 <= result < stacks.size and stacks[result].original == original

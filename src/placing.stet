@@ -12,6 +12,7 @@ import ./promises {
   follow_importance, has_room, have_own_rooms, is_at, keeps_promises, moves_as_reported,
   one_base_is_fair,
 }
+import ./sheet { Search }
 import ./sizing { detail_of, is_allowed_base, scale_of }
 import ./stack { Stack, are_stacks_of, are_unpinned, centered, holds_piece, suits_stack }
 
@@ -55,6 +56,7 @@ pub fn lay_out_in_order(
   stacks: [Stack],
   settings: Settings,
   base: F64,
+  search: Search,
 ) -> Attempt {
   proved require is_valid_job(pieces, settings), are_stacks_of(stacks, pieces)
   proved require are_flat_areas_of(flat_areas, pieces), is_allowed_base(pieces, settings, base)
@@ -90,8 +92,8 @@ pub fn lay_out_in_order(
       }
     }
 
-    positions[stack.original] =
-      add_stack(edit atlas, pieces, flat_areas, stack, base) else return :stuck_at(stack.original)
+    positions[stack.original] = add_stack(edit atlas, pieces, flat_areas, stack, base, search)
+      else return :stuck_at(stack.original)
     spec slots = slots.with_item_at(stack.original, atlas.placed.size - 1)
   }
 
@@ -128,6 +130,7 @@ fn add_stack(
   flat_areas: [F64],
   stack: Stack,
   base: F64,
+  search: Search,
 ) -> Position? {
   proved require are_flat_areas_of(flat_areas, pieces)
   claim atlas.measures == old atlas.measures and atlas.sheets_used >= old atlas.sheets_used
@@ -157,7 +160,7 @@ fn add_stack(
     masks.push(footprint.mask)
   }
 
-  spot = try atlas.add(masks)
+  spot = try atlas.add(masks, search)
   (rotation, center) = turns[spot.choice]
   Position {
     sheet: spot.sheet,

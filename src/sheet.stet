@@ -56,16 +56,41 @@ pub fn Sheet.has_room_at(self, mask: Mask, offset: Offset) -> Bool {
   true
 }
 
+// How closely to look for room.
+pub type Search =
+  // It skips rows, and so may miss a tight fit.
+  | quick
+  // It misses nothing, but takes several times as long.
+  | close
+
 // Returns the lowest offset at which all of a mask's pixels are free, and of those the leftmost.
 pub fn Sheet.find_room(self, mask: Mask) -> Offset? {
   claim if result is some(offset) { @fits(mask, offset) }
 
-  @find_room_between(mask, @usable.left, @usable.right - mask.rows.size)
+  @search_closely(mask, @usable.left, @usable.right - mask.rows.size)
+}
+
+// Is like `find_room`, for a y from `lowest` to `highest`.
+pub fn Sheet.find_room_between(
+  self,
+  mask: Mask,
+  lowest: Size,
+  highest: Int,
+  search: Search,
+) -> Offset? {
+  claim if result is some(offset) { @fits(mask, offset) }
+
+  (first, last) = (max(lowest, @usable.left), min(highest, @usable.right - mask.rows.size))
+  if first > last { return none }
+  match search {
+    :quick => @search_quickly(mask, first, last)
+    :close => @search_closely(mask, first, last)
+  }
 }
 
 // Trying each y in turn would be slow for a tall mask, so whole bands of them are ruled out at
 // once.
-fn Sheet.find_room_between(self, mask: Mask, first: Int, last: Int) -> Offset? {
+fn Sheet.search_closely(self, mask: Mask, first: Int, last: Int) -> Offset? {
   require @usable.left <= first, last <= @usable.right - mask.rows.size
   claim if result is some(offset) { @fits(mask, offset) }
 
@@ -105,20 +130,9 @@ fn Sheet.search_band(self, mask: Mask, cores: [Mask], from: Offset, last: Int) -
 // How many offsets a quick search tries in the height of the mask.
 const tries_per_height = 8
 
-// Is like `find_room` for a y from `lowest` to `highest`, but unless `is_close` it skips rows, and
-// so may miss a tight fit.
-pub fn Sheet.find_room_quickly(
-  self,
-  mask: Mask,
-  lowest: Size,
-  highest: Int,
-  is_close: Bool = false,
-) -> Offset? {
+fn Sheet.search_quickly(self, mask: Mask, first: Int, last: Int) -> Offset? {
+  require @usable.left <= first <= last <= @usable.right - mask.rows.size
   claim if result is some(offset) { @fits(mask, offset) }
-
-  (first, last) = (max(lowest, @usable.left), min(highest, @usable.right - mask.rows.size))
-  if first > last { return none }
-  if is_close { return @find_room_between(mask, first, last) }
 
   probe = Probe.of_mask(mask, lead_row: mask.fullest_row())
   skip = mask.rows.size / tries_per_height + 1

@@ -13,10 +13,11 @@ test "a mask may fill the sheet, since the edges need no padding" {
 test "a mask may lie right against the margin, but not in it" {
   sheet = empty_sheet(12, 2)
   expect sheet.find_room(solid_mask(8, 8)) == Offset { x: 2, y: 2 }
-  expect sheet.find_room_quickly(solid_mask(8, 8), 0, 12) == Offset { x: 2, y: 2 }
+  expect sheet.find_room_between(solid_mask(8, 8), 0, 12, :quick) == Offset { x: 2, y: 2 }
 
   larger = each(solid_mask(9, 1), solid_mask(1, 9))
-  expect sheet.find_room(larger) is none and sheet.find_room_quickly(larger, 0, 12) is none
+  expect sheet.find_room(larger) is none
+  expect sheet.find_room_between(larger, 0, 12, :quick) is none
 }
 
 test "the next mask is just the padding away" {
@@ -30,9 +31,9 @@ test "the next mask is just the padding away" {
 test "a quick search keeps to its rows, and lowers a mask onto what's below it" {
   var sheet = empty_sheet(100)
   sheet.occupy(solid_mask(100, 13), Offset { x: 0, y: 0 }, 0)
-  expect sheet.find_room_quickly(solid_mask(9, 56), 0, 100) == Offset { x: 0, y: 13 }
-  expect sheet.find_room_quickly(solid_mask(9, 56), 0, 12) is none
-  expect sheet.find_room_quickly(solid_mask(9, 87), 0, 100) == Offset { x: 0, y: 13 }
+  expect sheet.find_room_between(solid_mask(9, 56), 0, 100, :quick) == Offset { x: 0, y: 13 }
+  expect sheet.find_room_between(solid_mask(9, 56), 0, 12, :quick) is none
+  expect sheet.find_room_between(solid_mask(9, 87), 0, 100, :quick) == Offset { x: 0, y: 13 }
 }
 
 type Padding = Int where 0 <= it <= 3
@@ -86,7 +87,7 @@ test "ruling out bands of rows misses no room for a tall, slanted or hollow mask
     mask = leaning(stretched(mask_of(bits), stretch), lean)
     expect sheet.find_room(mask) == lowest_on_grid(is_taken, mask, 0, size)
 
-    found = sheet.find_room_quickly(mask, lowest, 2 * lowest, true)
+    found = sheet.find_room_between(mask, lowest, 2 * lowest, :close)
     expect found == lowest_on_grid(is_taken, mask, lowest, 2 * lowest)
 
     offset = found else continue
