@@ -1,18 +1,16 @@
 // Arranges the flattened pieces of a model on square texture sheets.
 
-import ./src/detail { has_enough_detail, lay_out_at_least_detail, shrink_to_fit }
+import ./src/detail { best_layout }
 import ./src/geometry { Point }
 import ./src/job {
   Piece, Pin, Problem, Settings, check_job, has_valid_pins, is_pinned, is_valid_job,
 }
 import ./src/layout { Layout, Placement }
 import ./src/mismatch { measure_twins }
-import ./src/pins { Pinned }
+import ./src/prepared { PreparedJob }
 import ./src/promises {
   is_pinned_at, keeps_promises, keeps_to_minimum, mismatches_break_no_promise, reports_mismatch,
 }
-import ./src/sizing { detail_range }
-import ./src/stack { stacks_of }
 
 // Scales the pieces, stacks the twins and packs them around any that are pinned, with as much
 // detail as it finds room for.
@@ -48,18 +46,7 @@ export fn pack(pieces: [Piece], settings: Settings) -> Layout fails Problem {
     return Layout { placements: [], sheets_used: 0, detail: none }
   }
 
-  flat_areas = pieces.map(piece => piece.flat_area())
-  range = detail_range(pieces, flat_areas, settings)
-  var stacks = stacks_of(pieces)
-  pinned = Pinned.of(pieces, flat_areas, stacks, settings)
-  stacks.retain(stack => not stack.is_pinned(pieces))
-
-  // The search ignores the least detail, so that setting one can't change a layout that has enough.
-  var layout = shrink_to_fit(pieces, flat_areas, pinned, stacks, settings, range)
-  if settings.min_detail is some(least) and not has_enough_detail(pieces, layout, least) {
-    layout = lay_out_at_least_detail(pieces, flat_areas, pinned, stacks, settings, least)
-  }
-
+  var layout = best_layout(PreparedJob.of(pieces, settings))
   spec unmeasured = layout
   measure_twins(edit layout, pieces)
   proof mismatches_break_no_promise(pieces, settings, unmeasured, layout)

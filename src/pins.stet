@@ -114,8 +114,6 @@ pub fn Pinned.of(pieces: [Piece], flat_areas: [F64], stacks: [Stack], settings: 
   }
 }
 
-pub fn Pinned.is_empty(self) -> Bool { @atlas.sheets_used == 0 }
-
 spec fn slot_of(original: Int, stacks: [Stack]) -> Int {
   claim if any stack in stacks { stack.original == original } {
     0 <= result < stacks.size and stacks[result].original == original

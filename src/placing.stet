@@ -2,24 +2,19 @@
 
 import ./atlas { Atlas, Placed }
 import ./geometry { Point, Transform }
-import ./job {
-  Piece, Settings, are_flat_areas_of, is_pinned, is_valid_job, is_valid_piece, original_of,
-}
+import ./job { Piece, is_pinned, is_valid_piece, original_of }
 import ./layout { Layout, Placement }
 import ./mask { Mask }
-import ./pins { Pinned }
-import ./promises {
-  follow_importance, has_room, have_own_rooms, is_at, keeps_promises, moves_as_reported,
-  one_base_is_fair,
-}
+import ./prepared { PreparedJob }
+import ./promises { has_room, have_own_rooms, is_at, moves_as_reported, one_base_is_fair }
 import ./sheet { Search }
-import ./sizing { detail_of, is_allowed_base, scale_of }
-import ./stack { Stack, are_stacks_of, are_unpinned, centered, holds_piece, suits_stack }
+import ./sizing { detail_of, scale_of }
+import ./stack { Stack, centered, holds_piece, suits_stack }
 
 pub type Attempt = done(Layout) | stuck_at(Size)
 
-pub fn Attempt.blames_a_lock(self, pieces: [Piece]) -> Bool {
-  self is :stuck_at(piece) and pieces[piece].is_locked()
+pub fn Attempt.blames_a_lock(self, job: PreparedJob) -> Bool {
+  self is :stuck_at(piece) and job.is_locked(piece)
 }
 
 // Where a stack's center went, and how it was turned.
@@ -49,28 +44,20 @@ spec fn holds_stack(
   }
 }
 
-pub fn lay_out_in_order(
-  pieces: [Piece],
-  flat_areas: [F64],
-  pinned: Pinned,
-  stacks: [Stack],
-  settings: Settings,
-  base: F64,
-  search: Search,
-) -> Attempt {
-  proved require is_valid_job(pieces, settings), are_stacks_of(stacks, pieces)
-  proved require are_flat_areas_of(flat_areas, pieces), is_allowed_base(pieces, settings, base)
-  proved require pinned.is_of(pieces, settings), are_unpinned(stacks, pieces)
-  claim if result is :stuck_at(piece) { not is_pinned(pieces, piece) }
-  claim if result is :done(layout) { keeps_promises(pieces, settings, layout) }
-  claim if result is :done(layout) { follow_importance(pieces, layout.placements, base) }
+// Places the stacks around what's pinned, until one finds no room. `order` has their indexes.
+pub fn lay_out_in_order(job: PreparedJob, base: F64, order: [Size], search: Search) -> Attempt {
+  proved require job.allows(base)
+  claim if result is :stuck_at(piece) { not is_pinned(job.pieces, piece) }
+  claim if result is :done(layout) { job.is_laid_out(layout, base) }
 
+  pieces = job.pieces
+  pinned = job.pinned
   var atlas = copy pinned.atlas
   var positions = List<Position?>.filled(pieces.size, none)
 
   // For each original that has a position, which of the atlas's masks is its own.
   spec var slots = pieces.map(_ => 0)
-  for stack in stacks {
+  for index in order {
     invariant atlas.measures == pinned.atlas.measures
     invariant slots.size == pieces.size and pinned.atlas.placed.is_prefix_of(atlas.placed)
     invariant every original, each in positions {
@@ -92,15 +79,16 @@ pub fn lay_out_in_order(
       }
     }
 
-    positions[stack.original] = add_stack(edit atlas, pieces, flat_areas, stack, base, search)
-      else return :stuck_at(stack.original)
+    stack = job.stacks[index]
+    positions[stack.original] =
+      add_stack(edit atlas, job, stack, base, search) else return :stuck_at(stack.original)
     spec slots = slots.with_item_at(stack.original, atlas.placed.size - 1)
   }
 
   placements = List.filled_by(pieces.size, index => {
     if pinned.placements[index] is some(placement) { return placement }
     position = positions[original_of(pieces, index)] else panic("every original has a stack")
-    placement_at(position, pieces[index], flat_areas[index], base)
+    placement_at(position, pieces[index], job.flat_areas[index], base)
   })
 
   spec rooms = range_list(0, pieces.size).map(i => {
@@ -114,48 +102,46 @@ pub fn lay_out_in_order(
       is_pinned(pieces, piece.twin?.original else i),
       placements[i],
       rooms[i],
-      settings,
+      job.settings,
     )
   }
 
-  prove have_own_rooms(pieces, settings, placements, rooms)
-  proof one_base_is_fair(pieces, settings, placements, base)
+  prove have_own_rooms(pieces, job.settings, placements, rooms)
+  proof one_base_is_fair(pieces, job.settings, placements, base)
   detail = if pieces.all(piece => piece.is_locked()) { none } else { some(base) }
   :done(Layout { placements, sheets_used: atlas.sheets_used, detail })
 }
 
 fn add_stack(
   edit atlas: Atlas,
-  pieces: [Piece],
-  flat_areas: [F64],
+  job: PreparedJob,
   stack: Stack,
   base: F64,
   search: Search,
 ) -> Position? {
-  proved require are_flat_areas_of(flat_areas, pieces)
   claim atlas.measures == old atlas.measures and atlas.sheets_used >= old atlas.sheets_used
   claim if result is some(position) {
     0 <= position.sheet < atlas.sheets_used
       and any angle in stack.rotations { identical(angle, position.rotation) }
   }
 
-  claim if result is some(position) and stack.is_complete(pieces) {
+  claim if result is some(position) and stack.is_complete(job.pieces) {
     atlas.placed.size == (old atlas.placed).size + 1
       and (old atlas.placed).is_prefix_of(atlas.placed)
-      and position.is_in(atlas.placed[atlas.placed.size - 1], pieces, stack.original, base)
+      and position.is_in(atlas.placed[atlas.placed.size - 1], job.pieces, stack.original, base)
   }
 
   var masks = List<Mask>(), turns = List<(F64, Point)>()
   for rotation in stack.rotations {
     invariant masks.size == turns.size
-    invariant if stack.is_complete(pieces) {
+    invariant if stack.is_complete(job.pieces) {
       every i, turn in turns {
-        holds_stack(masks[i], turn.1, pieces, stack.original, base, turn.0)
+        holds_stack(masks[i], turn.1, job.pieces, stack.original, base, turn.0)
       }
     }
 
-    footprint =
-      stack.footprint(pieces, flat_areas, base, rotation, atlas.measures.usable) else continue
+    footprint = stack.footprint(job.pieces, job.flat_areas, base, rotation, atlas.measures.usable)
+      else continue
     turns.push((rotation, footprint.center))
     masks.push(footprint.mask)
   }
