@@ -5,7 +5,6 @@ import ./job { Piece, Problem, is_pinned }
 import ./layout { Layout }
 import ./prepared { PreparedJob }
 import ./promises { keeps_promises, keeps_to_minimum }
-import ./sheet { Search }
 import ./sizing { DetailRange, detail_range, first_guess }
 
 // Returns a layout with as much detail as the search finds room for, and at least the least.
@@ -41,7 +40,7 @@ fn shrink_to_fit(job: PreparedJob) -> Layout fails Problem {
   loop {
     invariant job.allows(fitting) and job.allows(too_large) and 0.0 <= step <= 1.0
 
-    match take lay_out(job, fitting) {
+    match take lay_out(job, fitting, :draft) {
       :done(layout) => return grow_back(job, layout, DetailRange { low: fitting, high: too_large })
       :stuck_at(piece) => if fitting <= range.low { fail :no_room(piece) }
     }
@@ -65,7 +64,7 @@ fn grow_back(job: PreparedJob, take layout: Layout, range: DetailRange) -> Layou
     invariant job.allows(low) and job.allows(high)
 
     middle = low.sqrt() * high.sqrt()
-    match take lay_out(job, middle) {
+    match take lay_out(job, middle, :draft) {
       :done(larger) => (best, low) = (larger, middle)
       :stuck_at(_) => high = middle
     }
@@ -93,13 +92,7 @@ fn lay_out_at_least_detail(job: PreparedJob, least: F64) -> Layout fails Problem
     fails :too_large(piece) | :too_crowded(piece) and not is_pinned(job.pieces, piece)
   }
 
-  search: Search = if job.has_pins() { :close } else { :quick }
-  var attempt = lay_out(job, least, search, true)
-
-  // The locked pieces are known to fit the usual search, but a close one puts them elsewhere.
-  if attempt.blames_a_lock(job) { attempt = lay_out(job, least, :quick, true) }
-
-  match take attempt {
+  match take lay_out(job, least, :last_try) {
     :done(layout) => layout
     :stuck_at(stuck) => {
       usable = job.measures().usable
