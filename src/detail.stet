@@ -7,7 +7,7 @@ import ./prepared { PreparedJob }
 import ./promises { keeps_promises, keeps_to_minimum }
 import ./sizing { DetailRange, detail_range, first_guess }
 
-// Returns a layout with as much detail as the search finds room for, and at least the least.
+// Returns a layout with as much detail as the search finds room for, unless that's too little.
 pub fn best_layout(job: PreparedJob) -> Layout fails Problem {
   claim if succeeds {
     keeps_promises(job.pieces, job.settings, result)

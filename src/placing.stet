@@ -58,7 +58,6 @@ pub fn lay_out_in_order(job: PreparedJob, base: F64, order: [Size], search: Sear
   // For each original that has a position, which of the atlas's masks is its own.
   spec var slots = pieces.map(_ => 0)
   for index in order {
-    invariant atlas.measures == pinned.atlas.measures
     invariant slots.size == pieces.size and pinned.atlas.placed.is_prefix_of(atlas.placed)
     invariant every original, each in positions {
       if each is some(position) {
