@@ -5,14 +5,20 @@ set -eu
 out=dist
 . hosts/cpp/build.sh
 
-# The examples in README.md have to run as they're written.
-awk '/^```/ { file = /cpp/ ? "dist/example" ++count ".cpp" : ""; next } file { print > file }' README.md
-build example1 dist
-dist/example1 > /dev/null
-build example2 dist
-test "$(dist/example2)" = "\
-the face's corner was at (0, 0), and is at (0, 0)
-the patch has a detail of 10000, like the 10000 of the belt"
+# The examples in README.md have to run as they're written, and print what it shows.
+rm -f dist/example[12].*
+awk '
+  /^```cpp/ { file = "dist/example" ++count ".cpp"; next }
+  /^```text/ { file = "dist/example" count ".txt"; next }
+  /^```/ { file = "" }
+  file { print > file }
+' README.md
+
+for name in example1 example2; do
+  build "$name" dist
+  "dist/$name" > "dist/$name.out"
+  diff "dist/$name.txt" "dist/$name.out"
+done
 
 for name in test_interface test_long_twins test_pins test_margin test_recorded; do
   build "$name"
